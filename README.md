@@ -1,0 +1,3 @@
+# Word Boundary Atlas Sheets
+
+Draws the borders between word forms recorded at scattered places.

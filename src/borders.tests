@@ -1,0 +1,30 @@
+const pair = Neighbors { first: 0, second: 1 }
+
+fn word(take one: Record, take other: Record) -> Word {
+  Word { name: "make", forms: ["maken", "machen", "moken"], records: [one, other] }
+}
+
+test "different forms make a border, and the same form makes none" {
+  expect word([0], [1]).border(pair) == :full
+  expect word([0, 2], [1]).border(pair) == :full
+  expect word([1], [1]).border(pair) is none
+}
+
+test "a missing record makes no border" {
+  expect word([], [1]).border(pair) is none
+  expect word([0, 1], []).border(pair) is none
+  expect word([], []).border(pair) is none
+}
+
+test "a border is partial where the sides share a form" {
+  expect word([0, 1], [1]).border(pair) == :partial
+  expect word([0], [1, 0]).border(pair) == :partial
+  expect word([0, 1], [1, 2]).border(pair) == :partial
+  expect word([0, 1], [1, 0]).border(pair) is none
+}
+
+test "the summary lists just the words that divide" {
+  words = [word([0], [1]), word([0], [0]), word([], [0]), word([0, 1], [0])]
+  expect dividing_words(words, pair) == [0, 3]
+  expect dividing_words([], pair).is_empty()
+}
