@@ -1,0 +1,40 @@
+// The flat map that everything is measured on, with x to the east and y to the north. Coordinates
+// are whole decimeters, so that "which village is nearer?" has an exact answer even in a tie.
+
+pub const units_per_km = 10_000.0
+
+// This is 50,000 km, which is more than the way around the Earth.
+pub const max_coordinate = 500_000_000
+
+pub type Coordinate = Int where -max_coordinate <= it <= max_coordinate
+pub data Point { x: Coordinate, y: Coordinate }
+pub data Segment { from: Point, to: Point }
+pub data Bounds { low: Point, high: Point }
+
+pub fn point(x: Coordinate, y: Coordinate) -> Point { Point { x, y } }
+
+pub fn Point.distance_squared(self, other: Point) -> Int {
+  (@x - other.x) * (@x - other.x) + (@y - other.y) * (@y - other.y)
+}
+
+// The smallest box that holds the points.
+pub fn Bounds.around(points: [Point]) -> Bounds {
+  require not points.is_empty()
+
+  var low = points[0], high = points[0]
+  for each in points {
+    low = point(min(low.x, each.x), min(low.y, each.y))
+    high = point(max(high.x, each.x), max(high.y, each.y))
+  }
+
+  Bounds { low, high }
+}
+
+// Counterclockwise from the southwest.
+pub fn Bounds.corners(self) -> [Point; 4] {
+  [@low, point(@high.x, @low.y), @high, point(@low.x, @high.y)]
+}
+
+pub fn Bounds.holds(self, spot: Point) -> Bool {
+  @low.x <= spot.x <= @high.x and @low.y <= spot.y <= @high.y
+}
