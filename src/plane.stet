@@ -3,6 +3,9 @@
 
 pub const units_per_km = 10_000.0
 
+// Anything shorter than a meter is put down to rounding.
+pub const shortest_length = 10.0
+
 // This is 50,000 km, which is more than the way around the Earth.
 pub const max_coordinate = 500_000_000
 
@@ -37,4 +40,22 @@ pub fn Bounds.corners(self) -> [Point; 4] {
 
 pub fn Bounds.holds(self, spot: Point) -> Bool {
   @low.x <= spot.x <= @high.x and @low.y <= spot.y <= @high.y
+}
+
+pub fn Segment.length(self) -> F64 { F64(@from.distance_squared(@to)).sqrt() }
+
+// The point that's this fraction of the way along.
+pub fn Segment.point_at(self, fraction: F64) -> Point {
+  require 0.0 <= fraction <= 1.0
+
+  point(between(@from.x, @to.x, fraction), between(@from.y, @to.y, fraction))
+}
+
+fn between(from: Coordinate, to: Coordinate, fraction: F64) -> Coordinate {
+  from + ((F64(to - from) * fraction).round().to_int() else panic("it's within the segment"))
+}
+
+// This is positive if the spot is to the left of the segment's line, and zero if it's on it.
+pub fn Segment.leftness(self, spot: Point) -> Int {
+  (@to.x - @from.x) * (spot.y - @from.y) - (@to.y - @from.y) * (spot.x - @from.x)
 }

@@ -1,0 +1,124 @@
+// The land outline, and which parts of a straight line run over it.
+import ./plane { Bounds, Point, Segment, max_coordinate, point, shortest_length }
+
+// A closed loop of points. The last one is joined to the first.
+pub type Ring = List<Point>
+
+pub data Polygon { shore: Ring, lakes: List<Ring> = [] }
+
+// Shores run counterclockwise and lakes clockwise. So land is wherever the rings' winding number
+// isn't zero, even if polygons touch or overlap. SVG fills a path by the same rule.
+pub type Land { pub readonly rings: List<Ring>, pub readonly bounds: Bounds, runs: List<Run> }
+
+// A few steps of a ring, which a line that misses their bounds can skip all at once.
+data Run { bounds: Bounds, points: List<Point> }
+
+const steps_per_run = 64
+
+// Where a ring crosses a segment's line, as a fraction of the segment, and how that changes the
+// winding number just to the left of the line and just to the right. Those differ if the ring only
+// touches the line, or runs along it.
+data Crossing { at: F64, left: Int, right: Int }
+
+// This is positive if the ring runs counterclockwise.
+fn twice_area(ring: [Point]) -> i128 {
+  var total = i128(0)
+  for at, from in ring {
+    total += Segment { from, to: ring[(at + 1) % ring.size] }.leftness(ring[0])
+  }
+
+  total
+}
+
+fn runs_of(ring: [Point]) -> List<Run> {
+  var runs = List<Run>()
+  for first in 0..ring.size by steps_per_run {
+    steps = min(steps_per_run, ring.size - first)
+    points = List.filled_by(steps + 1, step => ring[(first + step) % ring.size])
+    runs.push(Run { bounds: Bounds.around(points), points })
+  }
+
+  runs
+}
+
+// Returns none if the polygons have no area. Their rings may run either way.
+pub fn Land.of(polygons: [Polygon]) -> Land? {
+  var rings = List<Ring>()
+  for Polygon { shore, lakes } in polygons {
+    if twice_area(shore) == 0 { continue }
+    rings.push(if twice_area(shore) > 0 { shore } else { shore.reversed() })
+    for lake in lakes {
+      if twice_area(lake) == 0 { continue }
+      rings.push(if twice_area(lake) < 0 { lake } else { lake.reversed() })
+    }
+  }
+
+  if rings.is_empty() { return none }
+  bounds = Bounds.around(rings.flat_map(ring => ring))
+  runs = rings.flat_map(ring => runs_of(ring))
+  Land { rings, bounds, runs }
+}
+
+fn change(was: Bool, is_now: Bool) -> Int {
+  if was == is_now { 0 } else if was { 1 } else { -1 }
+}
+
+// Lists the crossings along the segment's whole line, in order.
+fn Land.crossings(self, line: Segment) -> List<Crossing> {
+  var found = List<Crossing>()
+  for run in @runs {
+    corners = run.bounds.corners()
+    if corners.all(corner => line.leftness(corner) > 0) { continue }
+    if corners.all(corner => line.leftness(corner) < 0) { continue }
+
+    for at in 1..run.points.size {
+      step = Segment { from: run.points[at - 1], to: run.points[at] }
+      before = line.leftness(step.from)
+      after = line.leftness(step.to)
+      if before.sign() == after.sign() { continue }
+
+      found.push(Crossing {
+        at: F64(step.leftness(line.from)) / F64(after - before),
+        left: change(before > 0, after > 0),
+        right: change(before >= 0, after >= 0),
+      })
+    }
+  }
+
+  found.sort_by(crossing => crossing.at)
+  found
+}
+
+// A spot that's exactly on the shore is on land.
+pub fn Land.holds(self, spot: Point) -> Bool {
+  beside = point(if spot.x < max_coordinate { spot.x + 1 } else { spot.x - 1 }, spot.y)
+  crossings = @crossings(Segment { from: spot, to: beside })
+  passed = crossings.filter(crossing => crossing.at < 0.0)
+  crossings.any(crossing => crossing.at == 0.0)
+    or passed.sum(crossing => crossing.left) != 0
+    or passed.sum(crossing => crossing.right) != 0
+}
+
+// The parts of the segment that have land on both sides, in order. Cracks, such as rounding leaves
+// between two provinces of an outline, are bridged, and specks are dropped.
+pub fn Land.parts_of(self, segment: Segment) -> List<Segment> {
+  crossings = @crossings(segment)
+  var parts = List<Segment>(), left = 0, right = 0
+  for at in 1..crossings.size {
+    left += crossings[at - 1].left
+    right += crossings[at - 1].right
+    start = max(crossings[at - 1].at, 0.0)
+    end = min(crossings[at].at, 1.0)
+    if left == 0 or right == 0 or start >= end { continue }
+
+    part = Segment { from: segment.point_at(start), to: segment.point_at(end) }
+    if edit parts.last() is some(previous)
+        and Segment { from: previous.to, to: part.from }.length() < shortest_length {
+      previous.to = part.to
+    } else {
+      parts.push(part)
+    }
+  }
+
+  parts.filter(part => part.length() >= shortest_length)
+}

@@ -1,0 +1,56 @@
+import ./fixtures { km, land_of, rectangle, segment }
+
+test "a segment is cut at the shore and at a lake, whichever way the rings run" {
+  var shore = rectangle(km(0, 0), km(10, 10)), lake = rectangle(km(4, 4), km(6, 6))
+  if each(false, true) { shore.reverse() }
+  if each(false, true) { lake.reverse() }
+  land = Land.of([Polygon { shore, lakes: [lake] }]) else panic("it has an area")
+
+  expect land.parts_of(segment(km(-5, 5), km(8, 5)))
+    == [segment(km(0, 5), km(4, 5)), segment(km(6, 5), km(8, 5))]
+  expect land.holds(km(1, 1)) and land.holds(km(0, 5)) and land.holds(km(5, 10))
+  expect not land.holds(km(5, 5)) and not land.holds(km(11, 10))
+}
+
+test "a segment along the shore, or through a cape's tip, isn't over land" {
+  land = land_of([rectangle(km(0, 0), km(10, 10))])
+  expect land.parts_of(segment(km(0, 0), km(0, 10))).is_empty()
+  expect land.parts_of(segment(km(0, 10), km(0, 0))).is_empty()
+  expect land.parts_of(segment(km(-5, 5), km(5, -5))).is_empty()
+  expect land.parts_of(segment(km(-5, -5), km(15, 15))) == [segment(km(0, 0), km(10, 10))]
+}
+
+test "provinces that touch, overlap or leave a crack are one land" {
+  east_start = each(km(5, 0), km(3, 0), point(50_002, 0))
+  land = land_of([rectangle(km(0, 0), km(5, 10)), rectangle(east_start, km(10, 10))])
+  expect land.parts_of(segment(km(1, 5), km(9, 5))) == [segment(km(1, 5), km(9, 5))]
+}
+
+test "a ring of many runs has no gap between them" {
+  teeth = List.filled_by(201, at => km(200 - at, 10 + at % 2 * 2))
+  land = land_of([[km(0, 0), km(200, 0)] + teeth])
+  parts = land.parts_of(segment(km(0, 11), km(200, 11)))
+  expect parts.size == 100 and parts.all(part => part.length() == 10_000.0)
+}
+
+test "an outline without area isn't land" {
+  expect Land.of([]) is none
+  expect Land.of([Polygon { shore: [] }, Polygon { shore: [km(0, 0), km(1, 1), km(2, 2)] }]) is none
+}
+
+type Tile = Int where 0 <= it <= 3
+
+test "on land made of tiles, a grid line is kept just where it has a tile on each side" (
+  first: (Tile, Tile),
+  rest: List<(Tile, Tile)>,
+  row: Tile,
+) {
+  tiles = [first] + rest
+  land = land_of(tiles.map(((x, y)) => rectangle(km(x, y), km(x + 1, y + 1))))
+  parts = land.parts_of(segment(km(-1, row), km(7, row)))
+  for x in 0..=3 {
+    is_kept = parts.any(part => part.from.x <= km(x, 0).x and km(x + 1, 0).x <= part.to.x)
+    expect is_kept == (tiles.has((x, row)) and tiles.any(((at, y)) => at == x and y == row - 1))
+    expect land.holds(point(x * 10_000 + 5000, row * 10_000 + 5000)) == tiles.has((x, row))
+  }
+}
