@@ -1,0 +1,60 @@
+// Gives each village the land that's nearest to it, and finds the edges where two villages' land
+// meets. It's the same for every word, so a village without a record keeps its land.
+import graph
+import ./borders { Neighbors }
+import ./cells { Cell }
+import ./land { Land }
+import ./plane { Bounds, Point, Segment, shortest_length }
+
+// A lake or a bay can break an edge into several segments.
+pub data Edge { neighbors: Neighbors, segments: List<Segment> }
+
+// A village's land is the part of its cell that's within the outline.
+pub data Territory { cells: List<Cell>, edges: List<Edge> }
+
+pub fn Edge.length(self) -> F64 { @segments.sum(segment => segment.length()) }
+
+// Four villages on a grid of degrees should meet at one corner, but rounding can pull it apart into
+// a tiny side between two opposite ones. This maps both ends of each such side to one point.
+fn merged_corners(all_cells: [Cell]) -> Map<Point, Point> {
+  var ids = Map<Point, Size>(), groups = graph.UnionFind.new()
+  for cell in all_cells {
+    for side in cell.sides {
+      if side.segment.length() >= shortest_length { continue }
+      for end in [side.segment.from, side.segment.to] {
+        if not ids.has(end) { ids[end] = ids.size }
+      }
+
+      _ = groups.union(ids[side.segment.from], ids[side.segment.to])
+    }
+  }
+
+  corners = ids.keys()
+  var merged = Map<Point, Point>()
+  for corner, id in ids { merged[corner] = corners[groups.find(id)] }
+  merged
+}
+
+// No two villages may be in the same spot. They needn't be on land.
+pub fn share_out(land: Land, villages: [Point]) -> Territory {
+  frame = Bounds.around([land.bounds.low, land.bounds.high] + villages)
+  all_cells = cells.divide(villages, frame)
+  merged = merged_corners(all_cells)
+
+  var edges = List<Edge>()
+  for first, cell in all_cells {
+    for side in cell.sides {
+      second = side.neighbor else continue
+      if second < first { continue }
+
+      Segment { from, to } = side.segment
+      whole = Segment { from: merged.get(from) else from, to: merged.get(to) else to }
+      segments = land.parts_of(whole)
+      if segments.is_empty() { continue }
+      edges.push(Edge { neighbors: Neighbors { first, second }, segments })
+    }
+  }
+
+  edges.sort_by(edge => (edge.neighbors.first, edge.neighbors.second))
+  Territory { cells: all_cells, edges }
+}

@@ -1,0 +1,66 @@
+import random
+import ./fixtures { km, land_of, rectangle, segment }
+import ./plane { point }
+
+fn pairs(territory: Territory) -> List<(Size, Size)> {
+  territory.edges.map(edge => (edge.neighbors.first, edge.neighbors.second))
+}
+
+test "an edge ends at the shore" {
+  territory = share_out(land_of([rectangle(km(0, 0), km(10, 6))]), [km(2, 3), km(8, 3)])
+  expect territory.edges.map(edge => edge.segments) == [[segment(km(5, 0), km(5, 6))]]
+}
+
+test "villages with only water between their lands aren't neighbors" {
+  // The line halfway between them is in the strait, or just on the second island's shore.
+  islands = land_of([rectangle(km(0, 0), km(4, 4)), rectangle(km(each(5, 6), 0), km(10, 4))])
+  expect share_out(islands, [km(2, 2), km(8, 2)]).edges.is_empty()
+}
+
+test "a village off the shore still gets the land that's nearest to it" {
+  territory = share_out(land_of([rectangle(km(0, 0), km(10, 6))]), [km(-1, 3), km(9, 3), km(40, 3)])
+  expect pairs(territory) == [(0, 1)]
+}
+
+test "a grid that rounding has disturbed has no diagonal neighbors, and its edges still meet" {
+  villages = [km(2, 2), km(8, 2), km(2, 8), point(80_000 + each(-3, 3), 80_000)]
+  territory = share_out(land_of([rectangle(km(0, 0), km(10, 10))]), villages)
+  expect pairs(territory) == [(0, 1), (0, 2), (1, 3), (2, 3)]
+
+  ends = territory.edges.flat_map(edge => [edge.segments[0].from, edge.segments[0].to])
+  expect Set.of(ends).size == 5
+}
+
+fn nearest(villages: [Point], spot: Point) -> Size {
+  villages.find_min_by(village => village.distance_squared(spot)) else panic("there are villages")
+}
+
+fn crosses(one: Segment, other: Segment) -> Bool {
+  one.leftness(other.from).sign() != one.leftness(other.to).sign()
+    and other.leftness(one.from).sign() != other.leftness(one.to).sign()
+}
+
+test "a walk over land crosses an edge just when the nearest village changes" (seed: u8) {
+  var rng = random.new(seed)
+  land = land_of([[km(0, 0), km(90, 0), km(90, 90), km(45, 20), km(0, 90)]])
+  villages = List.filled_by(12, _ => point(rng.below(900_000), rng.below(900_000)))
+  edges = share_out(land, villages).edges
+
+  for _ in 0..40 {
+    from = point(rng.below(900_000), rng.below(900_000))
+    walk = segment(from, point(from.x + rng.below(200_000), from.y + rng.below(200_000)))
+    if land.parts_of(walk) != [walk] { continue }
+
+    // A village's edges are crossed an odd number of times if just one end of the walk is its own.
+    crossed = edges.filter(edge => edge.segments.any(part => crosses(part, walk)))
+    for at in 0..villages.size {
+      times = crossed.count(edge => edge.neighbors.first == at or edge.neighbors.second == at)
+      ends = [walk.from, walk.to].count(end => nearest(villages, end) == at)
+      expect times % 2 == ends % 2
+    }
+  }
+
+  for edge in edges {
+    expect edge.segments.all(part => land.holds(part.point_at(0.5)))
+  }
+}
