@@ -1,0 +1,125 @@
+// Reads the survey: a CSV table with a row for each village, and a column for each word.
+import csv
+import unicode
+import ./borders { Record, Word }
+import ./projection { Position, Units }
+
+// `line` is the village's line in the file.
+pub data Village { name: Text, position: Position, line: Int }
+pub data Survey { units: Units, villages: List<Village>, words: List<Word> }
+
+pub data SurveyError { line: Int, message: Text }
+
+// The village's name and its two coordinates come before the words.
+const first_word_column = 3
+
+// The ways that people and spreadsheets write "nothing was recorded". If one were taken for a form,
+// it would be ringed by borders.
+const missing_marks = ["", "-", "–", "—", "?", "NA", "N/A", "n/a", "#N/A"]
+
+// Makes texts that look alike compare equal, however their accents and spaces were typed.
+fn tidy(text: Str) -> Text { unicode.nfc(unicode.words(text).join(" ")) }
+
+fn units_in(header: [Text]) -> Units? {
+  [village, east, north, ..] = header else return none
+  if village.lower_ascii() != "village" { return none }
+  Units.all.first_where(units => {
+    east.lower_ascii() == units.east_column and north.lower_ascii() == units.north_column
+  })
+}
+
+fn words_in(header: [Text], line: Int) -> List<Word> {
+  var words = List<Word>()
+  for at, name in header[first_word_column..] {
+    if name.is_empty() {
+      fail SurveyError { line, message: "column {first_word_column + at + 1} has no name" }
+    }
+
+    if words.any(word => word.name == name) {
+      fail SurveyError { line, message: "the word \"{name}\" has two columns" }
+    }
+
+    words.push(Word { name, forms: [], records: [] })
+  }
+
+  if words.is_empty() {
+    fail SurveyError { line, message: "there's no column for a word" }
+  }
+
+  words
+}
+
+// A spreadsheet may write a decimal comma.
+fn coordinate(cell: Str, column: Str, line: Int) -> F64 {
+  cell.replace(",", ".").to_float()
+    else fail SurveyError { line, message: "{column} must be a number, not \"{cell}\"" }
+}
+
+fn village_in(row: [Text], units: Units, line: Int) -> Village {
+  if row[0].is_empty() {
+    fail SurveyError { line, message: "the village has no name" }
+  }
+
+  position = Position {
+    east: coordinate(row[1], units.east_column, line),
+    north: coordinate(row[2], units.north_column, line),
+  }
+
+  if not units.allows(position) { fail SurveyError { line, message: units.range_rule() } }
+  Village { name: row[0], position, line }
+}
+
+// Adds any forms that are new to `forms`.
+fn record_in(cell: Str, edit forms: List<Text>) -> Record {
+  var record = Record()
+  for part in cell.split(';') {
+    form = part.trim()
+    if missing_marks.has(form) { continue }
+    forms.push_unique(form)
+    record.push_unique(forms.find_where(known => known == form) else panic("it was just added"))
+  }
+
+  record.sorted()
+}
+
+// Returns the next row that has anything in it.
+fn next_row(edit reader: csv.Reader) -> List<Text>? {
+  loop {
+    has_row = reader.next() catch e {
+      fail SurveyError { line: e.line, message: "{e.kind.message()}" }
+    }
+
+    if not has_row { return none }
+    row = reader.row.map(cell => tidy(cell))
+    if row.any(cell => not cell.is_empty()) { return row }
+  }
+}
+
+pub fn read(text: Str) -> Survey {
+  // Only the header is used to guess the separator, since cells may have semicolons of their own.
+  var reader = csv.reader(text, csv.guess_separator(text.trim_start().cut('\n').0))
+  header = next_row(edit reader) else fail SurveyError { line: 1, message: "the file is empty" }
+  units = units_in(header) else fail SurveyError {
+    line: reader.line,
+    message: "the first columns must be village,longitude,latitude or village,x_km,y_km",
+  }
+
+  var words = words_in(header, reader.line), villages = List<Village>()
+  while next_row(edit reader) is some(row) {
+    line = reader.line
+    if row.size != header.size {
+      fail SurveyError { line, message: "expected {header.size} cells, but found {row.size}" }
+    }
+
+    villages.push(village_in(row, units, line))
+    for at, edit word in words {
+      word.records.push(record_in(row[first_word_column + at], edit word.forms))
+    }
+  }
+
+  if villages.is_empty() {
+    fail SurveyError { line: reader.line, message: "there are no villages" }
+  }
+
+  Survey { units, villages, words }
+}

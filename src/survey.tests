@@ -1,0 +1,71 @@
+const header = "village,longitude,latitude,make\n"
+
+// Reads a survey of one word, with a village for each cell.
+fn word_from(cells: [Str]) -> Word {
+  read(header + cells.map(cell => "Aue,7,51,{cell}\n").join("")).words[0]
+}
+
+fn complaint(text: Str) -> Text {
+  _ = read(text) catch e { return "{e.line}: {e.message}" }
+  "accepted"
+}
+
+test "each village has a position and a record for each word" {
+  survey = read("Village, x_km, y_km, make, I\nAue,1.5,-2,maken,ik\n,,,,\nBerg,3,4,machen,ik\n")
+  expect survey.units == :kilometers
+  expect survey.villages == [
+    Village { name: "Aue", position: Position { east: 1.5, north: -2.0 }, line: 2 },
+    Village { name: "Berg", position: Position { east: 3.0, north: 4.0 }, line: 4 },
+  ]
+  expect survey.words == [
+    Word { name: "make", forms: ["maken", "machen"], records: [[0], [1]] },
+    Word { name: "I", forms: ["ik"], records: [[0], [0]] },
+  ]
+}
+
+test "a cell can list several forms, in any order" {
+  word = word_from(["maken; machen", "machen;maken", "maken;maken;", "machen; ?"])
+  expect word.forms == ["maken", "machen"]
+  expect word.records == [[0, 1], [0, 1], [0], [1]]
+}
+
+test "a blank or a mark for no answer is a missing record" {
+  word = word_from([each("", " ", "\u{a0}", "-", "–", "—", "?", "NA", "N/A", "n/a", "#N/A", ";")])
+  expect word.forms.is_empty() and word.records == [[]]
+}
+
+test "forms are the same however they were typed, but case and accents count" {
+  word = word_from(["d\u{f6}rp je", " do\u{308}rp\u{a0} je ", "dorp je", "Dorp je", "na"])
+  expect word.records == [[0], [0], [1], [2], [3]]
+}
+
+test "a spreadsheet's semicolons, decimal commas and byte-order mark are understood" {
+  survey = read("\u{feff}village;longitude;latitude;make\r\nAue;7,5;51,25;\"maken; machen\"\r\n")
+  expect survey.villages[0].position == Position { east: 7.5, north: 51.25 }
+  expect survey.words[0].records == [[0, 1]]
+}
+
+test "a mistake is reported with its line" {
+  expect complaint("") == "1: the file is empty"
+  expect complaint("village,latitude,longitude,make\n")
+    == "1: the first columns must be village,longitude,latitude or village,x_km,y_km"
+  expect complaint("village,x_km,y_km\n") == "1: there's no column for a word"
+  expect complaint("village,x_km,y_km,a,,b\n") == "1: column 5 has no name"
+  expect complaint("village,x_km,y_km,a, a\n") == "1: the word \"a\" has two columns"
+  expect complaint(header).ends_with("there are no villages")
+  expect complaint(header + "Aue,7,51\n") == "2: expected 4 cells, but found 3"
+  expect complaint(header + ",7,51,a\n") == "2: the village has no name"
+  expect complaint(header + "Aue,7,51N,a\n") == "2: latitude must be a number, not \"51N\""
+  expect complaint(header + "Aue,7,{each("91", "-1e30")},a\n")
+    == "2: longitude must be within ±180 and latitude within ±90"
+  expect complaint(header + "Aue,{each("nan", "inf")},51,a\n").starts_with("2: longitude must be")
+  expect complaint(header + "Aue,7,51,a\"b\n").starts_with("2: ")
+}
+
+test "a damaged survey is refused, or has a record for every village" (at: u8, byte: u8?) {
+  var input = copy (header + "Aue,7,51,\"a; b\"\nBerg,8,52,\n").bytes
+  index = Int(at) % input.size
+  if byte is some(new) { input[index] = new } else { input.truncate(index) }
+  survey = read(input.utf8_lossy()) catch _ { return }
+  expect survey.words.all(word => word.records.size == survey.villages.size)
+}
