@@ -1,0 +1,74 @@
+// Reads the land outline from GeoJSON, and lays it on the flat map.
+import json
+import ./land { Land, Polygon, Ring }
+import ./projection { Position, Projection, Units }
+
+pub data Outline { land: Land, projection: Projection }
+pub data OutlineError { message: Text }
+
+// A polygon as it's written: its shore, and then any lakes.
+type Rings = List<List<Position>>
+
+fn position_in(node: json.Node, units: Units) -> Position {
+  position = Position { east: node.item(0).float(), north: node.item(1).float() }
+  if not units.allows(position) { fail OutlineError { message: units.range_rule() } }
+  position
+}
+
+fn rings_in(node: json.Node, units: Units) -> Rings {
+  node.items().map(ring => ring.items().map(position => position_in(position, units)))
+}
+
+// Points and lines have no area, so they're passed over.
+fn add_polygons(edit polygons: List<Rings>, node: json.Node, units: Units) {
+  kind = node.at("type").text()
+  match kind {
+    "FeatureCollection" => for feature in node.at("features").items() {
+      add_polygons(edit polygons, feature, units)
+    }
+    "GeometryCollection" => for geometry in node.at("geometries").items() {
+      add_polygons(edit polygons, geometry, units)
+    }
+    "Feature" => if node.at("geometry").has_value() {
+      add_polygons(edit polygons, node.at("geometry"), units)
+    }
+    "MultiPolygon" => for polygon in node.at("coordinates").items() {
+      polygons.push(rings_in(polygon, units))
+    }
+    "Polygon" => polygons.push(rings_in(node.at("coordinates"), units))
+    "Point" | "MultiPoint" | "LineString" | "MultiLineString" => {}
+    else => fail OutlineError { message: "\"{kind}\" isn't a type of GeoJSON" }
+  }
+}
+
+fn project(ring: [Position], projection: Projection) -> Ring {
+  var points = Ring()
+  for at, from in ring {
+    for position in projection.trace_step(from, ring[(at + 1) % ring.size]) {
+      points.push(projection.place(position)
+        else fail OutlineError { message: "the land covers too much of the globe for one map" })
+    }
+  }
+
+  points
+}
+
+pub fn read(source: [u8], units: Units) -> Outline {
+  var written = List<Rings>()
+  add_polygons(edit written, json.parse(source).root(), units) catch json.Error(e) {
+    fail OutlineError { message: "{e}" }
+  }
+
+  no_land = OutlineError { message: "there's no polygon with any area" }
+  positions = written.flat_map(rings => rings.flat_map(ring => ring))
+  if positions.is_empty() { fail no_land }
+
+  projection = Projection.around(units, positions)
+  var polygons = List<Polygon>()
+  for rings in written {
+    shore = project(rings.first() else continue, projection)
+    polygons.push(Polygon { shore, lakes: rings[1..].map(lake => project(lake, projection)) })
+  }
+
+  Outline { land: Land.of(polygons) else fail no_land, projection }
+}

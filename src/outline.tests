@@ -1,0 +1,61 @@
+import ./fixtures { km }
+
+const square = "[[0,0],[9,0],[9,9],[0,9],[0,0]]"
+const lake = "[[4,4],[5,4],[5,5],[4,5],[4,4]]"
+
+fn shape(kind: Str, coordinates: Str) -> Text {
+  "\{\"type\":\"{kind}\",\"coordinates\":{coordinates}}"
+}
+
+fn feature(geometry: Str) -> Text { "\{\"type\":\"Feature\",\"geometry\":{geometry}}" }
+
+fn complaint(source: Str) -> Text {
+  _ = read(source, :degrees) catch e { return e.message }
+  "accepted"
+}
+
+fn is_land(outline: Outline, east: F64, north: F64) -> Bool {
+  outline.projection.place(Position { east, north }) is some(spot) and outline.land.holds(spot)
+}
+
+test "a polygon is found however it's wrapped" {
+  polygon = shape("Polygon", "[{square},{lake}]")
+  features = [feature("null"), feature(shape("Point", "[1,2]")), feature(polygon)].join(",")
+  sources = [
+    polygon,
+    shape("MultiPolygon", "[[],[{square},{lake}]]"),
+    "\{\"type\":\"FeatureCollection\",\"features\":[{features}]}",
+    "\{\"type\":\"GeometryCollection\",\"geometries\":[{polygon}]}",
+  ]
+  outline = read(sources[each(0..4)], :kilometers)
+  expect outline.land.bounds.high == km(9, 9)
+  expect is_land(outline, 1.0, 1.0) and not is_land(outline, 4.5, 4.5)
+}
+
+test "a long side follows its parallel" {
+  outline = read(shape("Polygon", "[[[0,50],[20,50],[20,60],[0,60]]]"), :degrees)
+  expect is_land(outline, 10.0, 50.001) and not is_land(outline, 10.0, 60.001)
+}
+
+test "land may cross the 180th meridian" {
+  outline = read(shape("Polygon", "[[[179,-17],[-179,-17],[-179,-16],[179,-16]]]"), :degrees)
+  expect is_land(outline, 180.0, -16.5) and not is_land(outline, 178.0, -16.5)
+}
+
+test "an outline that can't be drawn is refused" {
+  expect complaint(shape("LineString", square)) == "there's no polygon with any area"
+  expect complaint(shape("Polygon", "[[[1,1],[1,1]]]")) == "there's no polygon with any area"
+  expect complaint(shape("Topology", "[]")) == "\"Topology\" isn't a type of GeoJSON"
+  expect complaint(shape("Polygon", "[[[0,0],[500000,0],[0,1]]]"))
+    == "longitude must be within ±180 and latitude within ±90"
+  world = "[[[-170,-60],[0,-60],[170,-60],[170,60],[0,60],[-170,60]]]"
+  expect complaint(shape("Polygon", world)) == "the land covers too much of the globe for one map"
+  expect complaint(shape("Polygon", "[[[0,0],[1]]]")).contains("coordinates[0][1][1]")
+}
+
+test "a damaged outline never causes a panic" (at: u8, byte: u8?, units: Units) {
+  var input = feature(shape("Polygon", "[{square},{lake}]")).into_bytes()
+  index = Int(at) % input.size
+  if byte is some(new) { input[index] = new } else { input.truncate(index) }
+  _ = read(input, units) catch _ { return }
+}

@@ -1,0 +1,32 @@
+fn at(east: F64, north: F64) -> Position { Position { east, north } }
+
+fn placed(projection: Projection, position: Position) -> Point {
+  projection.place(position) else panic("it's on the map")
+}
+
+fn km_between(one: Position, other: Position) -> F64 {
+  projection = Projection.around(:degrees, [one, other])
+  F64(placed(projection, one).distance_squared(placed(projection, other))).sqrt() / units_per_km
+}
+
+test "kilometers are used as they are" {
+  projection = Projection.around(:kilometers, [at(7.0, 7.0)])
+  expect projection.place(at(1.1, -50_000.0)) == point(11_000, -500_000_000)
+}
+
+test "distances match the globe's" {
+  // Cologne to Berlin, one degree along the equator, and one at 60 degrees across the date line.
+  expect km_between(at(6.9603, 50.9375), at(13.405, 52.52)).is_near(477.3, 0.5)
+  expect km_between(at(10.0, 0.0), at(11.0, 0.0)).is_near(111.2, 0.05)
+  expect km_between(at(179.5, -60.0), at(-179.5, -60.0)).is_near(55.6, 0.05)
+}
+
+test "north is up and east is to the right" {
+  center = each(at(7.0, 51.0), at(-70.0, -30.0))
+  spot = placed(:stereographic(center), at(center.east + 1.0, center.north + 1.0))
+  expect spot.x > 0 and spot.y > 0
+}
+
+test "the far side of the globe has no place" {
+  expect Projection.stereographic(at(7.0, 51.0)).place(at(-173.0, each(-51.0, -40.0))) is none
+}
