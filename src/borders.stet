@@ -38,7 +38,7 @@ fn border_between(one: [Size], other: [Size]) -> Border? {
   if one.any(form => other.has(form)) { :partial } else { :full }
 }
 
-spec fn divides(word: Word, pair: Neighbors) -> Bool {
+pub spec fn divides(word: Word, pair: Neighbors) -> Bool {
   pair.first < word.records.size
     and pair.second < word.records.size
     and records_differ(word.records[pair.first], word.records[pair.second])

@@ -1,1 +1,72 @@
-fn main() {}
+// isogloss LAND SURVEY --out FOLDER
+//
+// This is the only module that reads or writes files.
+import cli
+import io
+import system
+import ./atlas { Atlas }
+import ./outline { OutlineError }
+import ./survey { SurveyError }
+
+// Draws the borders between word forms, and finds where many run together.
+data Options {
+  land: cli.File,    // the land outline, as GeoJSON polygons
+  survey: cli.File,  // a CSV table: village,longitude,latitude and a column for each word
+  out: cli.File,     // the folder to save the sheets in
+}
+
+Options is cli.Cli { land as "LAND", survey as "SURVEY", out as "-o --out FOLDER" }
+
+type Failure = bad_input(Text) | write_failed(Text)
+
+fn load(options: Options) -> Atlas {
+  {
+    answers = survey.read(io.read_text(options.survey.path()))
+    Atlas.of(answers, outline.read(io.read(options.land.path()), answers.units))
+  } catch e {
+    fail Failure.bad_input(match e {
+      SurveyError(error) => "survey, line {error.line}: {error.message}"
+      OutlineError(error) => "outline: {error.message}"
+      io.Error(error) => "{error}"
+    })
+  }
+}
+
+fn save(options: Options, name: Str, contents: Str) {
+  path: Path = "{options.out.path()}/{name}"
+  if io.is_same_file(path, options.survey.path()) or io.is_same_file(path, options.land.path()) {
+    fail Failure.write_failed("saving {name} would replace an input, so choose another folder")
+  }
+
+  io.save(path, contents, durable: false)
+}
+
+fn save_all(options: Options, atlas: Atlas) {
+  io.make_folders(options.out.path())
+  save(options, "edges.csv", atlas.edge_table())
+}
+
+fn message_line(message: Str) -> LogLine { "isogloss: {system.unquoted_line(message)}" }
+
+fn run(options: Options) {
+  atlas = load(options)
+  for place in atlas.places {
+    if not atlas.land.holds(place.spot) {
+      io.print_error("isogloss: warning: {place.name} is outside the land outline")
+    }
+  }
+
+  save_all(options, atlas) catch io.Error(error) { fail Failure.write_failed("{error}") }
+}
+
+fn main() -> u8 {
+  options = cli.read<Options>("isogloss") catch e { return cli.report(e) }
+  run(options) catch failure {
+    return match failure {
+      :bad_input(message) => io.report(1, message_line(message))
+      :write_failed(message) => io.report(3, message_line(message))
+    }
+  }
+
+  0
+}

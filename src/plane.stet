@@ -14,6 +14,8 @@ pub data Point { x: Coordinate, y: Coordinate }
 pub data Segment { from: Point, to: Point }
 pub data Bounds { low: Point, high: Point }
 
+pub fn kilometers(length: F64) -> F64 { length / units_per_km }
+
 pub fn point(x: Coordinate, y: Coordinate) -> Point { Point { x, y } }
 
 pub fn Point.distance_squared(self, other: Point) -> Int {

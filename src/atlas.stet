@@ -1,0 +1,78 @@
+// Puts the survey on the land. Every sheet is drawn from the result.
+import csv
+import ./borders { Word }
+import ./cells { Cell }
+import ./land { Land }
+import ./outline { Outline }
+import ./plane { Point, kilometers }
+import ./survey { Survey, SurveyError }
+import ./territory { Edge }
+
+pub data Place { name: Text, spot: Point, cell: Cell }
+
+// `words` has the positions of the words that divide at this edge.
+pub data CountedEdge { edge: Edge, words: List<Size> }
+
+pub type Atlas {
+  pub readonly land: Land,
+  pub readonly places: List<Place>,
+  pub readonly words: List<Word>,
+  pub readonly edges: List<CountedEdge>,
+}
+  // The summary can't disagree with the words' own sheets.
+  claim every counted in @edges {
+    counted.words.size == @words.count(word => borders.divides(word, counted.edge.neighbors))
+  }
+
+fn spots_of(survey: Survey, outline: Outline) -> List<Point> {
+  var taken = Map<Point, Size>()
+  for at, village in survey.villages {
+    line = village.line
+    spot = outline.projection.place(village.position)
+      else fail SurveyError { line, message: "{village.name} is on the far side of the globe" }
+    if taken.get(spot) is some(earlier) {
+      other = survey.villages[earlier]
+      fail SurveyError {
+        line,
+        message: "{village.name} is in the same spot as {other.name}, on line {other.line}",
+      }
+    }
+
+    taken[spot] = at
+  }
+
+  taken.keys()
+}
+
+pub fn Atlas.of(survey: Survey, outline: Outline) -> Atlas {
+  spots = spots_of(survey, outline)
+  shares = territory.share_out(outline.land, spots)
+  places = List.filled_by(spots.size, at => {
+    Place { name: survey.villages[at].name, spot: spots[at], cell: shares.cells[at] }
+  })
+
+  edges = shares.edges.map(edge => {
+    CountedEdge { edge, words: borders.dividing_words(survey.words, edge.neighbors) }
+  })
+
+  Atlas { land: outline.land, places, words: survey.words, edges }
+}
+
+pub fn Atlas.word_names(self, words: [Size]) -> Text { words.map(at => @words[at].name).join("; ") }
+
+// A CSV table with a row for each pair of neighbors, even if no word divides them.
+pub fn Atlas.edge_table(self) -> Text {
+  var table = csv.Writer.for_people(',')
+  table.write_row(["village", "neighbor", "km", "count", "words"])
+  for CountedEdge { edge, words } in @edges {
+    table.write_row([
+      @places[edge.neighbors.first].name,
+      @places[edge.neighbors.second].name,
+      kilometers(edge.length()).to_fixed(3),
+      "{words.size}",
+      @word_names(words),
+    ])
+  }
+
+  "\u{feff}{table.take_text()}"  // Without this mark, Excel garbles accented letters.
+}

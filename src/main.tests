@@ -1,0 +1,75 @@
+// These tests run the real main on a simulated machine.
+import csv
+import server/scenarios { CommandResult, read_file, read_file_bytes, run_command, write_file }
+
+const square = `{"type":"Polygon","coordinates":[[[0,0],[20,0],[20,20],[0,20],[0,0]]]}`
+
+// Aue and Berg are in the south, and Calw and Dorf in the north.
+const four_villages = """
+  village,x_km,y_km,make,I,apple
+  Aue,5,5,maken,ik,appel
+  Berg,15,5,machen,ich,appel
+  Calw,5,15,maken,ik,
+  Dorf,15,15,machen,ik; ich,apfel
+  """
+
+const command = "land.json survey.csv --out maps"
+
+fn with_survey(table: Str, scene: fn()) {
+  scenarios.run(
+    main,
+    autostart: false,
+    files: [("land.json", square), ("survey.csv", table)],
+    scene,
+  )
+}
+
+fn saved(name: Str) -> Text { read_file("maps/{name}") else panic("it wasn't saved") }
+
+fn refusal(exit_code: u8, message: Str) -> CommandResult {
+  CommandResult { exit_code, stderr: "isogloss: {message}\n" }
+}
+
+test "the table counts the words that divide each pair of neighbors" with scenarios {
+  with_survey(four_villages, () => {
+    expect run_command(command).exit_code == 0
+    expect csv.rows(saved("edges.csv"), ',').map(row => row.join("|")) == [
+      "village|neighbor|km|count|words",
+      "Aue|Berg|10.000|2|make; I",
+      "Aue|Calw|10.000|0|",
+      "Berg|Dorf|10.000|2|I; apple",
+      "Calw|Dorf|10.000|2|make; I",
+    ]
+    expect read_file_bytes("maps/edges.csv") is some(bytes) and bytes.starts_with("\u{feff}")
+  })
+}
+
+test "a village outside the outline gets a warning" with scenarios {
+  with_survey(four_villages + "\nEms,21,5,,,", () => {
+    result = run_command(command)
+    expect result.exit_code == 0
+    expect result.stderr == "isogloss: warning: Ems is outside the land outline\n"
+  })
+}
+
+test "bad input is refused, and nothing is saved" with scenarios {
+  with_survey(four_villages + "\nEms,5.0,5,,,", () => {
+    expect run_command(command)
+      == refusal(1, "survey, line 6: Ems is in the same spot as Aue, on line 2")
+    expect run_command("land.json x --out maps") == refusal(1, "\"x\": no such file or folder")
+    write_file("land.json", `{"type":"Point"}`)
+    expect run_command(command) == refusal(1, "outline: there's no polygon with any area")
+    expect run_command("land.json survey.csv").exit_code == 2
+    expect read_file("maps/edges.csv") is none
+  })
+}
+
+test "an input is never overwritten" with scenarios {
+  with_survey(four_villages, () => {
+    write_file("edges.csv", four_villages)
+    expect run_command("land.json edges.csv --out .")
+      == refusal(3, "saving edges.csv would replace an input, so choose another folder")
+    expect read_file("edges.csv") == four_villages
+    expect run_command("land.json survey.csv --out land.json").exit_code == 3
+  })
+}
