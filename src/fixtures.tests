@@ -1,6 +1,9 @@
-// Shapes for the tests, with coordinates in kilometers.
+// Shapes and surveys for the tests, with coordinates in kilometers.
+import ./atlas { Atlas }
 import ./land { Land, Polygon, Ring }
+import ./outline
 import ./plane { Bounds, Point, Segment, point }
+import ./survey
 
 pub fn km(x: Int, y: Int) -> Point { point(x * 10_000, y * 10_000) }
 
@@ -10,4 +13,26 @@ pub fn rectangle(low: Point, high: Point) -> Ring { copy Bounds { low, high }.co
 
 pub fn land_of(shores: [Ring]) -> Land {
   Land.of(shores.map(shore => Polygon { shore })) else panic("the test's land has no area")
+}
+
+// A survey in kilometers, on a rectangle of land whose southwest corner is the origin.
+pub fn atlas_of(table: Str, width: F64 = 20.0, height: F64 = 20.0) -> Atlas {
+  ring = "[[0,0],[{width},0],[{width},{height}],[0,{height}]]"
+  land = outline.read("\{\"type\":\"Polygon\",\"coordinates\":[{ring}]}", :kilometers)
+  Atlas.of(survey.read(table), land)
+}
+
+// The text between each `before` and the `after` that follows it.
+pub fn each_between(text: Str, before: Str, after: Str) -> List<Text> {
+  text.split_text(before).list()[1..].map(rest => copy rest.cut_text(after).0)
+}
+
+pub fn number(text: Str) -> F64 { text.to_float() else panic("it isn't a number") }
+
+// Reads the points of an SVG path that has one line.
+pub fn pixels_in(path: Str) -> List<(F64, F64)> {
+  path.trim_chars(ascii_set("MZ")).split(' ').map(pair => {
+    (x, some(y)) = pair.cut(',') else panic("it isn't a pair")
+    (number(x), number(y))
+  })
 }
