@@ -1,0 +1,119 @@
+// One word's sheet: each village's land tinted by its forms, and the borders between them.
+import markup
+import ./atlas { Atlas }
+import ./borders { Border, Word }
+import ./lines
+import ./sheet { Layout, LegendRow, Sheet, ink }
+import ./symbols
+
+// A form, by its position in the word's `forms`, and how many villages have it.
+data Tally { form: Size, villages: Int }
+
+// Lists the commonest form first.
+fn tallies_of(word: Word) -> List<Tally> {
+  var tallies = List.filled_by(word.forms.size, form => Tally { form, villages: 0 })
+  for record in word.records {
+    for form in record { tallies[form].villages += 1 }
+  }
+
+  tallies.sorted_by(tally => -tally.villages)
+}
+
+// Each village's forms, as their positions in `tallies`.
+fn ranks_by_village(word: Word, tallies: [Tally]) -> List<List<Size>> {
+  var rank_of: List<Size> = List.filled(tallies.size, 0)
+  for rank, tally in tallies { rank_of[tally.form] = rank }
+  word.records.map(record => record.map(form => rank_of[form]).sorted())
+}
+
+fn tinted_land(atlas: Atlas, layout: Layout, ranks: [List<Size>]) -> Html {
+  mixtures = Set.of(ranks.filter(each => each.size > 1))
+  patterns = mixtures.map(mixture => symbols.stripes(mixture, layout.sized(6.0)))
+  var cells = List<Html>()
+  for at, place in atlas.places {
+    cells.push("<path d='{layout.cell_path(place.cell)}' fill='{symbols.paint(ranks[at])}'/>\n")
+  }
+
+  """
+    <defs>{patterns}</defs>
+    <g clip-path="url(#on-land)" stroke="#6b6255" stroke-opacity="0.25" stroke-width="{layout.sized(0.7)}">
+    {cells}</g>
+    """
+}
+
+fn border_stroke(kind: Border, path: Str, detail: F64) -> Html {
+  (width, dashes): (F64, Text) = match kind {
+    :full => (3.0, "none")
+    :partial => (1.8, "{(5.0 * detail).round_to(3)} {(4.5 * detail).round_to(3)}")
+  }
+
+  """
+    <path class="{kind.name}" d="{path}" fill="none" stroke="{ink}" stroke-width="{(width * detail).round_to(3)}" stroke-dasharray="{dashes}" stroke-linecap="round"/>
+
+    """
+}
+
+fn border_lines(atlas: Atlas, layout: Layout, word: Word, kind: Border) -> List<Html> {
+  segments = atlas.edges
+    .filter(counted => word.border(counted.edge.neighbors) == kind)
+    .flat_map(counted => counted.edge.segments)
+  lines.join(segments).map(line => border_stroke(kind, layout.path(line.points), layout.detail))
+}
+
+fn village_marks(atlas: Atlas, layout: Layout, word: Word, ranks: [List<Size>]) -> List<Html> {
+  var marks = List<Html>()
+  for at, place in atlas.places {
+    forms = word.records[at].map(form => word.forms[form])
+    said: Text = if forms.is_empty() { "no record" } else { forms.join("; ") }
+    marks.push("""
+      <g transform="translate({layout.pixel(place.spot).pair()}) scale({layout.detail})"><title>{place.name}: {said}</title>{symbols.row(ranks[at])}</g>
+
+      """)
+  }
+
+  marks
+}
+
+fn swatch(ranks: [Size]) -> Html {
+  """
+    <rect x="-18" y="-9" width="36" height="18" fill="{symbols.paint(ranks)}" stroke="#b5ad9e"/>{symbols.row(ranks)}
+    """
+}
+
+fn legend(word: Word, tallies: [Tally], ranks: [List<Size>]) -> List<LegendRow> {
+  var rows: List<LegendRow> = [:heading("Forms (villages)")]
+  for rank, tally in tallies {
+    rows.push(:entry(swatch([rank]), "{word.forms[tally.form]} ({tally.villages})"))
+  }
+
+  for pair in Set.of(ranks.filter(each => each.size == 2)).keys().sorted() {
+    forms = pair.map(rank => word.forms[tallies[rank].form]).join(" and ")
+    rows.push(:entry(swatch(pair), "both {forms} ({ranks.count(each => each == pair)})"))
+  }
+
+  missing = ranks.count(each => each.is_empty())
+  if missing > 0 { rows.push(:entry(swatch([]), "no record ({missing})")) }
+
+  rows.push(:heading("Borders"))
+  rows.push(:entry(border_stroke(:full, "M-17,0 17,0", 1.0), "no form in common"))
+  rows.push(:entry(border_stroke(:partial, "M-17,0 17,0", 1.0), "some forms in common"))
+  rows
+}
+
+pub fn draw(atlas: Atlas, layout: Layout, word: Word) -> Text {
+  tallies = tallies_of(word)
+  ranks = ranks_by_village(word, tallies)
+  map: Html = """
+    {tinted_land(atlas, layout, ranks)}
+    <g id="borders">
+    {Border.all.flat_map(kind => border_lines(atlas, layout, word, kind))}</g>
+    {village_marks(atlas, layout, word, ranks)}
+    """
+
+  recorded = ranks.count(each => not each.is_empty())
+  villages = atlas.places.size.with_noun("village", "villages")
+  subtitle = "{word.forms.size.with_noun("form", "forms")}, recorded in {recorded} of {villages}"
+  Sheet { title: word.name, subtitle, map, legend: legend(word, tallies, ranks) }.render(
+    atlas, layout,
+  )
+}
