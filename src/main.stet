@@ -5,8 +5,11 @@ import cli
 import io
 import system
 import ./atlas { Atlas }
+import ./file_names
 import ./outline { OutlineError }
+import ./sheet { Layout }
 import ./survey { SurveyError }
+import ./word_sheet
 
 // Draws the borders between word forms, and finds where many run together.
 data Options {
@@ -44,6 +47,11 @@ fn save(options: Options, name: Str, contents: Str) {
 fn save_all(options: Options, atlas: Atlas) {
   io.make_folders(options.out.path())
   save(options, "edges.csv", atlas.edge_table())
+
+  layout = Layout.of(atlas)
+  for at, name in file_names.for_words(atlas.words.map(word => word.name[..])) {
+    save(options, name, word_sheet.draw(atlas, layout, atlas.words[at]))
+  }
 }
 
 fn message_line(message: Str) -> LogLine { "isogloss: {system.unquoted_line(message)}" }

@@ -44,6 +44,15 @@ test "the table counts the words that divide each pair of neighbors" with scenar
   })
 }
 
+test "each word gets a sheet" with scenarios {
+  with_survey(four_villages, () => {
+    expect run_command(command).exit_code == 0
+    expect saved("word-make.svg").contains("<title>Berg: machen</title>")
+    expect saved("word-i.svg").contains("<title>Dorf: ik; ich</title>")
+    expect saved("word-apple.svg").contains("<title>Calw: no record</title>")
+  })
+}
+
 test "a village outside the outline gets a warning" with scenarios {
   with_survey(four_villages + "\nEms,21,5,,,", () => {
     result = run_command(command)
