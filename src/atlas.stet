@@ -1,6 +1,6 @@
 // Puts the survey on the land. Every sheet is drawn from the result.
 import csv
-import ./borders { Word }
+import ./borders { Neighbors, Word }
 import ./cells { Cell }
 import ./land { Land }
 import ./outline { Outline }
@@ -59,6 +59,14 @@ pub fn Atlas.of(survey: Survey, outline: Outline) -> Atlas {
 }
 
 pub fn Atlas.word_names(self, words: [Size]) -> Text { words.map(at => @words[at].name).join("; ") }
+
+pub fn Atlas.pair_name(self, pair: Neighbors) -> Text {
+  "{@places[pair.first].name} | {@places[pair.second].name}"
+}
+
+pub fn Atlas.description(self) -> Text {
+  "{@words.size.with_noun("word", "words")} in {@places.size.with_noun("village", "villages")}"
+}
 
 // A CSV table with a row for each pair of neighbors, even if no word divides them.
 pub fn Atlas.edge_table(self) -> Text {

@@ -8,6 +8,7 @@ import ./atlas { Atlas }
 import ./file_names
 import ./outline { OutlineError }
 import ./sheet { Layout }
+import ./summary_sheet
 import ./survey { SurveyError }
 import ./word_sheet
 
@@ -49,6 +50,7 @@ fn save_all(options: Options, atlas: Atlas) {
   save(options, "edges.csv", atlas.edge_table())
 
   layout = Layout.of(atlas)
+  save(options, "summary.svg", summary_sheet.draw(atlas, layout))
   for at, name in file_names.for_words(atlas.words.map(word => word.name[..])) {
     save(options, name, word_sheet.draw(atlas, layout, atlas.words[at]))
   }

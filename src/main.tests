@@ -44,12 +44,13 @@ test "the table counts the words that divide each pair of neighbors" with scenar
   })
 }
 
-test "each word gets a sheet" with scenarios {
+test "each word gets a sheet, and there's a summary" with scenarios {
   with_survey(four_villages, () => {
     expect run_command(command).exit_code == 0
     expect saved("word-make.svg").contains("<title>Berg: machen</title>")
     expect saved("word-i.svg").contains("<title>Dorf: ik; ich</title>")
     expect saved("word-apple.svg").contains("<title>Calw: no record</title>")
+    expect saved("summary.svg").contains("<title>Berg | Dorf: 2 (I; apple)</title>")
   })
 }
 
