@@ -1,10 +1,11 @@
-// isogloss LAND SURVEY --out FOLDER
+// isogloss LAND SURVEY --out FOLDER [--bundle N]
 //
 // This is the only module that reads or writes files.
 import cli
 import io
 import system
 import ./atlas { Atlas }
+import ./bundles { Bundles, Threshold }
 import ./file_names
 import ./outline { OutlineError }
 import ./sheet { Layout }
@@ -14,12 +15,15 @@ import ./word_sheet
 
 // Draws the borders between word forms, and finds where many run together.
 data Options {
-  land: cli.File,    // the land outline, as GeoJSON polygons
-  survey: cli.File,  // a CSV table: village,longitude,latitude and a column for each word
-  out: cli.File,     // the folder to save the sheets in
+  land: cli.File,      // the land outline, as GeoJSON polygons
+  survey: cli.File,    // a CSV table: village,longitude,latitude and a column for each word
+  out: cli.File,       // the folder to save the sheets in
+  bundle: Threshold?,  // how many words make a bundle (default: half the highest count, at least 2)
 }
 
-Options is cli.Cli { land as "LAND", survey as "SURVEY", out as "-o --out FOLDER" }
+Options is cli.Cli {
+  land as "LAND", survey as "SURVEY", out as "-o --out FOLDER", bundle as "--bundle N"
+}
 
 type Failure = bad_input(Text) | write_failed(Text)
 
@@ -45,12 +49,12 @@ fn save(options: Options, name: Str, contents: Str) {
   io.save(path, contents, durable: false)
 }
 
-fn save_all(options: Options, atlas: Atlas) {
+fn save_all(options: Options, atlas: Atlas, bundled: Bundles) {
   io.make_folders(options.out.path())
   save(options, "edges.csv", atlas.edge_table())
 
   layout = Layout.of(atlas)
-  save(options, "summary.svg", summary_sheet.draw(atlas, layout))
+  save(options, "summary.svg", summary_sheet.draw(atlas, layout, bundled))
   for at, name in file_names.for_words(atlas.words.map(word => word.name[..])) {
     save(options, name, word_sheet.draw(atlas, layout, atlas.words[at]))
   }
@@ -66,7 +70,13 @@ fn run(options: Options) {
     }
   }
 
-  save_all(options, atlas) catch io.Error(error) { fail Failure.write_failed("{error}") }
+  bundled = bundles.find(atlas, options.bundle)
+  {
+    save_all(options, atlas, bundled)
+    io.write_stdout("Mapped {atlas.description()}.\n{bundled.report(atlas)}")
+  } catch io.Error(error) {
+    fail Failure.write_failed("{error}")
+  }
 }
 
 fn main() -> u8 {

@@ -54,6 +54,24 @@ test "each word gets a sheet, and there's a summary" with scenarios {
   })
 }
 
+test "the bundles are printed, and lettered on the summary" with scenarios {
+  with_survey(four_villages, () => {
+    expect run_command(command).stdout.lines() == [
+      "Mapped 3 words in 4 villages.",
+      "Bundles, where 2 or more words divide:",
+      "  A  10.0 km, 2 words (make; I)",
+      "  B  10.0 km, 2 words (I; apple)",
+      "  C  10.0 km, 2 words (make; I)",
+    ]
+    expect saved("summary.svg").count(`class="bundle"`) == 3
+    expect saved("summary.svg").count(">C</text>") == 2  // On the map and in the legend
+
+    expect run_command("{command} --bundle 3").stdout
+      .ends_with("No edge divides 3 or more words.\n")
+    expect run_command("{command} --bundle 0").exit_code == 2
+  })
+}
+
 test "a village outside the outline gets a warning" with scenarios {
   with_survey(four_villages + "\nEms,21,5,,,", () => {
     result = run_command(command)

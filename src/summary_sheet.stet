@@ -1,10 +1,15 @@
 // The summary sheet: every edge where a word divides, drawn thicker the more words do.
 import markup
 import ./atlas { Atlas, CountedEdge }
-import ./sheet { Layout, LegendRow, Sheet, ink, rounded }
+import ./bundles { Bundle, Bundles }
+import ./plane { Segment }
+import ./sheet { Layout, LegendRow, Pixel, Sheet, ink, rounded }
 
 // The legend has a sample of no more counts than this.
 const most_samples = 10
+
+// Only the weightiest bundles get a letter on the map.
+const most_lettered = 12
 
 // How far a count is along the way from 1 to the highest. A low highest count stops short of the
 // end, so that two words don't look like a wall.
@@ -77,7 +82,53 @@ fn count_legend(counts: [Int], layout: Layout) -> List<LegendRow> {
   rows
 }
 
-pub fn draw(atlas: Atlas, layout: Layout) -> Text {
+fn highlight(path: Str, width: F64) -> Html {
+  """
+    <path class="bundle" d="{path}" fill="none" stroke="#f6dc8c" stroke-width="{width}" stroke-linecap="round"/>
+
+    """
+}
+
+fn letter_tag(rank: Size) -> Html {
+  """
+    <rect x="-9" y="-9" width="18" height="18" rx="3" fill="#f6dc8c" stroke="{ink}"/><text y="4.5" font-size="13" font-weight="bold" text-anchor="middle">{bundles.letter(rank)}</text>
+    """
+}
+
+// The letter stands at its line's middle corner, or else off the center of its only segment. That
+// keeps it clear of the edges' counts, and of the ends that it may share with other bundles.
+fn tag_pixel(layout: Layout, bundle: Bundle) -> Pixel {
+  points = bundle.line.points
+  layout.pixel(match points {
+    [from, to] => Segment { from, to }.point_at(0.2)
+    else => points[points.size / 2]
+  })
+}
+
+fn letter_tags(layout: Layout, strongest: [Bundle]) -> List<Html> {
+  List.filled_by(strongest.size, rank => {
+    tag: Html = "<g transform='translate({tag_pixel(layout, strongest[rank]).pair()})'>{letter_tag(rank)}</g>\n"
+    tag
+  })
+}
+
+fn bundle_legend(bundled: Bundles) -> List<LegendRow> {
+  if bundled.found.is_empty() { return [] }
+
+  var rows: List<LegendRow> = [:heading("Bundles of {bundled.threshold} or more words")]
+  for rank, bundle in bundled.found.first_items(most_lettered) {
+    rows.push(:entry(letter_tag(rank), bundle.description()))
+  }
+
+  others = bundled.found.size - most_lettered
+  if others > 0 {
+    rows.push(:entry(highlight("M-10,0 10,0", 14.0), "{others} more"))
+  }
+
+  rows
+}
+
+pub fn draw(atlas: Atlas, layout: Layout, bundled: Bundles) -> Text {
   // The thickest strokes come last, so that they're on top.
   divided = atlas.edges
     .filter(counted => not counted.words.is_empty())
@@ -87,16 +138,18 @@ pub fn draw(atlas: Atlas, layout: Layout) -> Text {
   cells = atlas.places.map(place => layout.cell_path(place.cell)).join("")
   map: Html = """
     <path clip-path="url(#on-land)" d="{cells}" fill="none" stroke="#ddd5c2" stroke-width="{layout.sized(0.7)}"/>
+    {bundled.found.map(bundle => highlight(layout.path(bundle.line.points), layout.sized(24.0)))}
     {divided.map(counted => edge_stroke(atlas, layout, counted, highest))}
     <g font-size="10" text-anchor="middle" pointer-events="none">
     {divided.filter_map(counted => count_badge(layout, counted, highest))}</g>
     {village_dots(atlas, layout)}
+    {letter_tags(layout, bundled.found.first_items(most_lettered))}
     """
 
   Sheet {
     title: "Where the borders run together",
     subtitle: atlas.description(),
     map,
-    legend: count_legend(counts, layout),
+    legend: count_legend(counts, layout) + bundle_legend(bundled),
   }.render(atlas, layout)
 }

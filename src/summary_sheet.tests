@@ -11,7 +11,7 @@ test "a higher count always has a thicker stroke" {
 
 test "a survey without borders still has a summary" {
   atlas = atlas_of("village,x_km,y_km,make\nAue,5,5,maken")
-  svg = draw(atlas, Layout.of(atlas))
+  svg = draw(atlas, Layout.of(atlas), bundles.find(atlas, none))
   expect svg.contains("No word divides any neighbors") and not svg.contains(`class="edge"`)
 }
 
@@ -88,7 +88,7 @@ test "every sheet draws just the borders that a simple model finds" (
       == expected.map(((_, _, x, y)) => (x, y)).sorted()
   }
 
-  summary = draw(atlas, layout)
+  summary = draw(atlas, layout, bundles.find(atlas, none))
   _ = xml.read_all(summary, xml.Limits {})
   strokes = each_between(summary, `<g class="edge">`, "</g>")
   var drawn = List<(Int, F64)>()
