@@ -7,6 +7,7 @@ import system
 import ./atlas { Atlas }
 import ./bundles { Bundles, Threshold }
 import ./file_names
+import ./labels
 import ./outline { OutlineError }
 import ./sheet { Layout }
 import ./summary_sheet
@@ -54,9 +55,10 @@ fn save_all(options: Options, atlas: Atlas, bundled: Bundles) {
   save(options, "edges.csv", atlas.edge_table())
 
   layout = Layout.of(atlas)
-  save(options, "summary.svg", summary_sheet.draw(atlas, layout, bundled))
-  for at, name in file_names.for_words(atlas.words.map(word => word.name[..])) {
-    save(options, name, word_sheet.draw(atlas, layout, atlas.words[at]))
+  names = labels.draw(atlas, layout)
+  save(options, "summary.svg", summary_sheet.draw(atlas, layout, names, bundled))
+  for at, file_name in file_names.for_words(atlas.words.map(word => word.name[..])) {
+    save(options, file_name, word_sheet.draw(atlas, layout, names, atlas.words[at]))
   }
 }
 

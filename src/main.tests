@@ -51,6 +51,7 @@ test "each word gets a sheet, and there's a summary" with scenarios {
     expect saved("word-i.svg").contains("<title>Dorf: ik; ich</title>")
     expect saved("word-apple.svg").contains("<title>Calw: no record</title>")
     expect saved("summary.svg").contains("<title>Berg | Dorf: 2 (I; apple)</title>")
+    for name in ["summary.svg", "word-i.svg"] { expect saved(name).contains(">Calw</text>") }
   })
 }
 

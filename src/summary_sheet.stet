@@ -128,7 +128,7 @@ fn bundle_legend(bundled: Bundles) -> List<LegendRow> {
   rows
 }
 
-pub fn draw(atlas: Atlas, layout: Layout, bundled: Bundles) -> Text {
+pub fn draw(atlas: Atlas, layout: Layout, names: Html, bundled: Bundles) -> Text {
   // The thickest strokes come last, so that they're on top.
   divided = atlas.edges
     .filter(counted => not counted.words.is_empty())
@@ -140,6 +140,7 @@ pub fn draw(atlas: Atlas, layout: Layout, bundled: Bundles) -> Text {
     <path clip-path="url(#on-land)" d="{cells}" fill="none" stroke="#ddd5c2" stroke-width="{layout.sized(0.7)}"/>
     {bundled.found.map(bundle => highlight(layout.path(bundle.line.points), layout.sized(24.0)))}
     {divided.map(counted => edge_stroke(atlas, layout, counted, highest))}
+    {names}
     <g font-size="10" text-anchor="middle" pointer-events="none">
     {divided.filter_map(counted => count_badge(layout, counted, highest))}</g>
     {village_dots(atlas, layout)}

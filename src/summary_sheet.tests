@@ -11,7 +11,7 @@ test "a higher count always has a thicker stroke" {
 
 test "a survey without borders still has a summary" {
   atlas = atlas_of("village,x_km,y_km,make\nAue,5,5,maken")
-  svg = draw(atlas, Layout.of(atlas), bundles.find(atlas, none))
+  svg = draw(atlas, Layout.of(atlas), "", bundles.find(atlas, none))
   expect svg.contains("No word divides any neighbors") and not svg.contains(`class="edge"`)
 }
 
@@ -82,13 +82,13 @@ test "every sheet draws just the borders that a simple model finds" (
   atlas = grid_atlas(words)
   layout = Layout.of(atlas)
   for at, word in words {
-    svg = word_sheet.draw(atlas, layout, atlas.words[at])
+    svg = word_sheet.draw(atlas, layout, "", atlas.words[at])
     expected = grid_edges.filter(((one, other, _, _)) => differ(word[one], word[other]))
     expect middles_in(each_between(svg, `<g id="borders">`, "</g>")[0], svg)
       == expected.map(((_, _, x, y)) => (x, y)).sorted()
   }
 
-  summary = draw(atlas, layout, bundles.find(atlas, none))
+  summary = draw(atlas, layout, "", bundles.find(atlas, none))
   _ = xml.read_all(summary, xml.Limits {})
   strokes = each_between(summary, `<g class="edge">`, "</g>")
   var drawn = List<(Int, F64)>()

@@ -100,13 +100,14 @@ fn legend(word: Word, tallies: [Tally], ranks: [List<Size>]) -> List<LegendRow> 
   rows
 }
 
-pub fn draw(atlas: Atlas, layout: Layout, word: Word) -> Text {
+pub fn draw(atlas: Atlas, layout: Layout, names: Html, word: Word) -> Text {
   tallies = tallies_of(word)
   ranks = ranks_by_village(word, tallies)
   map: Html = """
     {tinted_land(atlas, layout, ranks)}
     <g id="borders">
     {Border.all.flat_map(kind => border_lines(atlas, layout, word, kind))}</g>
+    {names}
     {village_marks(atlas, layout, word, ranks)}
     """
 

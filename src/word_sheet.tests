@@ -6,7 +6,7 @@ fn sheet_for(cells: [Str]) -> Text {
   var table = "village,x_km,y_km,make\n"
   for at, cell in cells { table.add("V{at},{at + 1},10,{cell}\n") }
   atlas = atlas_of(table)
-  draw(atlas, Layout.of(atlas), atlas.words[0])
+  draw(atlas, Layout.of(atlas), "", atlas.words[0])
 }
 
 fn symbols_at(svg: Str, title: Str) -> List<Text> {

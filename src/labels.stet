@@ -1,0 +1,100 @@
+// Writes the villages' names. They're placed once, so that a name is in the same spot on every
+// sheet.
+import markup
+import ./atlas { Atlas }
+import ./sheet { Layout, Pixel, text_width }
+import ./symbols
+
+// Sizes are in the pixels of a roomy map, so they shrink with the layout's detail.
+const font_size = 10.5
+const square_size = 3.0
+const mark_radius = 5.5
+
+// A name's box, or a mark's.
+data Area { center: Pixel, half_width: F64, half_height: F64 }
+
+// The map is cut into small squares, to keep track of what's been drawn where.
+type Square = (Int, Int)
+
+fn square_at(pixel: Pixel) -> Square {
+  (
+    (pixel.x / square_size).floor().to_int_clamped(),
+    (pixel.y / square_size).floor().to_int_clamped(),
+  )
+}
+
+fn Area.squares(self) -> List<Square> {
+  (left, top) = square_at(Pixel { x: @center.x - @half_width, y: @center.y - @half_height })
+  (right, bottom) = square_at(Pixel { x: @center.x + @half_width, y: @center.y + @half_height })
+  var squares = List<Square>()
+  for x in left..=right {
+    for y in top..=bottom { squares.push((x, y)) }
+  }
+
+  squares
+}
+
+fn roomy(layout: Layout, pixel: Pixel) -> Pixel {
+  Pixel { x: pixel.x / layout.detail, y: pixel.y / layout.detail }
+}
+
+// The room that a village's symbols take on the sheet where it has the most forms.
+fn mark_area(atlas: Atlas, layout: Layout, village: Size) -> Area {
+  forms = atlas.words.map(word => word.records[village].size).max() else 0
+  Area {
+    center: roomy(layout, layout.pixel(atlas.places[village].spot)),
+    half_width: mark_radius + F64(max(forms - 1, 0)) * symbols.pitch / 2.0,
+    half_height: mark_radius,
+  }
+}
+
+// For each square that a border passes through, about how many words' borders do.
+fn border_squares(atlas: Atlas, layout: Layout) -> Map<Square, Int> {
+  var counts = Map<Square, Int>()
+  for counted in atlas.edges {
+    if counted.words.is_empty() { continue }
+    for part in counted.edge.segments {
+      steps = (part.length() * layout.scale / layout.sized(square_size)).ceil().to_int_clamped(1)
+      for step in 0..=steps {
+        pixel = layout.pixel(part.point_at(F64(step) / F64(steps)))
+        counts[square_at(roomy(layout, pixel))] = counted.words.size
+      }
+    }
+  }
+
+  counts
+}
+
+// Below the mark, above it, to its right and to its left, in order of preference.
+fn choices(mark: Area, name: Str) -> List<Area> {
+  half_width = text_width(name, font_size) / 2.0
+  half_height = font_size * 0.4
+  across = mark.half_width + square_size + half_width
+  down = mark.half_height + square_size + half_height
+  [(0.0, down), (0.0, -down), (across, 0.0), (-across, 0.0)][..].map(((x, y)) => {
+    Area { center: Pixel { x: mark.center.x + x, y: mark.center.y + y }, half_width, half_height }
+  })
+}
+
+// A name never covers a mark or another name, and is left out if it would have to. Of the spots
+// that are free, it takes the one that hides the least of the borders.
+pub fn draw(atlas: Atlas, layout: Layout) -> Html {
+  marks = List.filled_by(atlas.places.size, village => mark_area(atlas, layout, village))
+  borders = border_squares(atlas, layout)
+  var taken = Set.of(marks.flat_map(mark => mark.squares())), names = List<Html>()
+  for village, place in atlas.places {
+    free = choices(marks[village], place.name)
+      .filter(area => { not area.squares().any(square => taken.has(square)) })
+    best =
+      free.min_by(area => area.squares().sum(square => borders.get(square) else 0)) else continue
+    taken.extend(best.squares())
+
+    baseline = Pixel { x: best.center.x, y: best.center.y + font_size * 0.3 }
+    names.push("<text transform='translate({baseline.pair()})'>{place.name}</text>\n")
+  }
+
+  """
+    <g transform="scale({layout.detail})" font-size="{font_size}" text-anchor="middle" fill="#453f37" stroke="#fffefb" stroke-opacity="0.55" stroke-width="2" paint-order="stroke" pointer-events="none">
+    {names}</g>
+    """
+}
