@@ -1,0 +1,23 @@
+#!/bin/sh
+# Runs the built program, $PROGRAM, on the example, and checks what it prints and saves.
+set -e
+example=$(dirname "$0")/../example
+
+"$PROGRAM" "$example/land.geojson" "$example/survey.csv" --out maps > printed 2> warnings
+diff - printed <<END
+Mapped 11 words in 64 villages.
+Bundles, where 6 or more words divide:
+  A  88.1 km, 6 to 11 words (I; make; water; time; village; that; apple; pound; us; potato)
+END
+test ! -s warnings
+test "$(ls maps | wc -l)" -eq 13
+
+# A second run replaces the sheets with the same ones.
+cp -R maps first
+"$PROGRAM" "$example/land.geojson" "$example/survey.csv" --out maps > printed
+diff -r first maps
+
+code=0
+"$PROGRAM" missing.geojson "$example/survey.csv" --out other 2> warnings || code=$?
+test "$code" -eq 1
+test ! -e other
