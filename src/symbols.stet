@@ -21,7 +21,16 @@ const shapes = [
   "M0,-6 1.6,-2 5.7,-1.8 2.5,0.9 3.5,5 0,2.7 -3.5,5 -2.5,0.9 -5.7,-1.8 -1.6,-2Z",
 ]
 
-pub fn tint(rank: Size) -> Str { tints[rank % tints.size] }
+// Past the chosen tints, each rank turns the hue by the golden angle, which never comes full
+// circle.
+pub fn tint(rank: Size) -> Text {
+  if tints.get(rank) is some(chosen) { return chosen }
+  channels = [0.0, 120.0, 240.0][..].map(offset => {
+    (190.0 + 38.0 * (F64(rank) * 137.508 + offset).to_radians().cos()).to_int_clamped(0, 255).hex(2)
+  })
+
+  "#{channels.join("")}"
+}
 
 // Each shape is used once filled and once hollow. Rarer forms than that get numbers.
 fn symbol(rank: Size, x: F64) -> Html {

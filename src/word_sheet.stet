@@ -1,8 +1,9 @@
 // One word's sheet: each village's land tinted by its forms, and the borders between them.
 import markup
-import ./atlas { Atlas }
+import ./atlas { Atlas, Place }
 import ./borders { Border, Word }
 import ./lines
+import ./plane { Segment }
 import ./sheet { Layout, LegendRow, Sheet, ink }
 import ./symbols
 
@@ -60,13 +61,24 @@ fn border_lines(atlas: Atlas, layout: Layout, word: Word, kind: Border) -> List<
   lines.join(segments).map(line => border_stroke(kind, layout.path(line.points), layout.detail))
 }
 
+// Symbols shrink to stay clear of the nearest village's, but not so far that they vanish.
+fn mark_scale(atlas: Atlas, layout: Layout, place: Place, forms: Size) -> F64 {
+  distances = place.cell.sides
+    .filter_map(side => side.neighbor)
+    .map(other => Segment { from: place.spot, to: atlas.places[other].spot }.length())
+  nearest = distances.min() else return layout.detail
+  width = layout.sized(symbols.pitch * F64(max(forms, 1)))
+  layout.sized((nearest * layout.scale / width).clamp(0.35, 1.0).round_to(2))
+}
+
 fn village_marks(atlas: Atlas, layout: Layout, word: Word, ranks: [List<Size>]) -> List<Html> {
   var marks = List<Html>()
   for at, place in atlas.places {
     forms = word.records[at].map(form => word.forms[form])
     said: Text = if forms.is_empty() { "no record" } else { forms.join("; ") }
+    scale = mark_scale(atlas, layout, place, forms.size)
     marks.push("""
-      <g transform="translate({layout.pixel(place.spot).pair()}) scale({layout.detail})"><title>{place.name}: {said}</title>{symbols.row(ranks[at])}</g>
+      <g transform="translate({layout.pixel(place.spot).pair()}) scale({scale})"><title>{place.name}: {said}</title>{symbols.row(ranks[at])}</g>
 
       """)
   }

@@ -1,5 +1,5 @@
 import xml
-import ./fixtures { atlas_of, each_between }
+import ./fixtures { atlas_of, each_between, number }
 
 // Draws a word for villages that stand in a row from west to east.
 fn sheet_for(cells: [Str]) -> Text {
@@ -41,4 +41,13 @@ test "borders are solid or dashed, and none is drawn at or across a missing reco
 test "no two forms look alike, however many there are" {
   looks = List.filled_by(40, rank => symbols.row([rank]).text().replace("form-{rank}", ""))
   expect Set.of(looks).size == 40
+  expect Set.of(List.filled_by(40, rank => symbols.tint(rank))).size == 40
+}
+
+test "close villages don't cover each other's symbols" {
+  atlas = atlas_of("village,x_km,y_km,make\nA,10,10,a;b\nB,10.3,10,a;c\nC,1,1,a\nD,19,19,a")
+  layout = Layout.of(atlas)
+  scales = each_between(draw(atlas, layout, "", atlas.words[0]), " scale(", ")").map(s => number(s))
+  expect (scales[0] + scales[1]) * symbols.pitch <= 3000.0 * layout.scale + 0.2
+  expect scales[2..] == [1.0, 1.0]
 }
