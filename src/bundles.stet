@@ -1,5 +1,6 @@
 // Finds where many borders run together.
 import ./atlas { Atlas, CountedEdge }
+import ./borders { Neighbors }
 import ./lines { Line }
 import ./plane { Segment, kilometers }
 
@@ -13,6 +14,7 @@ pub data Bundle {
   weight: F64,  // The length of all the words' borders along it, added up
   fewest: Int,
   most: Int,
+  peak: Neighbors,         // The first edge at which the most words divide
   main_words: List<Size>,  // The words whose borders follow at least half of it
 }
 
@@ -20,7 +22,7 @@ pub data Bundle {
 pub data Bundles { threshold: Threshold, found: List<Bundle> }
 
 // A segment of an edge, with the words that divide there.
-data Stretch { segment: Segment, words: List<Size> }
+data Stretch { segment: Segment, neighbors: Neighbors, words: List<Size> }
 
 // Half of the highest count, since a fixed share of the words would suit few surveys.
 fn usual_threshold(edges: [CountedEdge]) -> Threshold {
@@ -29,13 +31,12 @@ fn usual_threshold(edges: [CountedEdge]) -> Threshold {
 }
 
 fn measure(take line: Line, stretches: [Stretch], word_count: Size) -> Bundle {
-  var length = 0.0, followed = List.filled(word_count, 0.0), fewest: Int = word_count, most = 0
+  var length = 0.0, followed = List.filled(word_count, 0.0), fewest: Int = word_count
   for member in line.members {
-    Stretch { segment, words } = stretches[member]
+    Stretch { segment, words, .. } = stretches[member]
     length += segment.length()
     for word in words { followed[word] += segment.length() }
     fewest = min(fewest, words.size)
-    most = max(most, words.size)
   }
 
   var main_words = List<Size>()
@@ -43,7 +44,11 @@ fn measure(take line: Line, stretches: [Stretch], word_count: Size) -> Bundle {
     if distance >= length / 2.0 { main_words.push(word) }
   }
 
-  Bundle { line, length, weight: followed.sum(), fewest, most, main_words }
+  busiest =
+    line.members.min_by(member => -stretches[member].words.size) else panic("a line has a segment")
+  peak = stretches[busiest]
+  weight = followed.sum()
+  Bundle { line, length, weight, fewest, most: peak.words.size, peak: peak.neighbors, main_words }
 }
 
 pub fn find(atlas: Atlas, chosen: Threshold?) -> Bundles {
@@ -51,7 +56,9 @@ pub fn find(atlas: Atlas, chosen: Threshold?) -> Bundles {
   var stretches = List<Stretch>()
   for CountedEdge { edge, words } in atlas.edges {
     if words.size < threshold { continue }
-    for segment in edge.segments { stretches.push(Stretch { segment, words }) }
+    for segment in edge.segments {
+      stretches.push(Stretch { segment, neighbors: edge.neighbors, words })
+    }
   }
 
   found = lines.join(stretches.map(stretch => stretch.segment))
@@ -77,9 +84,12 @@ pub fn Bundles.report(self, atlas: Atlas) -> Text {
 
   var report = "Bundles, where {@threshold} or more words divide:\n"
   for rank, bundle in @found {
-    report.add("  {letter(rank)}  {bundle.description()}")
-    if not bundle.main_words.is_empty() { report.add(" ({atlas.word_names(bundle.main_words)})") }
-    report.add("\n")
+    report.add(
+      "  {letter(rank)}  {bundle.description()}, strongest at {atlas.pair_name(bundle.peak)}\n"
+    )
+    if not bundle.main_words.is_empty() {
+      report.add("     {atlas.word_names(bundle.main_words)}\n")
+    }
   }
 
   report

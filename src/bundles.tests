@@ -17,20 +17,27 @@ fn report_of(table: Str, threshold: Threshold?) -> Text {
 }
 
 test "edges that many words share make one bundle, named by the words that follow it" {
-  expect report_of(two_rows, none)
-    == "Bundles, where 2 or more words divide:\n  A  30.0 km, 3 to 4 words (make; water; time)\n"
+  expect report_of(two_rows, none).lines() == [
+    "Bundles, where 2 or more words divide:",
+    "  A  30.0 km, 3 to 4 words, strongest at C | F",
+    "     make; water; time",
+  ]
 }
 
 test "the threshold can be chosen" {
-  expect report_of(two_rows, 4).lines()[1] == "  A  10.0 km, 4 words (make; water; time; house)"
+  expect report_of(two_rows, 4).lines()[1..]
+    == ["  A  10.0 km, 4 words, strongest at C | F", "     make; water; time; house"]
   expect report_of(two_rows, 5) == "No edge divides 5 or more words.\n"
 }
 
 test "bundles stop at a fork, and the weightiest comes first" {
   expect report_of(two_rows, 1).lines()[1..] == [
-    "  A  20.0 km, 3 words (make; water; time)",
-    "  B  10.0 km, 4 words (make; water; time; house)",
-    "  C  10.0 km, 1 word (house)",
+    "  A  20.0 km, 3 words, strongest at A | D",
+    "     make; water; time",
+    "  B  10.0 km, 4 words, strongest at C | F",
+    "     make; water; time; house",
+    "  C  10.0 km, 1 word, strongest at B | C",
+    "     house",
   ]
 }
 

@@ -19,7 +19,7 @@ data Options {
   land: cli.File,      // the land outline, as GeoJSON polygons
   survey: cli.File,    // a CSV table: village,longitude,latitude and a column for each word
   out: cli.File,       // the folder to save the sheets in
-  bundle: Threshold?,  // how many words make a bundle (default: half the highest count, at least 2)
+  bundle: Threshold?,  // how many words make a bundle, in place of half the highest count
 }
 
 Options is cli.Cli {

@@ -60,9 +60,12 @@ test "the bundles are printed, and lettered on the summary" with scenarios {
     expect run_command(command).stdout.lines() == [
       "Mapped 3 words in 4 villages.",
       "Bundles, where 2 or more words divide:",
-      "  A  10.0 km, 2 words (make; I)",
-      "  B  10.0 km, 2 words (I; apple)",
-      "  C  10.0 km, 2 words (make; I)",
+      "  A  10.0 km, 2 words, strongest at Aue | Berg",
+      "     make; I",
+      "  B  10.0 km, 2 words, strongest at Berg | Dorf",
+      "     I; apple",
+      "  C  10.0 km, 2 words, strongest at Calw | Dorf",
+      "     make; I",
     ]
     expect saved("summary.svg").count(`class="bundle"`) == 3
     expect saved("summary.svg").count(">C</text>") == 2  // On the map and in the legend

@@ -2,7 +2,7 @@
 import markup
 import ./atlas { Atlas, CountedEdge }
 import ./bundles { Bundle, Bundles }
-import ./plane { Segment }
+import ./plane { Point, Segment }
 import ./sheet { Layout, LegendRow, Pixel, Sheet, ink, rounded }
 
 // The legend has a sample of no more counts than this.
@@ -10,6 +10,9 @@ const most_samples = 10
 
 // Only the weightiest bundles get a letter on the map.
 const most_lettered = 12
+
+// How far apart two letters should be, in pixels.
+const tag_room = 26.0
 
 // How far a count is along the way from 1 to the highest. A low highest count stops short of the
 // end, so that two words don't look like a wall.
@@ -95,21 +98,49 @@ fn letter_tag(rank: Size) -> Html {
     """
 }
 
-// The letter stands at its line's middle corner, or else off the center of its only segment. That
-// keeps it clear of the edges' counts, and of the ends that it may share with other bundles.
-fn tag_pixel(layout: Layout, bundle: Bundle) -> Pixel {
+// Where a bundle's letter could stand, best first: at the corners nearest to the middle of its
+// line, or else off the center of a segment, which leaves room for the edge's count.
+fn tag_spots(bundle: Bundle) -> List<Point> {
   points = bundle.line.points
-  layout.pixel(match points {
-    [from, to] => Segment { from, to }.point_at(0.2)
-    else => points[points.size / 2]
-  })
+  inner = List.filled_by(points.size - 2, at => at + 1)
+  var spots = inner.sorted_by(at => (2 * at - points.size).abs()).map(at => points[at])
+  for at in 1..points.size {
+    segment = Segment { from: points[at - 1], to: points[at] }
+    spots.extend([segment.point_at(0.2), segment.point_at(0.8)])
+  }
+
+  spots
+}
+
+// Each letter takes its best spot that's clear of the earlier letters, or else the clearest. It
+// also keeps away from the ends of the later bundles, since a short one has nowhere else for its
+// own.
+fn tag_pixels(layout: Layout, strongest: [Bundle]) -> List<Pixel> {
+  var placed = List<Pixel>()
+  for rank, bundle in strongest {
+    ends = strongest[rank + 1..].flat_map(later => [
+      later.line.points[0],
+      later.line.points[later.line.members.size],
+    ])
+    avoided = placed + ends.map(end => layout.pixel(end))
+    best = tag_spots(bundle).map(spot => layout.pixel(spot)).min_by(pixel => {
+      avoided.sum(other => max(tag_room - (pixel.x - other.x).hypot(pixel.y - other.y), 0.0))
+    })
+
+    placed.push(best else panic("a line has a segment"))
+  }
+
+  placed
 }
 
 fn letter_tags(layout: Layout, strongest: [Bundle]) -> List<Html> {
-  List.filled_by(strongest.size, rank => {
-    tag: Html = "<g transform='translate({tag_pixel(layout, strongest[rank]).pair()})'>{letter_tag(rank)}</g>\n"
-    tag
-  })
+  scale = max(layout.detail, 0.7)  // The letters have to be legible without zooming in.
+  var tags = List<Html>()
+  for rank, pixel in tag_pixels(layout, strongest) {
+    tags.push("<g transform='translate({pixel.pair()}) scale({scale})'>{letter_tag(rank)}</g>\n")
+  }
+
+  tags
 }
 
 fn bundle_legend(bundled: Bundles) -> List<LegendRow> {

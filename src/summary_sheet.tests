@@ -15,6 +15,15 @@ test "a survey without borders still has a summary" {
   expect svg.contains("No word divides any neighbors") and not svg.contains(`class="edge"`)
 }
 
+test "the letters of bundles that meet at a fork stand apart" {
+  atlas = atlas_of("village,x_km,y_km,a,b\nA,1,0.5,p,p\nB,2,0.5,q,q\nC,1.5,1,r,r", 60.0, 3.0)
+  pixels = tag_pixels(Layout.of(atlas), bundles.find(atlas, none).found)
+  expect pixels.size == 3
+  for at, one in pixels {
+    expect pixels[..at].all(other => (one.x - other.x).hypot(one.y - other.y) >= 18.0)
+  }
+}
+
 // The model below works from the spec's words alone. Six villages stand in a grid of three by two,
 // so each one's land is a square, and its neighbors are the ones beside, above and below it.
 table Answer | cell: Str | forms: Str {

@@ -7,7 +7,8 @@ example=$(dirname "$0")/../example
 diff - printed <<END
 Mapped 11 words in 64 villages.
 Bundles, where 6 or more words divide:
-  A  88.1 km, 6 to 11 words (I; make; water; time; village; that; apple; pound; us; potato)
+  A  88.1 km, 6 to 11 words, strongest at Grünau | Dornfeld
+     I; make; water; time; village; that; apple; pound; us; potato
 END
 test ! -s warnings
 test "$(ls maps | wc -l)" -eq 13
