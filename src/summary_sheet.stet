@@ -122,7 +122,8 @@ fn tag_pixels(layout: Layout, strongest: [Bundle]) -> List<Pixel> {
       later.line.points[0],
       later.line.points[later.line.members.size],
     ])
-    avoided = placed + ends.map(end => layout.pixel(end))
+    var avoided = ends.map(end => layout.pixel(end))
+    avoided.extend(placed)
     best = tag_spots(bundle).map(spot => layout.pixel(spot)).min_by(pixel => {
       avoided.sum(other => max(tag_room - (pixel.x - other.x).hypot(pixel.y - other.y), 0.0))
     })
