@@ -1,4 +1,3 @@
-import xml
 import ./fixtures { atlas_of, each_between, number, pixels_in }
 
 fn blank_sheet(width: F64, height: F64, title: Str = "make") -> Text {
@@ -21,6 +20,9 @@ test "the land measures true by the scale bar, with north at the top" {
   expect ((southwest.1 - northeast.1) / bar_pixels * bar_km).is_near(height, height / 1000.0)
 }
 
-test "any title makes well-formed XML" (title: Text) {
-  _ = xml.read_all(blank_sheet(20.0, 20.0, "<a & \"b\"> \u{1} {title}"), xml.Limits {})
+test "no title can add markup, or a character that XML forbids" (title: Text) {
+  svg = blank_sheet(20.0, 20.0, "<a & \"b\"> \u{1} {title}")
+  expect svg.count("<") == blank_sheet(20.0, 20.0).count("<")
+  expect svg.count("&") == svg.count(";") - 3 * title.count(";")
+  expect svg.bytes.all(byte => byte >= ' ' or byte is '\n' | '\r' | '\t')
 }

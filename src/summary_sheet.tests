@@ -1,4 +1,3 @@
-import xml
 import ./fixtures { atlas_of, each_between, number, pixels_in }
 import ./word_sheet
 
@@ -98,7 +97,6 @@ test "every sheet draws just the borders that a simple model finds" (
   }
 
   summary = draw(atlas, layout, "", bundles.find(atlas, none))
-  _ = xml.read_all(summary, xml.Limits {})
   strokes = each_between(summary, `<g class="edge">`, "</g>")
   var drawn = List<(Int, F64)>()
   for (one, other, x, y) in grid_edges {

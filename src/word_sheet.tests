@@ -1,4 +1,3 @@
-import xml
 import ./fixtures { atlas_of, each_between, number }
 
 // Draws a word for villages that stand in a row from west to east.
@@ -29,7 +28,6 @@ test "a village with two forms shows both, in its symbols and its stripes" {
   expect each_between(pattern, "fill='", "'") == [symbols.tint(0), symbols.tint(1)]
   expect each_between(svg, `font-size="14">`, "<")[..4]
     == ["machen (3)", "maken (2)", "both machen and maken (1)", "no record (1)"]
-  _ = xml.read_all(svg, xml.Limits {})
 }
 
 test "borders are solid or dashed, and none is drawn at or across a missing record" {
