@@ -11,4 +11,21 @@
 4. The count on a summary edge is the number of words that divide there, and a higher count has a thicker stroke.
 5. A village with two forms shows both.
 6. Joining edges into lines neither loses an edge nor adds one.
-7. Every sheet is true to its scale bar.
+7. The land on every sheet is drawn to the scale that its bar shows.
+
+## Other rules
+- A village without a record keeps its land, so a word's border has a gap there, and the summary's count is lower.
+- `-`, `–`, `—`, `?`, `NA`, `N/A`, `n/a` and `#N/A` also mean that nothing was recorded. Write a zero form as `∅`.
+- Forms are compared as they're spelled, with case and accents. Extra spaces don't count, and nor does the way that an accent is encoded.
+- The survey may be separated by semicolons or tabs, and may have decimal commas. Every row needs a cell for each column, and empty rows are skipped.
+- Degrees are drawn in a stereographic projection about the land's center, where the scale is exact and north is straight up. Lengths are 0.6% too long at 1,000 km from there, and 6% at 3,000 km. A place on the far side of the globe is refused.
+- Positions are rounded to 10 cm. Villages whose land meets only at a corner, or for less than a meter, aren't neighbors.
+- Two villages in the same spot are refused, and two with the same name are allowed.
+- A village outside the outline gets a warning. It's still drawn, and still gets any land that's nearest to it.
+- Points and lines in the outline are ignored. A step of over 180° of longitude goes the short way around.
+- A bundle ends at a fork or at water. Bundles are ranked by the summed length of their words' borders, and the first 12 get a letter on the map.
+- Each sheet gives its first symbol and tint to its commonest form. After 12 forms, the symbols are numbers.
+- On a crowded map, marks and strokes shrink, so zoom in. A name is left out if there's no room for it, and the symbols of two villages that nearly coincide may overlap.
+- The summary writes the count on an edge if it's 2 or more and the edge is long enough.
+- A word's file is named by its letters and digits in lower case, with a number added if two would clash.
+- A run replaces its own files in the folder, and leaves any others, including the sheet of a word that has left the survey. It never replaces an input.
