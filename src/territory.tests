@@ -1,6 +1,7 @@
 import random
 import ./fixtures { km, land_of, rectangle, segment }
-import ./plane { point }
+import ./model { Country, Node, Spot, Stroke, Tile }
+import ./plane { kilometers, point }
 
 fn pairs(territory: Territory) -> List<(Size, Size)> {
   territory.edges.map(edge => (edge.neighbors.first, edge.neighbors.second))
@@ -63,4 +64,34 @@ test "a walk over land crosses an edge just when the nearest village changes" (s
   for edge in edges {
     expect edge.segments.all(part => land.holds(part.point_at(0.5)))
   }
+}
+
+fn spot_of(spot: Point) -> Spot {
+  Spot { x: kilometers(F64(spot.x)), y: kilometers(F64(spot.y)) }
+}
+
+fn check_edges(country: Country) {
+  land = country.atlas([country.villages.map(_ => "a")]).land
+  villages = country.villages.map(spot => km(spot.x.to_int_clamped(), spot.y.to_int_clamped()))
+  territory = share_out(land, villages)
+  meetings = country.meetings()
+  expect pairs(territory) == meetings.map(meeting => (meeting.first, meeting.second))
+  for at, edge in territory.edges {
+    strokes = edge.segments.map(part => Stroke { from: spot_of(part.from), to: spot_of(part.to) })
+    expect model.are_same(strokes, meetings[at].strokes, 0.001)
+  }
+}
+
+test "among lakes, bays and islands, the edges are just the model's, to a meter" (
+  water: List<Tile>,
+  first: Node,
+  rest: List<Node>,
+) {
+  check_edges(Country.of(water, [first] + rest))
+}
+
+test "the edges are the model's in a crowded country too" (seed: u64) {
+  var rng = random.new(seed)
+  water: List<Tile> = List.filled_by(5, _ => (rng.below(4), rng.below(4)))
+  check_edges(Country.of(water, List.filled_by(16, _ => (rng.between(-1, 8), rng.between(-1, 8)))))
 }

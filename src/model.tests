@@ -1,0 +1,163 @@
+// A slow, plain model of where the edges run, for small generated maps. It works from the rules in
+// NOTES.md, and shares no geometry with the program. Everything is in kilometers.
+import ./atlas { Atlas }
+import ./outline
+import ./survey
+
+pub data Spot { x: F64, y: F64 }
+pub data Stroke { from: Spot, to: Spot }
+
+pub fn Spot.distance(self, other: Spot) -> F64 { (@x - other.x).hypot(@y - other.y) }
+
+pub fn Stroke.length(self) -> F64 { @from.distance(@to) }
+
+fn Stroke.at(self, fraction: F64) -> Spot {
+  Spot { x: @from.x + (@to.x - @from.x) * fraction, y: @from.y + (@to.y - @from.y) * fraction }
+}
+
+// Whether two lists have the same strokes, in any order and direction.
+pub fn are_same(drawn: [Stroke], expected: [Stroke], tolerance: F64) -> Bool {
+  var unmatched = copy drawn
+  for Stroke { from, to } in expected {
+    at = unmatched.find_where(each => {
+      max(each.from.distance(from), each.to.distance(to)) <= tolerance
+        or max(each.from.distance(to), each.to.distance(from)) <= tolerance
+    }) else return false
+
+    unmatched.remove(at)
+  }
+
+  unmatched.is_empty()
+}
+
+// The land is a square of four tiles by four, some of which are water. They make lakes, bays,
+// straits and islands. Villages stand 10 km apart on a lattice, so there are many ties, and edges
+// often run along a shore or through its corners.
+const tile_size = 20.0
+pub const land_size = 80.0
+pub type Tile = (TileIndex, TileIndex)
+pub type Node = (NodeIndex, NodeIndex)
+type TileIndex = Int where 0 <= it <= 3
+type NodeIndex = Int where -1 <= it <= 8
+
+pub data Country { water: Set<Tile>, villages: List<Spot> }
+
+// The line between the land of two villages, which water may break into several strokes.
+pub data Meeting { first: Size, second: Size, strokes: List<Stroke> }
+
+pub fn Country.of(water: [Tile], nodes: [Node]) -> Country {
+  villages = Set.of(nodes).map(((x, y)) => Spot { x: 10.0 * F64(x), y: 10.0 * F64(y) })
+  Country { water: Set.of(water), villages }
+}
+
+fn ring(x: F64, y: F64, size: F64) -> Text {
+  "[[{x},{y}],[{x + size},{y}],[{x + size},{y + size}],[{x},{y + size}]]"
+}
+
+// What the program makes of this country. Village 0 is named V0, and word 0 is named w0. Each word
+// has a cell of the survey for each village.
+pub fn Country.atlas(self, words: [List<Text>]) -> Atlas {
+  var table = "village,x_km,y_km"
+  for at in 0..words.size { table.add(",w{at}") }
+  for at, village in @villages {
+    table.add("\nV{at},{village.x},{village.y}")
+    for word in words { table.add(",{word[at]}") }
+  }
+
+  var rings = ring(0.0, 0.0, land_size)
+  for (x, y) in @water {
+    rings.add(",{ring(F64(x) * tile_size, F64(y) * tile_size, tile_size)}")
+  }
+
+  land = outline.read("\{\"type\":\"Polygon\",\"coordinates\":[{rings}]}", :kilometers)
+  Atlas.of(survey.read(table), land)
+}
+
+pub fn Country.is_land(self, spot: Spot) -> Bool {
+  column = TileIndex.of((spot.x / tile_size).floor().to_int_clamped()) else return false
+  row = TileIndex.of((spot.y / tile_size).floor().to_int_clamped()) else return false
+  not @water.has((column, row))
+}
+
+pub fn Country.nearest(self, spot: Spot) -> Size {
+  @villages.find_min_by(village => village.distance(spot)) else panic("there are villages")
+}
+
+// Whether a step of a centimeter toward a village, from this spot, ends on that village's land.
+fn Country.touches(self, spot: Spot, village: Size, rival: Size) -> Bool {
+  (home, away) = (@villages[village], @villages[rival])
+  step = 1e-5 / home.distance(away)
+  beside = Spot { x: spot.x + (home.x - away.x) * step, y: spot.y + (home.y - away.y) * step }
+  @is_land(beside) and @nearest(beside) == village
+}
+
+// Where along the line a measure is zero, given that it changes at a steady rate.
+fn zero_of(line: Stroke, measure: fn(Spot) -> F64) -> F64 {
+  measure(line.from) / (measure(line.from) - measure(line.to))
+}
+
+// Cuts the line that's halfway between two villages wherever anything could change, and keeps the
+// pieces that have one's land on one side, and the other's on the other.
+fn Country.strokes_between(self, first: Size, second: Size) -> List<Stroke> {
+  (one, other) = (@villages[first], @villages[second])
+  middle = Stroke { from: one, to: other }.at(0.5)
+  across = Stroke {
+    from: middle,
+    to: Spot { x: middle.x + other.y - one.y, y: middle.y + one.x - other.x },
+  }
+
+  var cuts = List<F64>()
+  for shore in [0.0, 20.0, 40.0, 60.0, 80.0] {
+    cuts.extend([zero_of(across, spot => spot.x - shore), zero_of(across, spot => spot.y - shore)])
+  }
+
+  for third in @villages {
+    cuts.push(zero_of(across, spot => {
+      (spot.x - one.x).powi(2)
+        + (spot.y - one.y).powi(2)
+        - (spot.x - third.x).powi(2)
+        - (spot.y - third.y).powi(2)
+    }))
+  }
+
+  ends = cuts.filter(cut => cut.is_finite()).sorted_by(cut => cut).map(cut => across.at(cut))
+  var strokes = List<Stroke>()
+  for at in 1..ends.size {
+    piece = Stroke { from: ends[at - 1], to: ends[at] }
+    center = piece.at(0.5)
+    if piece.length() < 1e-6 { continue }
+    if not (@touches(center, first, second) and @touches(center, second, first)) { continue }
+    if edit strokes.last() is some(previous) and previous.to.distance(piece.from) < 1e-6 {
+      previous.to = piece.to
+    } else {
+      strokes.push(piece)
+    }
+  }
+
+  strokes
+}
+
+// Tries every pair of villages.
+pub fn Country.meetings(self) -> List<Meeting> {
+  var found = List<Meeting>()
+  for first in 0..@villages.size {
+    for second in first + 1..@villages.size {
+      strokes = @strokes_between(first, second)
+      if not strokes.is_empty() { found.push(Meeting { first, second, strokes }) }
+    }
+  }
+
+  found
+}
+
+// A lake breaks the edge between villages 0 and 1, and a bay shortens the one between 1 and 2.
+pub fn lake_country() -> Country { Country.of([(1, 1), (3, 3)], [(1, 3), (5, 3), (8, 3)]) }
+
+test "the model finds the edges that were worked out by hand" {
+  meetings = lake_country().meetings()
+  expect meetings.map(meeting => (meeting.first, meeting.second)) == [(0, 1), (1, 2)]
+
+  lines = meetings.flat_map(meeting => meeting.strokes)
+  expect lines.map(line => (line.from.x, line.to.y.round(), line.from.y.round()))
+    == [(30.0, 40.0, 80.0), (30.0, 0.0, 20.0), (65.0, 0.0, 60.0)]
+}
