@@ -1,5 +1,6 @@
 // A slow, plain model of where the edges run, for small generated maps. It works from the rules in
 // NOTES.md, and shares no geometry with the program. Everything is in kilometers.
+import random
 import ./atlas { Atlas }
 import ./outline
 import ./survey
@@ -148,6 +149,44 @@ pub fn Country.meetings(self) -> List<Meeting> {
   }
 
   found
+}
+
+// A cell of the survey, and the forms that it means, as one letter each in alphabetical order.
+pub table Answer | cell: Str | forms: Str {
+  blank          | ""        | ""
+  dash           | "-"       | ""
+  a              | "a"       | "a"
+  b              | "b"       | "b"
+  c              | "c"       | "c"
+  both           | "a;b"     | "ab"
+  swapped        | "b;a"     | "ab"
+  overlap        | "b;c"     | "bc"
+  three          | "c;d;a"   | "acd"
+}
+
+pub fn differ(one: Answer, other: Answer) -> Bool {
+  one.forms != "" and other.forms != "" and one.forms != other.forms
+}
+
+// `words` has each word's answer in each village.
+pub data Study { country: Country, words: List<List<Answer>> }
+
+pub fn Study.atlas(self) -> Atlas {
+  @country.atlas(@words.map(word => word.map(answer => copy answer.cell)))
+}
+
+// Up to 14 villages, with anything from no water to a scattering of islands.
+pub fn Study.random(seed: u64, word_count: Size) -> Study {
+  var rng = random.new(seed)
+  water: List<Tile> = List.filled_by(rng.below(9), _ => (rng.below(4), rng.below(4)))
+  nodes: List<Node> =
+    List.filled_by(rng.between(1, 14), _ => (rng.between(-1, 8), rng.between(-1, 8)))
+  country = Country.of(water, nodes)
+  words = List.filled_by(word_count, _ => {
+    List.filled_by(country.villages.size, _ => Answer.all[rng.below(Answer.all.size)])
+  })
+
+  Study { country, words }
 }
 
 // A lake breaks the edge between villages 0 and 1, and a bay shortens the one between 1 and 2.

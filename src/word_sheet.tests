@@ -1,4 +1,6 @@
 import ./fixtures { atlas_of, each_between, number }
+import ./model { Answer, Study }
+import ./svg { Element, Ruler, tolerance_km }
 
 // Draws a word for villages that stand in a row from west to east.
 fn sheet_for(cells: [Str]) -> Text {
@@ -8,25 +10,25 @@ fn sheet_for(cells: [Str]) -> Text {
   draw(atlas, Layout.of(atlas), "", atlas.words[0])
 }
 
-fn symbols_at(svg: Str, title: Str) -> List<Text> {
-  each_between(each_between(svg, "<title>{title}</title>", "</g>")[0], "class='", "'")
+fn symbols_at(text: Str, title: Str) -> List<Text> {
+  each_between(each_between(text, "<title>{title}</title>", "</g>")[0], "class='", "'")
 }
 
-fn border_kinds(svg: Str) -> List<Text> {
-  each_between(each_between(svg, `<g id="borders">`, "</g>")[0], `class="`, `"`)
+fn border_kinds(text: Str) -> List<Text> {
+  each_between(each_between(text, `<g id="borders">`, "</g>")[0], `class="`, `"`)
 }
 
 test "a village with two forms shows both, in its symbols and its stripes" {
-  svg = sheet_for(["maken", "machen; maken", "machen", "machen", ""])
-  expect symbols_at(svg, "V0: maken") == ["form-1"]
-  expect symbols_at(svg, "V1: maken; machen") == ["form-0", "form-1"]
-  expect symbols_at(svg, "V2: machen") == ["form-0"]
-  expect symbols_at(svg, "V4: no record") == ["missing"]
+  text = sheet_for(["maken", "machen; maken", "machen", "machen", ""])
+  expect symbols_at(text, "V0: maken") == ["form-1"]
+  expect symbols_at(text, "V1: maken; machen") == ["form-0", "form-1"]
+  expect symbols_at(text, "V2: machen") == ["form-0"]
+  expect symbols_at(text, "V4: no record") == ["missing"]
 
-  expect svg.contains("fill='url(#stripes-0-1)'")
-  pattern = each_between(svg, `<pattern id="stripes-0-1"`, "</pattern>")[0]
+  expect text.contains("fill='url(#stripes-0-1)'")
+  pattern = each_between(text, `<pattern id="stripes-0-1"`, "</pattern>")[0]
   expect each_between(pattern, "fill='", "'") == [symbols.tint(0), symbols.tint(1)]
-  expect each_between(svg, `font-size="14">`, "<")[..4]
+  expect each_between(text, `font-size="14">`, "<")[..4]
     == ["machen (3)", "maken (2)", "both machen and maken (1)", "no record (1)"]
 }
 
@@ -48,4 +50,58 @@ test "close villages don't cover each other's symbols" {
   scales = each_between(draw(atlas, layout, "", atlas.words[0]), " scale(", ")").map(s => number(s))
   expect (scales[0] + scales[1]) * symbols.pitch <= 3000.0 * layout.scale + 0.2
   expect scales[2..] == [1.0, 1.0]
+}
+
+// The tests below read the sheet of a study's first word, and compare it with the model.
+fn page_of(study: Study) -> Element {
+  atlas = study.atlas()
+  svg.parse(draw(atlas, Layout.of(atlas), "", atlas.words[0]))
+}
+
+fn sample_for(page: Element, text: Str) -> Element {
+  (page.legend().first_where(entry => entry.0 == text) else panic("the legend lacks it")).1
+}
+
+fn is_solid(path: Element) -> Bool { path.get("stroke-dasharray") == "none" }
+
+fn check_borders(study: Study) {
+  page = page_of(study)
+  ruler = Ruler.of(page)
+  paths = page.find("id", "borders").children
+  answers = study.words[0]
+  meetings = study.country.meetings()
+  for has_common_form in [false, true] {
+    expected = meetings.filter(meeting => {
+      (one, other) = (answers[meeting.first], answers[meeting.second])
+      model.differ(one, other)
+        and one.forms.bytes.any(form => other.forms.has(form)) == has_common_form
+    })
+
+    drawn = paths.filter(path => is_solid(path) != has_common_form)
+    expect model.are_same(
+      drawn.flat_map(path => ruler.strokes(path)),
+      expected.flat_map(meeting => meeting.strokes),
+      tolerance_km,
+    )
+  }
+
+  for path in paths {
+    expect path.get("stroke") == ink and path.number("stroke-width") > 0.0
+    expect path.get("fill") == "none"
+    expect is_solid(path) or path.get("stroke-dasharray").words().all(size => number(size) > 0.0)
+  }
+
+  expect is_solid(sample_for(page, "no form in common").children[0])
+  expect not is_solid(sample_for(page, "some forms in common").children[0])
+}
+
+test "a border runs just where the model's does, and is dashed just if a form is shared" (
+  seed: u64,
+) {
+  check_borders(Study.random(seed, 1))
+}
+
+test "a border goes on beyond a lake" {
+  word: List<Answer> = [:a, each(:b, :both), each(Answer.all)]
+  check_borders(Study { country: model.lake_country(), words: [word] })
 }

@@ -1,0 +1,117 @@
+// Reads a sheet back as a student would: by its scale bar and its legend.
+import ./fixtures { number, pixels_in }
+import ./model { Spot, Stroke }
+
+// `text` is what comes before the first child.
+pub data Element { name: Text, attributes: Map<Text, Text>, text: Text, children: List<Element> }
+
+fn opened(tag: Str, text: Str) -> Element {
+  (name, after_name) = tag.cut(' ')
+  var attributes = Map<Text, Text>(), rest = after_name else ""
+  while rest.cut('=') is (key, some(quoted)) {
+    (value, after) = quoted[1..].cut_text(quoted[..1])
+    attributes[key.trim()] = value
+    rest = after else panic("a quote isn't closed")
+  }
+
+  Element { name, attributes, text, children: [] }
+}
+
+// This knows only as much XML as the sheets use. test/run.sh gives them to a real parser.
+pub fn parse(svg: Str) -> Element {
+  var open: List<Element> = [opened("document", "")]
+  for piece in svg.split('<').list()[1..] {
+    (tag, text) = piece.cut('>')
+    if not tag.starts_with("/") { open.push(opened(tag, text else "")) }
+    if tag.starts_with("/") or tag.ends_with("/") {
+      closed = open.pop() else panic("it was opened")
+      open[open.size - 1].children.push(closed)
+    }
+  }
+
+  open[0].children[0]
+}
+
+pub fn Element.get(self, attribute: Str) -> Text { @attributes.get(attribute) else "" }
+
+pub fn Element.number(self, attribute: Str) -> F64 { number(@get(attribute)) }
+
+// All the elements inside this one, in the order that they're painted.
+pub fn Element.descendants(self) -> List<Element> {
+  @children.flat_map(child => [child] + child.descendants())
+}
+
+// The one element inside this one that has this attribute.
+pub fn Element.find(self, attribute: Str, value: Str) -> Element {
+  [only] =
+    @descendants().filter(each => each.get(attribute) == value) else panic("there isn't just one")
+  only
+}
+
+// What a browser shows when it's pointed at.
+pub fn Element.title(self) -> Text? {
+  (try @children.first_where(each => each.name == "title")).text
+}
+
+// The argument of one step of its transform, such as "translate".
+pub fn Element.transform(self, step: Str) -> Text {
+  (@get("transform").cut_text("{step}(").1 else panic("there's no such step")).cut(')').0
+}
+
+// Each of the legend's samples, by the text beside it.
+pub fn Element.legend(self) -> List<(Text, Element)> {
+  rows = @children[@children.size - 1].children
+  var entries = List<(Text, Element)>()
+  for at, row in rows {
+    if row.name == "g" { entries.push((rows[at + 1].text, row)) }
+  }
+
+  entries
+}
+
+// Measures from the outline's first point, which has to be the origin.
+pub data Ruler { left: F64, bottom: F64, pixels_per_km: F64 }
+
+// The sheet's numbers have two decimals, which on the model's land comes to less than 20 m.
+pub const tolerance_km = 0.02
+
+pub fn Ruler.of(sheet: Element) -> Ruler {
+  (left, bottom) = pixels_in(sheet.find("id", "land").get("d").cut(' ').0)[0]
+  label = sheet.descendants().first_where(each => each.text.ends_with(" km"))
+    else panic("the scale bar has no label")
+  width = sheet.find("id", "scale-bar").number("width")
+  Ruler { left, bottom, pixels_per_km: width / number(label.text.trim_suffix(" km")) }
+}
+
+pub fn Ruler.spot(self, pixel: (F64, F64)) -> Spot {
+  Spot { x: (pixel.0 - @left) / @pixels_per_km, y: (@bottom - pixel.1) / @pixels_per_km }
+}
+
+// Where a transform has moved an element to.
+pub fn Ruler.position(self, element: Element) -> Spot {
+  @spot(pixels_in(element.transform("translate"))[0])
+}
+
+// Each straight step of a path.
+pub fn Ruler.strokes(self, path: Element) -> List<Stroke> {
+  var strokes = List<Stroke>()
+  for line in path.get("d").split('M').list()[1..] {
+    var spots = pixels_in(line).map(pixel => @spot(pixel))
+    if line.ends_with("Z") { spots.push(spots[0]) }
+    for at in 1..spots.size { strokes.push(Stroke { from: spots[at - 1], to: spots[at] }) }
+  }
+
+  strokes
+}
+
+// Whether a closed path's paint covers the spot, by SVG's nonzero rule.
+pub fn covers(strokes: [Stroke], spot: Spot) -> Bool {
+  winding = strokes.sum(stroke => {
+    Stroke { from, to } = stroke
+    if (from.y > spot.y) == (to.y > spot.y) { return 0 }
+    x = from.x + (to.x - from.x) * (spot.y - from.y) / (to.y - from.y)
+    if x < spot.x { 0 } else if to.y > from.y { 1 } else { -1 }
+  })
+
+  winding != 0
+}
