@@ -84,6 +84,16 @@ pub fn Country.nearest(self, spot: Spot) -> Size {
   @villages.find_min_by(village => village.distance(spot)) else panic("there are villages")
 }
 
+// Spots all over the square, leaving out any that are too close to a tie to read off a sheet.
+pub fn Country.clear_spots(self) -> List<Spot> {
+  spots =
+    List.filled_by(256, at => Spot { x: 1.3 + 5.0 * F64(at % 16), y: 2.9 + 5.0 * F64(at / 16) })
+  spots.filter(spot => {
+    least = @villages[@nearest(spot)].distance(spot)
+    @villages.count(village => village.distance(spot) < least + 0.1) == 1
+  })
+}
+
 // Whether a step of a centimeter toward a village, from this spot, ends on that village's land.
 fn Country.touches(self, spot: Spot, village: Size, rival: Size) -> Bool {
   (home, away) = (@villages[village], @villages[rival])

@@ -105,3 +105,131 @@ test "a border goes on beyond a lake" {
   word: List<Answer> = [:a, each(:b, :both), each(Answer.all)]
   check_borders(Study { country: model.lake_country(), words: [word] })
 }
+
+// How one form is shown, wherever that is.
+data Look { symbol: Text, tint: Text }
+
+fn symbols_in(group: Element) -> List<Element> {
+  group.children.filter(child => child.name is "path" | "text")
+}
+
+fn shape(symbol: Element) -> Text { "{symbol.get("d")} {symbol.get("fill")} {symbol.text}" }
+
+// The color of a shape, or the colors of its stripes.
+fn tints_of(page: Element, painted: Element) -> List<Text> {
+  fill = painted.get("fill")
+  id = fill.strip_prefix("url(#") else return [fill]
+  pattern = page.find("id", id.trim_suffix(")"))
+  width = pattern.number("width") / F64(pattern.children.size)
+  for at, band in pattern.children {
+    expect band.number("x").is_near(F64(at) * width, 1e-6)
+    expect band.number("width").is_near(width, 1e-6) and band.get("height") == pattern.get("height")
+  }
+
+  pattern.children.map(band => band.get("fill"))
+}
+
+// What the legend tells a reader to look for, for each form of an answer or for a missing record.
+fn looks_of(page: Element, answers: [Answer], answer: Answer) -> List<Look> {
+  texts: List<Text> = if answer.forms == "" {
+    ["no record ({answers.count(each => each.forms == "")})"]
+  } else {
+    answer.forms.bytes.map(form => "{Char(form)} ({answers.count(each => each.forms.has(form))})")
+  }
+
+  texts.map(text => {
+    sample = sample_for(page, text)
+    [symbol] = symbols_in(sample) else panic("a form has one symbol")
+    Look { symbol: shape(symbol), tint: sample.children[0].get("fill") }
+  })
+}
+
+fn check_symbols(group: Element, looks: [Look]) {
+  shown = symbols_in(group)
+  expect shown.map(symbol => shape(symbol)).sorted() == looks.map(look => look.symbol).sorted()
+  if shown.size < 2 { return }
+
+  // They stand side by side around the spot, so that none hides another.
+  offsets = shown.map(symbol => number(symbol.transform("translate")))
+  expect offsets.sum() == 0.0
+  for at in 1..offsets.size { expect offsets[at] - offsets[at - 1] >= 12.0 }
+}
+
+test "each village shows the legend's symbols for its own forms, at its own spot" (seed: u64) {
+  study = Study.random(seed, 1)
+  page = page_of(study)
+  ruler = Ruler.of(page)
+  marks = page.children.filter(child => child.title() is not none)
+  expect marks.size == study.country.villages.size
+  for at, mark in marks {
+    answer = study.words[0][at]
+    expect ruler.position(mark).distance(study.country.villages[at]) <= tolerance_km
+    expect number(mark.transform("scale")) >= 0.35
+    check_symbols(mark, looks_of(page, study.words[0], answer))
+
+    said = (mark.title() else "").trim_prefix("V{at}: ")
+    expect said.split_text("; ").list().sorted().join("")
+      == if answer.forms == "" { "no record" } else { answer.forms }
+  }
+}
+
+test "each piece of land has the legend's tints for the nearest village's forms" (seed: u64) {
+  study = Study.random(seed, 1)
+  page = page_of(study)
+  ruler = Ruler.of(page)
+  expect page.find("id", "on-land").children.map(shape => shape.get("href")) == ["#land"]
+  shores = ruler.strokes(page.find("id", "land"))
+  patches = page.find("clip-path", "url(#on-land)").children
+  outlines = patches.map(patch => ruler.strokes(patch))
+  expect patches.size == study.country.villages.size
+  for at, patch in patches {
+    looks = looks_of(page, study.words[0], study.words[0][at])
+    expect tints_of(page, patch).sorted() == looks.map(look => look.tint).sorted()
+  }
+
+  for spot in study.country.clear_spots() {
+    expect svg.covers(shores, spot) == study.country.is_land(spot)
+    if not study.country.is_land(spot) { continue }
+    for at, outline in outlines {
+      expect svg.covers(outline, spot) == (at == study.country.nearest(spot))
+    }
+  }
+}
+
+test "the legend tells the forms apart, and lists just those that were recorded" (seed: u64) {
+  study = Study.random(seed, 1)
+  answers = study.words[0]
+  page = page_of(study)
+  looks = Set.of(answers.flat_map(answer => looks_of(page, answers, answer)))
+  expect Set.of(looks.map(look => look.symbol)).size == looks.size
+  expect Set.of(looks.map(look => look.tint)).size == looks.size
+
+  pairs = Set.of(answers.map(answer => copy answer.forms).filter(forms => forms.size == 2))
+  expect page.legend().size == looks.size + pairs.size + Border.all.size
+  for answer in answers.filter(each => each.forms.size == 2) {
+    (one, other) = (answer.forms[..1], answer.forms[1..])
+    count = answers.count(each => each.forms == answer.forms)
+    (_, sample) = page.legend().first_where(entry => {
+      entry.0 == "both {one} and {other} ({count})" or entry.0 == "both {other} and {one} ({count})"
+    }) else panic("the legend lacks a pair")
+
+    both = looks_of(page, answers, answer)
+    check_symbols(sample, both)
+    expect tints_of(page, sample.children[0]).sorted() == both.map(look => look.tint).sorted()
+  }
+
+  forms =
+    Set.of(answers.flat_map(answer => copy answer.forms.bytes)).size.with_noun("form", "forms")
+  recorded = answers.count(answer => answer.forms != "")
+  expect page.children.any(child => {
+    child.text
+      == "{forms}, recorded in {recorded} of {answers.size.with_noun("village", "villages")}"
+  })
+}
+
+test "the commonest form gets the first symbol and tint, wherever it's first recorded" {
+  answers: List<Answer> = [:a, :overlap, :c]
+  page = page_of(Study { country: model.lake_country(), words: [answers] })
+  expect looks_of(page, answers, :c)[0].tint == symbols.tint(0)
+  expect symbols_in(sample_for(page, "c (2)"))[0].get("class") == "form-0"
+}
