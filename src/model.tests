@@ -12,7 +12,7 @@ pub fn Spot.distance(self, other: Spot) -> F64 { (@x - other.x).hypot(@y - other
 
 pub fn Stroke.length(self) -> F64 { @from.distance(@to) }
 
-fn Stroke.at(self, fraction: F64) -> Spot {
+pub fn Stroke.at(self, fraction: F64) -> Spot {
   Spot { x: @from.x + (@to.x - @from.x) * fraction, y: @from.y + (@to.y - @from.y) * fraction }
 }
 
@@ -183,6 +183,20 @@ pub data Study { country: Country, words: List<List<Answer>> }
 
 pub fn Study.atlas(self) -> Atlas {
   @country.atlas(@words.map(word => word.map(answer => copy answer.cell)))
+}
+
+pub fn Study.divides(self, word: Size, meeting: Meeting) -> Bool {
+  differ(@words[word][meeting.first], @words[word][meeting.second])
+}
+
+fn Study.words_at(self, meeting: Meeting) -> List<Int> {
+  List.filled_by(@words.size, word => word).filter(word => @divides(word, meeting))
+}
+
+pub fn Study.count(self, meeting: Meeting) -> Int { @words_at(meeting).size }
+
+pub fn Study.names_at(self, meeting: Meeting) -> Text {
+  @words_at(meeting).map(word => "w{word}").join("; ")
 }
 
 // Up to 14 villages, with anything from no water to a scattering of islands.

@@ -1,4 +1,6 @@
 import ./fixtures { atlas_of, each_between, number, pixels_in }
+import ./model { Answer, Study, differ }
+import ./svg { Element, Ruler, tolerance_km }
 import ./word_sheet
 
 test "a higher count always has a thicker stroke" {
@@ -10,8 +12,8 @@ test "a higher count always has a thicker stroke" {
 
 test "a survey without borders still has a summary" {
   atlas = atlas_of("village,x_km,y_km,make\nAue,5,5,maken")
-  svg = draw(atlas, Layout.of(atlas), "", bundles.find(atlas, none))
-  expect svg.contains("No word divides any neighbors") and not svg.contains(`class="edge"`)
+  text = draw(atlas, Layout.of(atlas), "", bundles.find(atlas, none))
+  expect text.contains("No word divides any neighbors") and not text.contains(`class="edge"`)
 }
 
 test "the letters of bundles that meet at a fork stand apart" {
@@ -25,16 +27,6 @@ test "the letters of bundles that meet at a fork stand apart" {
 
 // The model below works from the spec's words alone. Six villages stand in a grid of three by two,
 // so each one's land is a square, and its neighbors are the ones beside, above and below it.
-table Answer | cell: Str | forms: Str {
-  blank      | ""        | ""
-  dash       | "-"       | ""
-  a          | "a"       | "a"
-  b          | "b"       | "b"
-  both       | "a;b"     | "ab"
-  swapped    | "b;a"     | "ab"
-  overlap    | "b;c"     | "bc"
-}
-
 type Answers = [Answer; 6]
 
 // Two neighbors, and the middle of the edge between them in kilometers.
@@ -48,10 +40,6 @@ const grid_edges = [
   (2, 5, 25, 10),
 ]
 
-fn differ(one: Answer, other: Answer) -> Bool {
-  one.forms != "" and other.forms != "" and one.forms != other.forms
-}
-
 fn grid_atlas(words: [Answers]) -> Atlas {
   var table = "village,x_km,y_km"
   for at in 0..words.size { table.add(",w{at}") }
@@ -64,8 +52,8 @@ fn grid_atlas(words: [Answers]) -> Atlas {
 }
 
 // The middle of each step of the paths in `markup`, in kilometers, measured against the land.
-fn middles_in(markup: Str, svg: Str) -> List<(Int, Int)> {
-  corners = pixels_in(each_between(svg, `id="land" d="`, `"`)[0])
+fn middles_in(markup: Str, text: Str) -> List<(Int, Int)> {
+  corners = pixels_in(each_between(text, `id="land" d="`, `"`)[0])
   (left, bottom) = corners[0]
   pixels_per_km = (corners[1].0 - left) / 30.0
 
@@ -90,9 +78,9 @@ test "every sheet draws just the borders that a simple model finds" (
   atlas = grid_atlas(words)
   layout = Layout.of(atlas)
   for at, word in words {
-    svg = word_sheet.draw(atlas, layout, "", atlas.words[at])
+    text = word_sheet.draw(atlas, layout, "", atlas.words[at])
     expected = grid_edges.filter(((one, other, _, _)) => differ(word[one], word[other]))
-    expect middles_in(each_between(svg, `<g id="borders">`, "</g>")[0], svg)
+    expect middles_in(each_between(text, `<g id="borders">`, "</g>")[0], text)
       == expected.map(((_, _, x, y)) => (x, y)).sorted()
   }
 
@@ -112,4 +100,90 @@ test "every sheet draws just the borders that a simple model finds" (
   expect drawn.all(one => drawn.all(other => (one.0 < other.0) == (one.1 < other.1)))
   badges = each_between(summary, `<text y="3.5">`, "<")
   expect badges == drawn.map(each => each.0).filter(count => count > 1).sorted().map(n => "{n}")
+}
+
+// The tests below read the summary of a study with water in it, and compare it with the model.
+fn page_of(study: Study, threshold: Int? = none) -> Element {
+  atlas = study.atlas()
+  svg.parse(draw(atlas, Layout.of(atlas), "", bundles.find(atlas, threshold)))
+}
+
+fn check_edges(study: Study) {
+  page = page_of(study)
+  ruler = Ruler.of(page)
+  groups = page.children.filter(child => child.get("class") == "edge")
+  divided = study.country.meetings().filter(meeting => study.count(meeting) > 0)
+  expect groups.size == divided.size
+
+  var widths = Map<Int, F64>()
+  for meeting in divided {
+    count = study.count(meeting)
+    title = "V{meeting.first} | V{meeting.second}: {count} ({study.names_at(meeting)})"
+    group = groups.first_where(each => each.title() == title) else panic("an edge is missing")
+    [_, path] = group.children else panic("an edge has one path")
+    expect model.are_same(ruler.strokes(path), meeting.strokes, tolerance_km)
+    expect path.get("stroke").starts_with("#") and path.number("stroke-width") > 0.0
+    expect widths.get_or_insert(count, path.number("stroke-width")) == path.number("stroke-width")
+  }
+
+  expect widths.all((count, width) => widths.all((other, its) => (count < other) == (width < its)))
+
+  // The legend has a stroke of the same width for each count on the map.
+  samples = page.legend().filter_map(((text, sample)) => {
+    (try text.to_int(), sample.children[0].number("stroke-width"))
+  })
+
+  expect Map.of_pairs(samples) == widths
+}
+
+test "each edge is drawn whole, and names just the words that divide there" (seed: u64) {
+  check_edges(Study.random(seed, each(1, 7)))
+}
+
+test "an edge goes on beyond a lake" {
+  check_edges(Study { country: model.lake_country(), words: [[:a, :b, :b], [:a, :both, :c]] })
+}
+
+test "each count of two or more is written on its own edge, if there's room" (seed: u64) {
+  study = Study.random(seed, 4)
+  page = page_of(study)
+  ruler = Ruler.of(page)
+  var badges = page.find("pointer-events", "none").children
+  for meeting in study.country.meetings() {
+    found = badges.find_where(badge => {
+      meeting.strokes.any(stroke => stroke.at(0.5).distance(ruler.position(badge)) <= tolerance_km)
+    })
+
+    count = study.count(meeting)
+    if found is some(at) {
+      expect count >= 2 and badges.remove(at).children[1].text == "{count}"
+    } else {
+      expect count < 2
+        or meeting.strokes.all(stroke => stroke.length() * ruler.pixels_per_km < 23.0)
+    }
+  }
+
+  expect badges.is_empty()
+}
+
+test "each village has a dot at its own spot" (seed: u64) {
+  study = Study.random(seed, 1)
+  page = page_of(study)
+  ruler = Ruler.of(page)
+  dots = page.children.filter(child => child.name == "circle")
+  expect dots.size == study.country.villages.size
+  for at, dot in dots {
+    spot = ruler.spot((dot.number("cx"), dot.number("cy")))
+    expect dot.title() == "V{at}" and spot.distance(study.country.villages[at]) <= tolerance_km
+  }
+}
+
+test "strokes still differ on the most crowded map, with a thousand words" {
+  widths = List.filled_by(1000, at => {
+    number(each_between(stroke("", at + 1, 1000, 0.02).text(), `stroke-width="`, `"`)[0])
+  })
+
+  expect widths[0] > 0.0
+    and widths.is_sorted()
+    and Set.of(widths.map(each => each.bits())).size == 1000
 }

@@ -1,0 +1,26 @@
+import ./model { Study }
+
+test "the table has each pair of neighbors, with all of their edge and just their words" (
+  seed: u64,
+) {
+  study = Study.random(seed, 4)
+  rows = csv.rows(study.atlas().edge_table(), ',')
+  meetings = study.country.meetings()
+  expect rows.size == meetings.size + 1
+  for at, meeting in meetings {
+    [village, neighbor, km, count, words] = rows[at + 1] else panic("a row has five cells")
+    expect village == "V{meeting.first}" and neighbor == "V{meeting.second}"
+    expect count == "{study.count(meeting)}" and words == study.names_at(meeting)
+    expect km.to_float() is some(length)
+      and length.is_near(meeting.strokes.sum(stroke => stroke.length()), 0.002)
+  }
+}
+
+test "a village on the far side of the globe is refused" {
+  land = outline.read(`{"type":"Polygon","coordinates":[[[6,50],[8,50],[8,52]]]}`, :degrees)
+  answers = survey.read("village,longitude,latitude,make\nAue,7,51,a\nOtago,-173,-51,b")
+  expect Atlas.of(answers, land) fails SurveyError {
+    line: 3,
+    message: "Otago is on the far side of the globe",
+  }
+}
