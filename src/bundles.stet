@@ -2,7 +2,7 @@
 import ./atlas { Atlas, CountedEdge }
 import ./borders { Neighbors }
 import ./lines { Line }
-import ./plane { Segment, kilometers }
+import ./plane { Segment, kilometers, shortest_length }
 
 // How many words have to divide at an edge for it to be part of a bundle.
 pub type Threshold = Int where it >= 1
@@ -41,7 +41,8 @@ fn measure(take line: Line, stretches: [Stretch], word_count: Size) -> Bundle {
 
   var main_words = List<Size>()
   for word, distance in followed {
-    if distance >= length / 2.0 { main_words.push(word) }
+    // Rounding can leave an exact half a little short.
+    if 2.0 * distance > length - shortest_length { main_words.push(word) }
   }
 
   busiest =

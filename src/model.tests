@@ -3,6 +3,7 @@
 import random
 import ./atlas { Atlas }
 import ./outline
+import ./plane { Point }
 import ./survey
 
 pub data Spot { x: F64, y: F64 }
@@ -14,6 +15,12 @@ pub fn Stroke.length(self) -> F64 { @from.distance(@to) }
 
 pub fn Stroke.at(self, fraction: F64) -> Spot {
   Spot { x: @from.x + (@to.x - @from.x) * fraction, y: @from.y + (@to.y - @from.y) * fraction }
+}
+
+// Converts the program's points, which are in decimeters.
+pub fn steps_through(points: [Point]) -> List<Stroke> {
+  spots = points.map(each => Spot { x: F64(each.x) / 10_000.0, y: F64(each.y) / 10_000.0 })
+  List.filled_by(spots.size - 1, at => Stroke { from: spots[at], to: spots[at + 1] })
 }
 
 // Whether two lists have the same strokes, in any order and direction.

@@ -166,6 +166,34 @@ test "each count of two or more is written on its own edge, if there's room" (se
   expect badges.is_empty()
 }
 
+test "the bundles are highlighted, and each letter stands on its own bundle" (seed: u64) {
+  study = Study.random(seed, 4)
+  found = bundles.find(study.atlas(), 1).found
+  page = page_of(study, 1)
+  ruler = Ruler.of(page)
+  highlights = page.children.filter(child => child.get("class") == "bundle")
+  tags = page.children.filter(child => child.get("transform").contains("scale"))
+  expect highlights.size == found.size and tags.size == min(found.size, 12)
+  for rank, bundle in found {
+    steps = model.steps_through(bundle.line.points)
+    expect model.are_same(ruler.strokes(highlights[rank]), steps, tolerance_km)
+
+    tag = tags.get(rank) else continue
+    spot = ruler.position(tag)
+    expect tag.children[1].text == bundles.letter(rank)
+    expect steps.any(step => {
+      step.from.distance(spot) + spot.distance(step.to) <= step.length() + 2.0 * tolerance_km
+    })
+
+    expect page.legend().any(((text, sample)) => {
+      text == bundle.description() and sample.children[1].text == bundles.letter(rank)
+    })
+  }
+
+  expect page.legend().filter(entry => entry.0.ends_with(" more")).map(entry => entry.0)
+    == if found.size > 12 { ["{found.size - 12} more"] } else { List<Text>() }
+}
+
 test "each village has a dot at its own spot" (seed: u64) {
   study = Study.random(seed, 1)
   page = page_of(study)

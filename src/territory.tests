@@ -1,7 +1,7 @@
 import random
 import ./fixtures { km, land_of, rectangle, segment }
-import ./model { Country, Node, Spot, Stroke, Tile }
-import ./plane { kilometers, point }
+import ./model { Country, Node, Tile }
+import ./plane { point }
 
 fn pairs(territory: Territory) -> List<(Size, Size)> {
   territory.edges.map(edge => (edge.neighbors.first, edge.neighbors.second))
@@ -66,10 +66,6 @@ test "a walk over land crosses an edge just when the nearest village changes" (s
   }
 }
 
-fn spot_of(spot: Point) -> Spot {
-  Spot { x: kilometers(F64(spot.x)), y: kilometers(F64(spot.y)) }
-}
-
 fn check_edges(country: Country) {
   land = country.atlas([country.villages.map(_ => "a")]).land
   villages = country.villages.map(spot => km(spot.x.to_int_clamped(), spot.y.to_int_clamped()))
@@ -77,7 +73,7 @@ fn check_edges(country: Country) {
   meetings = country.meetings()
   expect pairs(territory) == meetings.map(meeting => (meeting.first, meeting.second))
   for at, edge in territory.edges {
-    strokes = edge.segments.map(part => Stroke { from: spot_of(part.from), to: spot_of(part.to) })
+    strokes = edge.segments.flat_map(part => model.steps_through([part.from, part.to]))
     expect model.are_same(strokes, meetings[at].strokes, 0.001)
   }
 }
