@@ -23,6 +23,9 @@ pub type Atlas {
   claim every counted in @edges {
     counted.words.size == @words.count(word => borders.divides(word, counted.edge.neighbors))
   }
+  claim every counted in @edges {
+    counted.words == borders.positions_dividing(@words, counted.edge.neighbors)
+  }
 
 fn spots_of(survey: Survey, outline: Outline) -> List<Point> {
   var taken = Map<Point, Size>()
@@ -45,6 +48,8 @@ fn spots_of(survey: Survey, outline: Outline) -> List<Point> {
 }
 
 pub fn Atlas.of(survey: Survey, outline: Outline) -> Atlas {
+  claim if succeeds { result.words == survey.words }
+
   spots = spots_of(survey, outline)
   shares = territory.share_out(outline.land, spots)
   places = List.filled_by(spots.size, at => {

@@ -44,9 +44,20 @@ pub spec fn divides(word: Word, pair: Neighbors) -> Bool {
     and records_differ(word.records[pair.first], word.records[pair.second])
 }
 
+pub spec fn share_a_form(word: Word, pair: Neighbors) -> Bool {
+  pair.first < word.records.size
+    and pair.second < word.records.size
+    and any form in word.records[pair.first] { word.records[pair.second].has(form) }
+}
+
+pub spec fn positions_dividing(words: [Word], pair: Neighbors) -> [Int] {
+  range_list(0, words.size).filter(at => words.get(at) is some(word) and divides(word, pair))
+}
+
 // The border that this word's sheet shows between two neighbors, if any.
 pub fn Word.border(self, pair: Neighbors) -> Border? {
   claim (result is not none) == divides(self, pair)
+  claim (result == :partial) == (divides(self, pair) and share_a_form(self, pair))
   claim if @records[pair.first].size == 0 or @records[pair.second].size == 0 { result is none }
 
   border_between(@records[pair.first], @records[pair.second])
@@ -56,6 +67,7 @@ pub fn Word.border(self, pair: Neighbors) -> Border? {
 pub fn dividing_words(words: [Word], pair: Neighbors) -> List<Size> {
   claim result.size == words.count(word => divides(word, pair))
   claim every at in 0..words.size { result.has(at) == divides(words[at], pair) }
+  claim result == positions_dividing(words, pair)
 
   var found = List<Size>()
   for at, word in words {

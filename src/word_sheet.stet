@@ -1,6 +1,6 @@
 // One word's sheet: each village's land tinted by its forms, and the borders between them.
 import markup
-import ./atlas { Atlas, Place }
+import ./atlas { Atlas, CountedEdge, Place }
 import ./borders { Border, Word }
 import ./lines
 import ./plane { Segment }
@@ -54,10 +54,22 @@ fn border_stroke(kind: Border, path: Str, detail: F64) -> Html {
     """
 }
 
-fn border_lines(atlas: Atlas, layout: Layout, word: Word, kind: Border) -> List<Html> {
-  segments = atlas.edges
+fn border_segments(edges: [CountedEdge], word: Word, kind: Border) -> List<Segment> {
+  // A border takes in every segment of an edge where the word divides, and no others.
+  claim result == edges.flat_map(counted => {
+    pair = counted.edge.neighbors
+    is_border =
+      borders.divides(word, pair) and borders.share_a_form(word, pair) == (kind == :partial)
+    if is_border { counted.edge.segments } else { [] }
+  })
+
+  edges
     .filter(counted => word.border(counted.edge.neighbors) == kind)
     .flat_map(counted => counted.edge.segments)
+}
+
+fn border_lines(atlas: Atlas, layout: Layout, word: Word, kind: Border) -> List<Html> {
+  segments = border_segments(atlas.edges, word, kind)
   lines.join(segments).map(line => border_stroke(kind, layout.path(line.points), layout.detail))
 }
 
