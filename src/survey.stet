@@ -29,6 +29,10 @@ fn units_in(header: [Text]) -> Units? {
 }
 
 fn words_in(header: [Text], line: Int) -> List<Word> {
+  claim if succeeds {
+    every word in result { word.forms.is_empty() and word.records.is_empty() }
+  }
+
   var words = List<Word>()
   for at, name in header[first_word_column..] {
     if name.is_empty() {
@@ -69,8 +73,30 @@ fn village_in(row: [Text], units: Units, line: Int) -> Village {
   Village { name: row[0], position, line }
 }
 
+spec fn has_no_repeats(forms: [Text]) -> Bool {
+  every at in 0..forms.size {
+    every earlier in 0..at { forms[earlier] != forms[at] }
+  }
+}
+
 // Adds any forms that are new to `forms`.
 fn record_in(cell: Str, edit forms: List<Text>) -> Record {
+  // The record has every form that the cell names, and nothing else.
+  claim every part in cell.split(';') {
+    missing_marks.has(part.trim()) or any at in result { forms.get(at) == part.trim() }
+  }
+
+  claim every at in result {
+    at < forms.size
+      and not missing_marks.has(forms[at])
+      and any part in cell.split(';') { part.trim() == forms[at] }
+  }
+
+  // Earlier records keep their meaning, and one form never has two positions, which would put a
+  // border between villages that agree.
+  claim (old forms).is_prefix_of(forms)
+  claim if has_no_repeats(old forms) { has_no_repeats(forms) }
+
   var record = Record()
   for part in cell.split(';') {
     form = part.trim()
@@ -96,6 +122,12 @@ fn next_row(edit reader: csv.Reader) -> List<Text>? {
 }
 
 pub fn read(text: Str) -> Survey {
+  claim if succeeds {
+    every word in result.words {
+      word.records.size == result.villages.size and has_no_repeats(word.forms)
+    }
+  }
+
   // Only the header is used to guess the separator, since cells may have semicolons of their own.
   var reader = csv.reader(text, csv.guess_separator(text.trim_start().cut('\n').0))
   header = next_row(edit reader) else fail SurveyError { line: 1, message: "the file is empty" }
@@ -106,6 +138,10 @@ pub fn read(text: Str) -> Survey {
 
   var words = words_in(header, reader.line), villages = List<Village>()
   while next_row(edit reader) is some(row) {
+    invariant every word in words {
+      word.records.size == villages.size and has_no_repeats(word.forms)
+    }
+
     line = reader.line
     if row.size != header.size {
       fail SurveyError { line, message: "expected {header.size} cells, but found {row.size}" }
@@ -113,6 +149,10 @@ pub fn read(text: Str) -> Survey {
 
     villages.push(village_in(row, units, line))
     for at, edit word in words {
+      invariant every index, each in words {
+        each.records.size == villages.size - Int(index >= at) and has_no_repeats(each.forms)
+      }
+
       word.records.push(record_in(row[first_word_column + at], edit word.forms))
     }
   }

@@ -10,8 +10,17 @@ import ./symbols
 // A form, by its position in the word's `forms`, and how many villages have it.
 data Tally { form: Size, villages: Int }
 
+spec fn lists_each_form(tallies: [Tally]) -> Bool {
+  every form in 0..tallies.size {
+    any tally in tallies { tally.form == form }
+  }
+}
+
 // Lists the commonest form first.
 fn tallies_of(word: Word) -> List<Tally> {
+  claim lists_each_form(result)
+  claim result.size == word.forms.size
+
   var tallies = List.filled_by(word.forms.size, form => Tally { form, villages: 0 })
   for record in word.records {
     for form in record { tallies[form].villages += 1 }
@@ -20,11 +29,45 @@ fn tallies_of(word: Word) -> List<Tally> {
   tallies.sorted_by(tally => -tally.villages)
 }
 
+// There's a rank for each of the record's forms, and for no other.
+spec fn stand_for(ranks: [Size], record: [Size], tallies: [Tally]) -> Bool {
+  ranks.size == record.size
+    and (every form in record {
+      any rank in ranks { rank < tallies.size and tallies[rank].form == form }
+    })
+    and (every rank in ranks { rank < tallies.size and record.has(tallies[rank].form) })
+}
+
 // Each village's forms, as their positions in `tallies`.
 fn ranks_by_village(word: Word, tallies: [Tally]) -> List<List<Size>> {
+  proved require lists_each_form(tallies)
+  claim result.size == word.records.size
+  claim every at, record in word.records { stand_for(result[at], record, tallies) }
+
   var rank_of: List<Size> = List.filled(tallies.size, 0)
-  for rank, tally in tallies { rank_of[tally.form] = rank }
-  word.records.map(record => record.map(form => rank_of[form]).sorted())
+  for rank, tally in tallies {
+    invariant rank_of.size == tallies.size
+    invariant every its_rank in rank_of { its_rank < tallies.size }
+    invariant every earlier in 0..rank {
+      tallies[earlier].form < tallies.size
+        and tallies[rank_of[tallies[earlier].form]].form == tallies[earlier].form
+    }
+
+    rank_of[tally.form] = rank
+  }
+
+  prove every form, rank in rank_of { rank < tallies.size and tallies[rank].form == form }
+  word.records.map(record => {
+    ranks = record.map(form => rank_of[form]).sorted()
+    spec unsorted = record.map(form => rank_of[form])
+    prove every at, form in record {
+      form < tallies.size and ranks.has(unsorted[at]) and tallies[unsorted[at]].form == form
+    }
+
+    prove every rank in ranks { unsorted.has(rank) }
+    prove stand_for(ranks, record, tallies)
+    ranks
+  })
 }
 
 fn tinted_land(atlas: Atlas, layout: Layout, ranks: [List<Size>]) -> Html {
