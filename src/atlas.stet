@@ -19,6 +19,15 @@ pub type Atlas {
   pub readonly words: List<Word>,
   pub readonly edges: List<CountedEdge>,
 }
+  // Each village has the land that's nearest to it, and an edge is only where two cells meet.
+  claim territory.is_shared_out(
+    @land,
+    @places.map(place => place.spot),
+    @places.map(place => place.cell),
+  )
+  claim every counted in @edges {
+    territory.is_on_a_side(counted.edge, @places.map(place => place.cell))
+  }
   // The summary can't disagree with the words' own sheets.
   claim every counted in @edges {
     counted.words.size == @words.count(word => borders.divides(word, counted.edge.neighbors))
@@ -28,6 +37,12 @@ pub type Atlas {
   }
 
 fn spots_of(survey: Survey, outline: Outline) -> List<Point> {
+  claim if succeeds {
+    result.size == survey.villages.size and every at, village in survey.villages {
+      outline.projection.place(village.position) == result[at]
+    }
+  }
+
   var taken = Map<Point, Size>()
   for at, village in survey.villages {
     line = village.line
@@ -48,7 +63,16 @@ fn spots_of(survey: Survey, outline: Outline) -> List<Point> {
 }
 
 pub fn Atlas.of(survey: Survey, outline: Outline) -> Atlas {
-  claim if succeeds { result.words == survey.words }
+  // The places are the survey's villages, in the same order as each word's records.
+  claim if succeeds {
+    result.words == survey.words
+      and result.land.rings == outline.land.rings
+      and result.places.size == survey.villages.size
+      and every at, village in survey.villages {
+        result.places[at].name == village.name
+          and outline.projection.place(village.position) == result.places[at].spot
+      }
+  }
 
   spots = spots_of(survey, outline)
   shares = territory.share_out(outline.land, spots)

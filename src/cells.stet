@@ -88,7 +88,8 @@ spec fn has_reason(wall: Wall, site: Point, sites: [Point], frame: Bounds) -> Bo
 
 // The walls are a convex polygon, which has just the frame's points that no site is nearer to.
 spec fn is_exact_cell(walls: [Wall], site: Point, sites: [Point], frame: Bounds) -> Bool {
-  is_convex(walls)
+  walls.size > 0
+    and is_convex(walls)
     and (every wall in walls { has_reason(wall, site, sites, frame) })
     and every spot: Point {
       encloses(walls, spot) == (frame.holds(spot) and is_nearest(site, sites, spot))
@@ -99,6 +100,23 @@ spec fn is_exact_cell(walls: [Wall], site: Point, sites: [Point], frame: Bounds)
 spec fn is_rounded(spot: Point, corner: Corner) -> Bool {
   -corner.scale <= 2 * (spot.x * corner.scale - corner.x) <= corner.scale
     and -corner.scale <= 2 * (spot.y * corner.scale - corner.y) <= corner.scale
+}
+
+// The cell has a side for each wall, from that wall's rounded corner to the next one's.
+spec fn is_outline(cell: Cell, walls: [Wall]) -> Bool {
+  cell.sides.size == walls.size and every at, side in cell.sides {
+    side.neighbor == walls[at].neighbor
+      and is_rounded(side.segment.from, walls[at].start)
+      and side.segment.to == cell.sides[(at + 1) % walls.size].segment.from
+  }
+}
+
+// The cell is the part of the frame that's nearest to the site, with its corners rounded.
+pub spec fn is_cell_of(cell: Cell, site: Point, sites: [Point], frame: Bounds) -> Bool {
+  opaque
+  any walls: List<Wall> {
+    is_exact_cell(walls, site, sites, frame) and is_outline(cell, walls)
+  }
 }
 
 // This is positive outside the half-plane, and zero on its line.
@@ -169,12 +187,14 @@ fn cut(walls: [Wall], inside: HalfPlane, neighbor: Size) -> List<Wall> {
   proved require is_convex(walls)
   claim is_convex(result) and is_within(result, inside)
   claim is_smaller(result, walls)
+  claim if any wall in walls { beyond(inside, wall.start) < 0 } { result.size > 0 }
   claim every wall in result { is_from(wall, walls, inside, neighbor) }
 
   var kept = List<Wall>()
   for at, wall in walls {
     invariant is_open_chain(kept, line_into(walls, 0, inside), line_into(walls, at, inside))
     invariant every each in kept { is_cut_corner(each.start, walls, inside) }
+    invariant kept.size > 0 or every done in 0..at { beyond(inside, walls[done].start) >= 0 }
     invariant every each in kept { is_from(each, walls, inside, neighbor) }
 
     at_start = inside.excess(wall.start)
@@ -196,8 +216,8 @@ fn cut(walls: [Wall], inside: HalfPlane, neighbor: Size) -> List<Wall> {
 // A rival has to be nearer than this to cut the cell. It's twice the distance to the farthest
 // corner, with some room for rounding.
 fn reach(site: Point, walls: [Wall]) -> Int {
-  proved require is_convex(walls)
-  claim walls.size > 0 and is_reach(result, site, walls)
+  proved require walls.size > 0 and is_convex(walls)
+  claim is_reach(result, site, walls)
 
   farthest = walls.map(wall => wall.start.rounded().distance_squared(site)).max()
     else panic("a cell always holds its site")
@@ -216,7 +236,7 @@ spec fn is_west_to_east(order: [Size], sites: [Point]) -> Bool {
 // `order` lists the sites from west to east, and the walls are for the one at `rank` in it.
 fn walls_around(sites: [Point], order: [Size], rank: Size, frame: Bounds) -> List<Wall> {
   proved require is_west_to_east(order, sites) and rank < order.size
-  proved require frame.low.x <= frame.high.x and frame.low.y <= frame.high.y
+  proved require frame.holds(sites[order[rank]])
   claim is_exact_cell(result, sites[order[rank]], sites, frame)
 
   site = sites[order[rank]]
@@ -250,6 +270,7 @@ fn walls_around(sites: [Point], order: [Size], rank: Size, frame: Bounds) -> Lis
       inside = nearer_half(site, sites[rival])
       if walls.any(wall => inside.excess(wall.start) > 0) {
         spec uncut = walls
+        proof site_keeps_a_corner(walls, site, sites[rival], sites, frame)
         walls = cut(walls, inside, rival)
         range = reach(site, walls)
         proof cut_keeps_the_way(uncut, walls, inside, rival, site, sites, frame)
@@ -265,6 +286,9 @@ fn walls_around(sites: [Point], order: [Size], rank: Size, frame: Bounds) -> Lis
 }
 
 fn Cell.of(walls: [Wall]) -> Cell {
+  proved require is_convex(walls)
+  claim is_outline(result, walls)
+
   sides = List.filled_by(walls.size, at => {
     to = walls[(at + 1) % walls.size].start.rounded()
     Side { segment: Segment { from: walls[at].start.rounded(), to }, neighbor: walls[at].neighbor }
@@ -278,11 +302,25 @@ pub fn divide(sites: [Point], frame: Bounds) -> List<Cell> {
   require Set.of(sites).size == sites.size
   require frame.low.x < frame.high.x and frame.low.y < frame.high.y
   require sites.all(site => frame.holds(site))
+  claim result.size == sites.size
+  claim every at, cell in result { is_cell_of(cell, sites[at], sites, frame) }
 
   var order: List<Size> = List.filled_by(sites.size, at => at)
   order.sort_by(at => (sites[at].x, sites[at].y))
 
   var cells = List.filled(sites.size, Cell { sides: [] })
-  for rank, at in order { cells[at] = Cell.of(walls_around(sites, order, rank, frame)) }
+  for rank, at in order {
+    invariant cells.size == sites.size
+    invariant every done in 0..rank {
+      is_cell_of(cells[order[done]], sites[order[done]], sites, frame)
+    }
+
+    walls = walls_around(sites, order, rank, frame)
+    cells[at] = Cell.of(walls)
+    prove is_cell_of(cells[at], sites[at], sites, frame) by {
+      unfold is_cell_of(cells[at], sites[at], sites, frame)
+    }
+  }
+
   cells
 }

@@ -9,6 +9,9 @@ pub data Polygon { shore: Ring, lakes: List<Ring> = [] }
 // Shores run counterclockwise and lakes clockwise. So land is wherever the rings' winding number
 // isn't zero, even if polygons touch or overlap. SVG fills a path by the same rule.
 pub type Land { pub readonly rings: List<Ring>, pub readonly bounds: Bounds, runs: List<Run> }
+  claim every ring in @rings {
+    every corner in ring { @bounds.holds(corner) }
+  }
 
 // A few steps of a ring, which a line that misses their bounds can skip all at once.
 data Run { bounds: Bounds, points: List<Point> }

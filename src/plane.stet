@@ -25,6 +25,7 @@ pub fn Point.distance_squared(self, other: Point) -> Int {
 // The smallest box that holds the points.
 pub fn Bounds.around(points: [Point]) -> Bounds {
   require not points.is_empty()
+  claim every each in points { result.holds(each) }
 
   var low = points[0], high = points[0]
   for each in points {

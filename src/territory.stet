@@ -35,8 +35,26 @@ fn merged_corners(all_cells: [Cell]) -> Map<Point, Point> {
   merged
 }
 
+// Each village has the part that's nearest to it, of one rectangle that holds all of the land.
+pub spec fn is_shared_out(land: Land, villages: [Point], all_cells: [Cell]) -> Bool {
+  all_cells.size == villages.size and any frame: Bounds {
+    (every ring in land.rings {
+      every corner in ring { frame.holds(corner) }
+    }) and every at, cell in all_cells { cells.is_cell_of(cell, villages[at], villages, frame) }
+  }
+}
+
+// The edge is between two villages, and the second is beyond a side of the first one's cell.
+pub spec fn is_on_a_side(edge: Edge, all_cells: [Cell]) -> Bool {
+  Neighbors { first, second } = edge.neighbors
+  first < all_cells.size and any side in all_cells[first].sides { side.neighbor == second }
+}
+
 // No two villages may be in the same spot. They needn't be on land.
 pub fn share_out(land: Land, villages: [Point]) -> Territory {
+  claim is_shared_out(land, villages, result.cells)
+  claim every edge in result.edges { is_on_a_side(edge, result.cells) }
+
   frame = Bounds.around([land.bounds.low, land.bounds.high] + villages)
   all_cells = cells.divide(villages, frame)
   merged = merged_corners(all_cells)

@@ -350,6 +350,32 @@ proof fn corners_decide(walls: [Wall], half: HalfPlane, spot: Point) {
   prove beyond(half, exact) * wall.start.scale <= 0
 }
 
+// No rival can cut off every corner, since the site itself is among them.
+proof fn site_keeps_a_corner(
+  walls: [Wall],
+  site: Point,
+  rival: Point,
+  sites: [Point],
+  frame: Bounds,
+) {
+  require frame.holds(site) and is_on_the_way(walls, site, sites, frame) and rival != site
+  claim any wall in walls { beyond(nearer_half(site, rival), wall.start) < 0 }
+
+  prove encloses(walls, site) by {
+    prove every wall in walls { holds(wall.inside, site) } by {
+      if wall.neighbor is some(other) { prove wall.inside == nearer_half(site, sites[other]) }
+    }
+  }
+
+  prove every wall in walls {
+    beyond(nearer_half(rival, site), wall.start) == -beyond(nearer_half(site, rival), wall.start)
+  }
+
+  prove site.distance_squared(rival) > 0
+
+  if is_clear_of(walls, rival, site) { corners_decide(walls, nearer_half(rival, site), site) }
+}
+
 // The corner where the walk stops heading out of the half-plane.
 spec fn farthest_corner(walls: [Wall], half: HalfPlane) -> Int {
   range_list(0, walls.size).find_where(at => turns_back_at(walls, half, at)) else 0
