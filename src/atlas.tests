@@ -24,3 +24,13 @@ test "a village on the far side of the globe is refused" {
     message: "Otago is on the far side of the globe",
   }
 }
+
+test "an edge along the seam between two provinces isn't lost in its cracks" {
+  // Only the western province has a point partway up the seam, so the two are rounded differently.
+  west = "[[[8,50],[10,50],[10,51.03],[10,52],[8,52]]]"
+  east = "[[[10,50],[13,50],[13,52],[10,52]]]"
+  land = outline.read("\{\"type\":\"MultiPolygon\",\"coordinates\":[{west},{east}]}", :degrees)
+  atlas = Atlas.of(survey.read("village,longitude,latitude,make\nA,9.9,51,a\nB,10.1,51,b"), land)
+  [part] = atlas.edges[0].edge.segments else panic("the edge is broken")
+  expect kilometers(part.length()).is_near(222.4, 0.05)
+}

@@ -23,6 +23,9 @@ const steps_per_run = 64
 // touches the line, or runs along it.
 data Crossing { at: F64, left: Int, right: Int }
 
+// A stretch of a segment's line, in fractions of the segment.
+data Span { start: F64, end: F64 }
+
 // This is positive if the ring runs counterclockwise.
 fn twice_area(ring: [Point]) -> i128 {
   var total = i128(0)
@@ -102,26 +105,62 @@ pub fn Land.holds(self, spot: Point) -> Bool {
     or passed.sum(crossing => crossing.right) != 0
 }
 
-// The parts of the segment that have land on both sides, in order. Cracks, such as rounding leaves
-// between two provinces of an outline, are bridged, and specks are dropped.
-pub fn Land.parts_of(self, segment: Segment) -> List<Segment> {
-  crossings = @crossings(segment)
-  var parts = List<Segment>(), left = 0, right = 0
-  for at in 1..crossings.size {
-    left += crossings[at - 1].left
-    right += crossings[at - 1].right
-    start = max(crossings[at - 1].at, 0.0)
-    end = min(crossings[at].at, 1.0)
-    if left == 0 or right == 0 or start >= end { continue }
-
-    part = Segment { from: segment.point_at(start), to: segment.point_at(end) }
-    if edit parts.last() is some(previous)
-        and Segment { from: previous.to, to: part.from }.length() < shortest_length {
-      previous.to = part.to
+// Sorts the spans, and joins any that overlap or are less than a meter apart.
+fn joined(spans: [Span], line: Segment) -> List<Span> {
+  var whole = List<Span>()
+  for span in spans.sorted_by(span => span.start) {
+    if edit whole.last() is some(previous)
+        and (span.start - previous.end) * line.length() < shortest_length {
+      previous.end = max(previous.end, span.end)
     } else {
-      parts.push(part)
+      whole.push(span)
     }
   }
 
-  parts.filter(part => part.length() >= shortest_length)
+  whole
+}
+
+// Where the segment's whole line has land on both sides.
+fn Land.spans_along(self, line: Segment) -> List<Span> {
+  crossings = @crossings(line)
+  var spans = List<Span>(), left = 0, right = 0
+  for at in 1..crossings.size {
+    left += crossings[at - 1].left
+    right += crossings[at - 1].right
+    span = Span { start: crossings[at - 1].at, end: crossings[at].at }
+    if left != 0 and right != 0 and span.start < span.end { spans.push(span) }
+  }
+
+  joined(spans, line)
+}
+
+// Where there's land a meter away on both sides, even if the line itself is in a crack. Each span
+// is cut a little short, or it would reach into the corner of every bay.
+fn Land.flanked_spans(self, line: Segment) -> List<Span> {
+  left = line.moved_left(shortest_length) else return []
+  right = line.moved_left(-shortest_length) else return []
+  margin = 2.0 * shortest_length / line.length()
+  on_the_right = @spans_along(right)
+  @spans_along(left)
+    .flat_map(one => on_the_right.map(other => {
+      Span { start: max(one.start, other.start) + margin, end: min(one.end, other.end) - margin }
+    }))
+    .filter(span => span.start < span.end)
+}
+
+// The parts of the segment that have land on both sides, in order. Cracks, such as rounding leaves
+// between two provinces of an outline, are bridged, and specks are dropped.
+pub fn Land.parts_of(self, segment: Segment) -> List<Segment> {
+  var spans = @spans_along(segment)
+  if not spans.any(span => span.start <= 0.0 and span.end >= 1.0) {
+    spans = joined(spans + @flanked_spans(segment), segment)
+  }
+
+  spans
+    .filter(span => span.start < 1.0 and span.end > 0.0)
+    .map(span => Segment {
+      from: segment.point_at(max(span.start, 0.0)),
+      to: segment.point_at(min(span.end, 1.0)),
+    })
+    .filter(part => part.length() >= shortest_length)
 }

@@ -26,6 +26,36 @@ test "provinces that touch, overlap or leave a crack are one land" {
   expect land.parts_of(segment(km(1, 5), km(9, 5))) == [segment(km(1, 5), km(9, 5))]
 }
 
+// Two provinces, with a gap of this many decimeters east of the line x = 5 km.
+fn provinces(gap: Int) -> Land {
+  land_of([rectangle(km(0, 0), km(5, 10)), rectangle(point(50_000 + gap, 0), km(10, 10))])
+}
+
+test "a crack between provinces is bridged, even along it or at a slant" {
+  land = provinces(each(2, 9))
+  slant = each(0, 5, 1000)
+  line = segment(point(50_001 - slant, 10_000), point(50_001 + slant, 90_000))
+  expect land.parts_of(line) == [line]
+
+  // It stops within 2 m of each shore.
+  [part] =
+    land.parts_of(segment(point(50_001, -10_000), point(50_001, 110_000))) else panic("it's broken")
+  expect 0 <= part.from.y <= 20 and 99_980 <= part.to.y <= 100_000
+}
+
+test "a channel of a few meters is water" {
+  expect provinces(each(12, 25)).parts_of(segment(km(1, 5), km(9, 5))).size == 2
+  expect provinces(25).parts_of(segment(point(50_012, 10_000), point(50_012, 90_000))).is_empty()
+}
+
+test "land at the very end of the plane is still found" {
+  corner = point(max_coordinate, max_coordinate)
+  land = land_of([rectangle(km(0, 0), corner)])
+  expect land.holds(corner) and not land.holds(point(max_coordinate, -1))
+  expect land.parts_of(segment(point(max_coordinate, 0), corner)).is_empty()
+  expect land.parts_of(segment(km(1, 1), km(1, 1))).is_empty()
+}
+
 test "a ring of many runs has no gap between them" {
   teeth = List.filled_by(201, at => km(200 - at, 10 + at % 2 * 2))
   land = land_of([[km(0, 0), km(200, 0)] + teeth])

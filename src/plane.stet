@@ -58,6 +58,16 @@ fn between(from: Coordinate, to: Coordinate, fraction: F64) -> Coordinate {
   from + ((F64(to - from) * fraction).round().to_int() else panic("it's within the segment"))
 }
 
+// Returns none if the segment has no direction, or would leave the plane.
+pub fn Segment.moved_left(self, distance: F64) -> Segment? {
+  east = try (F64(@from.y - @to.y) / @length() * distance).round().to_int()
+  north = try (F64(@to.x - @from.x) / @length() * distance).round().to_int()
+  Segment {
+    from: point(try Coordinate.of(@from.x + east), try Coordinate.of(@from.y + north)),
+    to: point(try Coordinate.of(@to.x + east), try Coordinate.of(@to.y + north)),
+  }
+}
+
 // This is positive if the spot is to the left of the segment's line, and zero if it's on it.
 pub fn Segment.leftness(self, spot: Point) -> Int {
   (@to.x - @from.x) * (spot.y - @from.y) - (@to.y - @from.y) * (spot.x - @from.x)
