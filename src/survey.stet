@@ -13,6 +13,8 @@ pub data SurveyError { line: Int, message: Text }
 // The village's name and its two coordinates come before the words.
 const first_word_column = 3
 
+const separators: [csv.Separator; 4] = [',', ';', '\t', '|']
+
 // The ways that people and spreadsheets write "nothing was recorded". If one were taken for a form,
 // it would be ringed by borders.
 const missing_marks = ["", "-", "–", "—", "?", "NA", "N/A", "n/a", "#N/A"]
@@ -121,6 +123,18 @@ fn next_row(edit reader: csv.Reader) -> List<Text>? {
   }
 }
 
+// Counting separators would mislead, since words and forms may have commas and semicolons of their
+// own. If none gives the first columns, the likeliest one is used to say what's wrong.
+fn separator_of(text: Str) -> csv.Separator {
+  for separator in separators {
+    var reader = csv.reader(text, separator)
+    header = next_row(edit reader) catch _ { none }
+    if header is some(names) and units_in(names) is not none { return separator }
+  }
+
+  csv.guess_separator(text)
+}
+
 pub fn read(text: Str) -> Survey {
   claim if succeeds {
     every word in result.words {
@@ -128,8 +142,7 @@ pub fn read(text: Str) -> Survey {
     }
   }
 
-  // Only the header is used to guess the separator, since cells may have semicolons of their own.
-  var reader = csv.reader(text, csv.guess_separator(text.trim_start().cut('\n').0))
+  var reader = csv.reader(text, separator_of(text))
   header = next_row(edit reader) else fail SurveyError { line: 1, message: "the file is empty" }
   units = units_in(header) else fail SurveyError {
     line: reader.line,

@@ -45,6 +45,20 @@ test "a spreadsheet's semicolons, decimal commas and byte-order mark are underst
   expect survey.words[0].records == [[0, 1]]
 }
 
+test "the separator is the one between the first columns, whatever else the survey has" {
+  separator = each(",", ";", "\t", "|")
+  word = if separator == "," {
+    "go; goes; went; gone; going"
+  } else {
+    "go, goes, went, gone, going"
+  }
+
+  before = each("", "\u{feff}\n", " \r\n\r\n")
+  table = "{before}village@x_km@y_km@{word}\nAue@1@2@a\n".replace("@", separator)
+  expect read(table).words == [Word { name: word, forms: ["a"], records: [[0]] }]
+  expect read(table.replace("village", "\"village\"")).words.size == 1
+}
+
 test "a mistake is reported with its line" {
   expect complaint("") == "1: the file is empty"
   expect complaint("village,latitude,longitude,make\n")
@@ -54,6 +68,7 @@ test "a mistake is reported with its line" {
   expect complaint("village,x_km,y_km,a, a\n") == "1: the word \"a\" has two columns"
   expect complaint(header).ends_with("there are no villages")
   expect complaint(header + "Aue,7,51\n") == "2: expected 4 cells, but found 3"
+  expect complaint(header + "Aue,7,51,a,b\n") == "2: expected 4 cells, but found 5"
   expect complaint(header + ",7,51,a\n") == "2: the village has no name"
   expect complaint(header + "Aue,7,51N,a\n") == "2: latitude must be a number, not \"51N\""
   expect complaint(header + "Aue,7,{each("91", "-1e30")},a\n")
