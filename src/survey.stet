@@ -19,8 +19,12 @@ const separators: [csv.Separator; 4] = [',', ';', '\t', '|']
 // it would be ringed by borders.
 const missing_marks = ["", "-", "–", "—", "?", "NA", "N/A", "n/a", "#N/A"]
 
-// Makes texts that look alike compare equal, however their accents and spaces were typed.
-fn tidy(text: Str) -> Text { unicode.nfc(unicode.words(text).join(" ")) }
+// Makes texts that look alike compare equal, however their accents and spaces were typed. Pasted
+// text can have spaces of no width, which would turn a blank cell into a form.
+fn tidy(text: Str) -> Text {
+  visible = text.replace("\u{200b}", "").replace("\u{2060}", "").replace("\u{feff}", "")
+  unicode.nfc(unicode.words(visible).join(" "))
+}
 
 fn units_in(header: [Text]) -> Units? {
   [village, east, north, ..] = header else return none

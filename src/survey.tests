@@ -39,6 +39,12 @@ test "forms are the same however they were typed, but case and accents count" {
   expect word.records == [[0], [0], [1], [2], [3]]
 }
 
+test "a space of no width is no form, and no part of one" {
+  space = each("\u{200b}", "\u{2060}", "\u{feff}")
+  word = word_from([space, "-{space}", "dorp", "{space} dorp{space}", "do\u{200c}rp"])
+  expect word.records == [[], [], [0], [0], [1]]  // A non-joiner is part of a spelling.
+}
+
 test "a spreadsheet's semicolons, decimal commas and byte-order mark are understood" {
   survey = read("\u{feff}village;longitude;latitude;make\r\nAue;7,5;51,25;\"maken; machen\"\r\n")
   expect survey.villages[0].position == Position { east: 7.5, north: 51.25 }
