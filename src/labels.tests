@@ -1,4 +1,6 @@
-import ./fixtures { atlas_of, each_between, pixels_in }
+import random
+import ./fixtures { atlas_of, each_between, number, pixels_in }
+import ./svg
 
 fn labels_for(rows: Str) -> Text {
   atlas = atlas_of("village,x_km,y_km,make\n{rows}")
@@ -21,4 +23,29 @@ test "a name moves out of the way of another, or of a border" {
   without_border = heights(labels_for("Aue,10,10,a\nBerg,10,9.35,a{far}"))
   with_border = heights(labels_for("Aue,10,10,a\nBerg,10,9.35,b{far}"))
   expect with_border[0] < without_border[0]
+}
+
+test "on a crowded map, a name is beside its own village, and covers no village" (seed: u64) {
+  var rng = random.new(seed), table = "village,x_km,y_km,make"
+  for at in 0..40 {
+    table.add("\nVillage {at},{at % 8}.{rng.below(9)},{at / 8}.{rng.below(9)},a")
+  }
+
+  atlas = atlas_of(table, 30.0, 30.0)
+  layout = Layout.of(atlas)
+  group = svg.parse(draw(atlas, layout).text())
+  scale = number(group.transform("scale"))
+  expect scale < 1.0 and not group.children.is_empty()
+
+  for label in group.children {
+    (x, baseline) = pixels_in(label.transform("translate"))[0]
+    half_width = text_width(label.text, font_size) / 2.0
+    for place in atlas.places {
+      pixel = layout.pixel(place.spot)
+      across = (pixel.x / scale - x).abs() - half_width
+      down = (pixel.y / scale - baseline + 0.3 * font_size).abs() - 0.4 * font_size
+      expect max(across, down) >= 5.0
+      if place.name == label.text { expect max(across, down) <= 10.0 }
+    }
+  }
 }

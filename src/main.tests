@@ -50,6 +50,11 @@ test "each word gets a sheet, and there's a summary" with scenarios {
     expect saved("word-make.svg").contains("<title>Berg: machen</title>")
     expect saved("word-i.svg").contains("<title>Dorf: ik; ich</title>")
     expect saved("word-apple.svg").contains("<title>Calw: no record</title>")
+    for (name, title) in [("make", "make"), ("i", "I"), ("apple", "apple")] {
+      expect saved("word-{name}.svg")
+        .contains(`font-size="30" font-weight="bold">` + "{title}</text>")
+    }
+
     expect saved("summary.svg").contains("<title>Berg | Dorf: 2 (I; apple)</title>")
     for name in ["summary.svg", "word-i.svg"] { expect saved(name).contains(">Calw</text>") }
   })

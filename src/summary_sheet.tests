@@ -215,3 +215,24 @@ test "strokes still differ on the most crowded map, with a thousand words" {
     and widths.is_sorted()
     and Set.of(widths.map(each => each.bits())).size == 1000
 }
+
+test "a highlight never hides an edge, and an edge never hides a count" {
+  page = page_of(Study { country: model.lake_country(), words: [[:a, :b, :b], [:a, :b, :c]] })
+  highlights = page.layers(child => child.get("class") == "bundle")
+  edges = page.layers(child => child.get("class") == "edge")
+  counts = page.layers(child => child.get("pointer-events") == "none")
+  expect (highlights + edges + counts).size == 5 and (highlights + edges + counts).is_sorted()
+}
+
+test "a legend of many counts runs from the highest to the lowest" {
+  counts = List.filled_by(25, at => 2 * at + 1)
+  layout = Layout.of(atlas_of("village,x_km,y_km,make\nAue,5,5,maken"))
+  shown = count_legend(counts, layout)
+    .filter_map(row => if row is :entry(_, text) { text.to_int() } else { none })
+  expect shown.size == 10 and shown[0] == 49 and shown[9] == 1
+}
+
+test "an edge that's too short for its count goes without" {
+  atlas = atlas_of("village,x_km,y_km,a,b\nA,1,0.1,p,p\nB,9,0.1,q,q", 20.0, 0.2)
+  expect count_badge(Layout.of(atlas), atlas.edges[0], 2) is none
+}

@@ -48,6 +48,11 @@ pub fn Element.find(self, attribute: Str, value: Str) -> Element {
   only
 }
 
+// The positions of the children that match. A later one is painted over an earlier one.
+pub fn Element.layers(self, matches: fn(Element) -> Bool) -> List<Int> {
+  List.filled_by(@children.size, at => at).filter(at => matches(@children[at]))
+}
+
 // What a browser shows when it's pointed at.
 pub fn Element.title(self) -> Text? {
   (try @children.first_where(each => each.name == "title")).text

@@ -233,3 +233,17 @@ test "the commonest form gets the first symbol and tint, wherever it's first rec
   expect looks_of(page, answers, :c)[0].tint == symbols.tint(0)
   expect symbols_in(sample_for(page, "c (2)"))[0].get("class") == "form-0"
 }
+
+test "borders are painted over the tints, and symbols over both" {
+  page = page_of(Study { country: model.lake_country(), words: [[:a, :b, :both]] })
+  tints = page.layers(child => child.get("clip-path") != "")
+  lines = page.layers(child => child.get("id") == "borders")
+  marks = page.layers(child => child.title() is not none)
+  expect (tints + lines + marks).is_sorted()
+}
+
+test "symbols don't vanish where two villages nearly coincide" {
+  atlas = atlas_of("village,x_km,y_km,make\nA,10,10,a;b\nB,10.001,10,a\nC,1,1,a\nD,19,19,a")
+  scales = each_between(draw(atlas, Layout.of(atlas), "", atlas.words[0]), " scale(", ")")
+  expect scales[..2] == ["0.35", "0.35"]
+}
