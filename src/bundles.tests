@@ -107,3 +107,8 @@ test "a word that follows exactly half of a bundle is named, however it slants" 
   atlas = atlas_of(table, 200.0, 200.0)
   expect find(atlas, 1).found.map(bundle => bundle.main_words) == [[0, 1]]
 }
+
+test "a bundle of less than a kilometer is measured to the meter" {
+  atlas = atlas_of("village,x_km,y_km,a,b\nA,1,0,p,p\nB,9,0,q,q", 20.0, 0.025)
+  expect find(atlas, none).found[0].description() == "0.025 km, 2 words"
+}

@@ -44,4 +44,5 @@ test "a name is made of the word's letters and digits" {
 test "words that would share a name are numbered" {
   expect for_words(["sie", "Sie", "sie 2"])
     == ["word-sie.svg", "word-sie-2.svg", "word-sie-2-2.svg"]
+  expect for_words(["\u{e9}", "e\u{301}"])[1] == "word-e\u{301}-2.svg"
 }

@@ -107,6 +107,22 @@ test "an input is never overwritten" with scenarios {
     expect run_command("land.json edges.csv --out .")
       == refusal(3, "saving edges.csv would replace an input, so choose another folder")
     expect read_file("edges.csv") == four_villages
+
+    write_file("word-i.svg", square)
+    expect run_command("word-i.svg survey.csv --out .")
+      == refusal(3, "saving word-i.svg would replace an input, so choose another folder")
+    expect read_file("word-i.svg") == square
     expect run_command("land.json survey.csv --out land.json").exit_code == 3
+  })
+}
+
+test "a second run replaces its own files, and leaves any others" with scenarios {
+  with_survey(four_villages, () => {
+    expect run_command(command).exit_code == 0
+    apple = saved("word-apple.svg")
+    write_file("survey.csv", "village,x_km,y_km,make\nAue,5,5,moken")
+    expect run_command(command).exit_code == 0
+    expect saved("word-make.svg").contains("<title>Aue: moken</title>")
+    expect saved("word-apple.svg") == apple
   })
 }

@@ -32,6 +32,19 @@ test "a polygon is found however it's wrapped" {
   expect is_land(outline, 1.0, 1.0) and not is_land(outline, 4.5, 4.5)
 }
 
+test "every polygon of several is land" {
+  islands = [0, 10, 20][..].map(x => "[[[{x},0],[{x + 5},0],[{x + 5},5],[{x},5]]]")
+  features = islands.map(rings => feature(shape("Polygon", rings))).join(",")
+  source = each(
+    shape("MultiPolygon", "[{islands.join(",")}]"),
+    "\{\"type\":\"FeatureCollection\",\"features\":[{features}]}",
+  )
+  outline = read(source, :kilometers)
+  expect [1.0, 11.0, 21.0].all(
+    east => is_land(outline, east, 1.0) and not is_land(outline, east + 5.0, 1.0)
+  )
+}
+
 test "a long side follows its parallel" {
   outline = read(shape("Polygon", "[[[0,50],[20,50],[20,60],[0,60]]]"), :degrees)
   expect is_land(outline, 10.0, 50.001) and not is_land(outline, 10.0, 60.001)

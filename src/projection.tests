@@ -21,6 +21,20 @@ test "distances match the globe's" {
   expect km_between(at(179.5, -60.0), at(-179.5, -60.0)).is_near(55.6, 0.05)
 }
 
+test "lengths are true at the center, 0.6% too long at 1,000 km and 6% at 3,000" {
+  (km, stretch, tolerance) =
+    each((0.0, 1.0, 0.0001), (1000.0, 1.006, 0.0005), (3000.0, 1.06, 0.005))
+  projection = Projection.stereographic(at(7.0, 20.0))
+  north = 20.0 + km / 111.195
+  from = placed(projection, at(7.0, north))
+
+  // Steps of 10 km, to the north and to the east, are stretched alike.
+  step = 10.0 / 111.195
+  to = each(at(7.0, north + step), at(7.0 + step / north.to_radians().cos(), north))
+  length = F64(from.distance_squared(placed(projection, to))).sqrt() / units_per_km
+  expect (length / 10.0).is_near(stretch, tolerance)
+}
+
 test "north is up and east is to the right" {
   center = each(at(7.0, 51.0), at(-70.0, -30.0))
   spot = placed(:stereographic(center), at(center.east + 1.0, center.north + 1.0))

@@ -18,6 +18,12 @@ test "villages with only water between their lands aren't neighbors" {
   expect share_out(islands, [km(2, 2), km(8, 2)]).edges.is_empty()
 }
 
+test "villages are neighbors if their land meets for a meter, and not for less" {
+  height = each(9, 10)
+  land = land_of([rectangle(km(0, 0), point(100_000, height))])
+  expect share_out(land, [km(2, 1), km(8, 1)]).edges.size == Int(height == 10)
+}
+
 test "a village off the shore still gets the land that's nearest to it" {
   territory = share_out(land_of([rectangle(km(0, 0), km(10, 6))]), [km(-1, 3), km(9, 3), km(40, 3)])
   expect pairs(territory) == [(0, 1)]
