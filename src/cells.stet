@@ -22,6 +22,8 @@ data Corner { x: i128, y: i128, scale: i128 }
 // A side while its cell is still being cut. It ends where the next one starts.
 data Wall { start: Corner, inside: HalfPlane, neighbor: Size? }
 
+// The spec functions say what a cell should be, and build up to `is_cell_of`. This one is positive
+// if the corner is outside the half-plane.
 spec fn beyond(half: HalfPlane, corner: Corner) -> Int {
   half.x_factor * corner.x + half.y_factor * corner.y - half.limit * corner.scale
 }
@@ -243,6 +245,8 @@ fn walls_around(sites: [Point], order: [Size], rank: Size, frame: Bounds) -> Lis
   var walls = walls_of(frame), range = reach(site, walls)
   for step in 1..order.size {
     invariant is_on_the_way(walls, site, sites, frame) and is_reach(range, site, walls)
+
+    // No rival that has been tried is nearer to any corner, and later cuts keep it so.
     invariant every place in 0..order.size {
       if (place - rank).abs() < step { is_clear_of(walls, site, sites[order[place]]) }
     }
@@ -269,11 +273,9 @@ fn walls_around(sites: [Point], order: [Size], rank: Size, frame: Bounds) -> Lis
 
       inside = nearer_half(site, sites[rival])
       if walls.any(wall => inside.excess(wall.start) > 0) {
-        spec uncut = walls
         proof site_keeps_a_corner(walls, site, sites[rival], sites, frame)
         walls = cut(walls, inside, rival)
         range = reach(site, walls)
-        proof cut_keeps_the_way(uncut, walls, inside, rival, site, sites, frame)
       }
     }
 
@@ -310,16 +312,12 @@ pub fn divide(sites: [Point], frame: Bounds) -> List<Cell> {
 
   var cells = List.filled(sites.size, Cell { sides: [] })
   for rank, at in order {
-    invariant cells.size == sites.size
     invariant every done in 0..rank {
       is_cell_of(cells[order[done]], sites[order[done]], sites, frame)
     }
 
     walls = walls_around(sites, order, rank, frame)
     cells[at] = Cell.of(walls)
-    prove is_cell_of(cells[at], sites[at], sites, frame) by {
-      unfold is_cell_of(cells[at], sites[at], sites, frame)
-    }
   }
 
   cells

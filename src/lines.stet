@@ -53,14 +53,7 @@ fn follow(
 
   var line = Line { points: [start], members: [] }, here = start, next = first
   loop {
-    invariant ends_at(segments, next, here) and not is_used[next]
-    invariant line.points.size == line.members.size + 1 and line.points[line.members.size] == here
-    invariant if line.members.is_empty() {
-      next == first
-    } else {
-      is_used[first] and runs_along(line, segments)
-    }
-
+    // A segment is marked just when the line takes it, and a marked one is never taken.
     invariant every at in 0..is_used.size {
       Int(is_used[at]) == Int((old is_used)[at]) + line.members.count(member => member == at)
     }

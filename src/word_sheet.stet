@@ -45,26 +45,12 @@ fn ranks_by_village(word: Word, tallies: [Tally]) -> List<List<Size>> {
   claim every at, record in word.records { stand_for(result[at], record, tallies) }
 
   var rank_of: List<Size> = List.filled(tallies.size, 0)
-  for rank, tally in tallies {
-    invariant rank_of.size == tallies.size
-    invariant every its_rank in rank_of { its_rank < tallies.size }
-    invariant every earlier in 0..rank {
-      tallies[earlier].form < tallies.size
-        and tallies[rank_of[tallies[earlier].form]].form == tallies[earlier].form
-    }
-
-    rank_of[tally.form] = rank
-  }
+  for rank, tally in tallies { rank_of[tally.form] = rank }
 
   prove every form, rank in rank_of { rank < tallies.size and tallies[rank].form == form }
   word.records.map(record => {
     ranks = record.map(form => rank_of[form]).sorted()
-    spec unsorted = record.map(form => rank_of[form])
-    prove every at, form in record {
-      form < tallies.size and ranks.has(unsorted[at]) and tallies[unsorted[at]].form == form
-    }
 
-    prove every rank in ranks { unsorted.has(rank) }
     prove stand_for(ranks, record, tallies)
     ranks
   })

@@ -26,10 +26,6 @@ proof fn change_along(line: HalfPlane, one: HalfPlane, other: HalfPlane, from: C
   require beyond(line, from) == 0 and beyond(line, to) == 0
   claim turn(line, one) * (beyond(other, to) * from.scale - beyond(other, from) * to.scale)
     == turn(line, other) * (beyond(one, to) * from.scale - beyond(one, from) * to.scale)
-
-  prove turn(line, one) * (beyond(other, to) * from.scale - beyond(other, from) * to.scale)
-      - turn(line, other) * (beyond(one, to) * from.scale - beyond(one, from) * to.scale)
-    == turn(other, one) * (beyond(line, to) * from.scale - beyond(line, from) * to.scale)
 }
 
 // A wall that leaves a half-plane turns left onto its line, and one that enters it turns left off.
@@ -46,20 +42,7 @@ proof fn crossing_turns_left(wall: Wall, next: Wall, inside: HalfPlane) {
 
   corner_is_on_both(wall.inside, next.inside, next.start)
   change_along(wall.inside, inside, next.inside, wall.start, next.start)
-  rise =
-    beyond(inside, next.start) * wall.start.scale - beyond(inside, wall.start) * next.start.scale
-  approach = beyond(next.inside, next.start) * wall.start.scale
-    - beyond(next.inside, wall.start) * next.start.scale
-  prove approach >= 0
   prove turn(inside, wall.inside) == -turn(wall.inside, inside)
-  same_sign(turn(wall.inside, inside), approach, turn(wall.inside, next.inside), rise)
-  prove if beyond(inside, wall.start) < 0 <= beyond(inside, next.start) { rise > 0 }
-  prove if beyond(inside, next.start) < 0 <= beyond(inside, wall.start) { rise < 0 }
-}
-
-proof fn same_sign(a: Int, a_factor: Int, b_factor: Int, b: Int) {
-  require a * a_factor == b_factor * b and a_factor >= 0 and b_factor > 0
-  claim (if b > 0 { a > 0 }) and (if b < 0 { a < 0 })
 }
 
 // A new corner lies between two old ones, so it's inside any half-plane that they're both in.
@@ -86,39 +69,12 @@ proof fn crossing_is_between(
 
   measure_from_corner(before, after, corner, half, kept)
   measure_from_corner(before, after, corner, half, lost)
-  if beyond(before, kept) == 0 {
-    between_signs(
-      beyond(half, kept),
-      beyond(half, lost),
-      corner.scale,
-      turn(before, half),
-      beyond(after, kept),
-      beyond(after, lost),
-      kept.scale,
-      lost.scale,
-      beyond(half, corner),
-    )
-  } else {
-    between_signs(
-      beyond(half, kept),
-      beyond(half, lost),
-      corner.scale,
-      turn(half, after),
-      beyond(before, kept),
-      beyond(before, lost),
-      kept.scale,
-      lost.scale,
-      beyond(half, corner),
-    )
+  prove kept.scale * beyond(half, corner) <= 0 or lost.scale * beyond(half, corner) <= 0 by {
+    cases beyond(before, kept) == 0
   }
 }
 
-proof fn between_signs(a: Int, b: Int, d: Int, t: Int, ia: Int, ib: Int, sa: Int, sb: Int, c: Int) {
-  require a <= 0 and b <= 0 and d > 0 and ia < 0 <= ib and sa > 0 and sb > 0
-  require a * d == t * ia + sa * c and b * d == t * ib + sb * c
-  claim c <= 0
-}
-
+// Any half-plane that had all of the old corners has all of the new ones.
 spec fn is_smaller(kept: [Wall], walls: [Wall]) -> Bool {
   every half: HalfPlane {
     if is_within(walls, half) { is_within(kept, half) }
@@ -173,18 +129,13 @@ proof fn cut_step(walls: [Wall], at: Int, inside: HalfPlane) {
     }
   }
 
-  before = walls[if at == 0 { walls.size - 1 } else { at - 1 }]
   prove (at + 1) % walls.size == if at + 1 == walls.size { 0 } else { at + 1 }
-  prove follows(wall, before.inside) and follows(next, wall.inside)
-  corner_is_on_both(before.inside, wall.inside, wall.start)
-  corner_is_on_both(wall.inside, next.inside, next.start)
   crossing_turns_left(wall, next, inside)
   prove every corner: Corner {
     if starts_inside and not ends_inside and is_corner(corner, wall.inside, inside) {
       corner.scale > 0 and is_cut_corner(corner, walls, inside)
     }
   } by {
-    corner_is_on_both(wall.inside, inside, corner)
     prove every half: HalfPlane {
       if is_within(walls, half) { beyond(half, corner) <= 0 }
     } by {
@@ -197,7 +148,6 @@ proof fn cut_step(walls: [Wall], at: Int, inside: HalfPlane) {
       corner.scale > 0 and is_cut_corner(corner, walls, inside)
     }
   } by {
-    corner_is_on_both(inside, wall.inside, corner)
     prove every half: HalfPlane {
       if is_within(walls, half) { beyond(half, corner) <= 0 }
     } by {
@@ -211,6 +161,7 @@ spec fn is_clear_of(walls: [Wall], site: Point, rival: Point) -> Bool {
   is_within(walls, nearer_half(site, rival))
 }
 
+// No rival beyond the range is nearer to any corner.
 spec fn is_reach(range: Int, site: Point, walls: [Wall]) -> Bool {
   every rival: Point {
     if (rival.x - site.x).abs() > range or (rival.y - site.y).abs() > range {
@@ -235,7 +186,6 @@ proof fn far_rivals_miss(site: Point, walls: [Wall], farthest: Int, root: Int) {
     }
   } by {
     prove every at, wall in walls { beyond(nearer_half(site, rival), wall.start) <= 0 } by {
-      prove wall.start.scale > 0
       prove every spot: Point {
         if is_rounded(spot, wall.start) and spot.distance_squared(site) <= farthest {
           beyond(nearer_half(site, rival), wall.start) <= 0
@@ -269,9 +219,6 @@ proof fn far_rival_misses(
   rounding_adds_little(corner_x, corner_y, spot.x - site.x, spot.y - site.y, scale, root)
   squares_grow(2 * (root + 2), max(rival_x.abs(), rival_y.abs()))
   prove 4 * (root + 2) * (root + 2) <= squared(rival_x, rival_y)
-  mul_monotonic(4 * (root + 2) * (root + 2), squared(rival_x, rival_y), scale * scale)
-  prove beyond(half, corner)
-    == 2 * (rival_x * corner_x + rival_y * corner_y) - scale * squared(rival_x, rival_y)
   within_half_the_distance(corner_x, corner_y, rival_x, rival_y, scale)
 }
 
@@ -290,20 +237,13 @@ proof fn rounding_adds_little(exact_x: Int, exact_y: Int, x: Int, y: Int, scale:
 
   squares_grow(2 * exact_x, (2 * x.abs() + 1) * scale)
   squares_grow(2 * exact_y, (2 * y.abs() + 1) * scale)
-  mul_monotonic(
-    squared(2 * x.abs() + 1, 2 * y.abs() + 1),
-    4 * (root + 2) * (root + 2),
-    scale * scale,
-  )
 }
 
 proof fn within_half_the_distance(x: Int, y: Int, rival_x: Int, rival_y: Int, scale: Int) {
   require scale > 0 and 4 * squared(x, y) <= squared(rival_x, rival_y) * (scale * scale)
   claim 2 * (rival_x * x + rival_y * y) <= scale * squared(rival_x, rival_y)
 
-  squares_grow(0, (rival_x * scale - 2 * x).abs())
   prove squared(rival_x * scale - 2 * x, rival_y * scale - 2 * y) >= 0
-  prove scale * (2 * (rival_x * x + rival_y * y) - scale * squared(rival_x, rival_y)) <= 0
 }
 
 // What's true of a cell all the while that it's being cut.
@@ -312,26 +252,6 @@ spec fn is_on_the_way(walls: [Wall], site: Point, sites: [Point], frame: Bounds)
     and is_convex(walls)
     and (every wall in walls { has_reason(wall, site, sites, frame) })
     and is_smaller(walls, walls_of(frame))
-}
-
-proof fn cut_keeps_the_way(
-  walls: [Wall],
-  kept: [Wall],
-  inside: HalfPlane,
-  rival: Size,
-  site: Point,
-  sites: [Point],
-  frame: Bounds,
-) {
-  require is_on_the_way(walls, site, sites, frame)
-    and kept.size > 0
-    and is_convex(kept)
-    and is_smaller(kept, walls)
-  require rival < sites.size
-    and is_halfway(inside, site, sites[rival])
-    and not is_within(walls, inside)
-  require every wall in kept { is_from(wall, walls, inside, rival) }
-  claim is_on_the_way(kept, site, sites, frame)
 }
 
 // A half-plane that has all of a convex polygon's corners has all of the polygon.
@@ -361,18 +281,6 @@ proof fn site_keeps_a_corner(
   require frame.holds(site) and is_on_the_way(walls, site, sites, frame) and rival != site
   claim any wall in walls { beyond(nearer_half(site, rival), wall.start) < 0 }
 
-  prove encloses(walls, site) by {
-    prove every wall in walls { holds(wall.inside, site) } by {
-      if wall.neighbor is some(other) { prove wall.inside == nearer_half(site, sites[other]) }
-    }
-  }
-
-  prove every wall in walls {
-    beyond(nearer_half(rival, site), wall.start) == -beyond(nearer_half(site, rival), wall.start)
-  }
-
-  prove site.distance_squared(rival) > 0
-
   if is_clear_of(walls, rival, site) { corners_decide(walls, nearer_half(rival, site), site) }
 }
 
@@ -394,8 +302,6 @@ proof fn turns_back_somewhere(walls: [Wall], half: HalfPlane) {
 
   if every at in 0..walls.size { not turns_back_at(walls, half, at) } {
     last = walls.size - 1
-    keeps_heading(walls, half, 0, last)
-    prove not turns_back_at(walls, half, 0)
     prove every at in 0..walls.size {
       turn(walls[at].inside, half) * turn(walls[0].inside, half) > 0
     } by {
@@ -403,7 +309,6 @@ proof fn turns_back_somewhere(walls: [Wall], half: HalfPlane) {
       keeps_heading(walls, half, at, last)
     }
 
-    prove last > 0
     turns_less_than_half(walls, half, last)
   }
 }
@@ -413,10 +318,7 @@ proof fn keeps_heading(walls: [Wall], half: HalfPlane, from: Int, to: Int) {
     and every at in 0..walls.size { not turns_back_at(walls, half, at) }
   claim if turn(walls[from].inside, half) >= 0 { from == to or turn(walls[to].inside, half) > 0 }
 
-  if from < to {
-    keeps_heading(walls, half, from, to - 1)
-    prove not turns_back_at(walls, half, to)
-  }
+  if from < to { keeps_heading(walls, half, from, to - 1) }
 }
 
 proof fn turns_less_than_half(walls: [Wall], half: HalfPlane, to: Int) {
@@ -451,20 +353,8 @@ proof fn clear_of_all_is_exact(walls: [Wall], site: Point, sites: [Point], frame
   prove every spot: Point {
     if encloses(walls, spot) { frame.holds(spot) and is_nearest(site, sites, spot) }
   } by {
-    prove every rim in walls_of(frame) { holds(rim.inside, spot) } by {
-      corners_decide(walls, rim.inside, spot)
-    }
-
     prove every rival in sites { spot.distance_squared(site) <= spot.distance_squared(rival) } by {
       corners_decide(walls, nearer_half(site, rival), spot)
-    }
-  }
-
-  prove every spot: Point {
-    if frame.holds(spot) and is_nearest(site, sites, spot) { encloses(walls, spot) }
-  } by {
-    prove every wall in walls { holds(wall.inside, spot) } by {
-      if wall.neighbor is some(other) { prove wall.inside == nearer_half(site, sites[other]) }
     }
   }
 }
