@@ -24,7 +24,7 @@
 - Two villages in the same spot are refused, and two with the same name are allowed.
 - A village outside the outline gets a warning. It's still drawn, and still gets any land that's nearest to it.
 - Points and lines in the outline are ignored. A step of over 180° of longitude goes the short way around.
-- A bundle ends at a fork or at water. Bundles are ranked by the summed length of their words' borders, and the first 12 get a letter on the map.
+- A bundle ends at a fork or at water. Bundles are ranked by the summed length of their words' borders, and the first 12 get a letter on the map. A word that follows half of one, to within a meter, is named with it.
 - Each sheet gives its first symbol and tint to its commonest form. After 12 forms, the symbols are numbers.
 - On a crowded map, marks and strokes shrink, so zoom in. A name is left out if there's no room for it, and the symbols of two villages that nearly coincide may overlap.
 - The summary writes the count on an edge if it's 2 or more and the edge is long enough.

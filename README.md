@@ -37,10 +37,23 @@ It exits with 1 for bad input, 2 for a wrong option and 3 if it can't write its 
 Put `;` between two forms, and leave a cell empty if nothing was recorded. For a map that's already flat, name the columns `x_km` and `y_km`, and give the outline in kilometers too, with y running north.
 
 ## What's proved, and what's tested
-**Proved,** for any records and any pair of neighbors:
-- A word divides the pair exactly when both have a record, and one has a form that the other lacks. So a missing record never divides them.
-- The count kept for each edge is the number of words that divide there.
+**Proved,** for any survey and outline that get as far as a map:
 
-**Only tested:** reading the files, the projection, finding the nearest land and the neighbors, joining edges into lines, the bundles, and all of the drawing, including the scale bar and showing both forms. The borders, counts and stroke widths in the SVG are compared with a simple model on generated surveys, and a script maps 10,000 villages.
+| What's proved | Where the proof stops, and tests take over |
+|-|-|
+| Each village's area is just the part of the flat map that's nearest to it, with its corners rounded to 10 cm. The areas cover all of the land. | Reading the outline, the projection, and clipping the areas to the shore. |
+| Two villages have an edge only if their areas share a side. | Which parts of that side are on land, and that no edge is left out. |
+| A cell of the survey gives a record with every form in it and no other. One spelling is never listed as two forms. | Splitting the table into cells, evening out spaces and accents, the list of marks for "no record", and filing the record under the right village and word. |
+| A word divides two neighbors exactly when both have a record, and one has a form that the other lacks. So a missing record never divides them. | |
+| Each edge lists exactly the words that divide there, and its count is their number. | Writing them on the summary and in `edges.csv`, and the strokes' widths. |
+| A word's borders are made of all the pieces of the edges where it divides, and no others. They're sorted into those whose sides share a form and those whose sides don't. | Drawing them, dashed or solid. |
+| Joining pieces into lines puts each piece in exactly one line, and adds none. | That a line goes on until it ends, closes or forks. |
+| Each village is assigned a place in the legend for each of its forms, and for no other. | Drawing the symbols, the tints and the legend. |
 
-Indexes and arithmetic that aren't proved safe are checked at run time. NOTES.md has the open questions and the finer rules.
+**Only tested,** besides the right-hand column: the bundles, the scale bar, the villages' names, the files' names, and that an input is never replaced.
+
+The tests generate small countries with lakes, bays and islands, and work out their edges with a slow, separate model (src/model.tests). They then read each SVG back by its scale bar and its legend (src/svg.tests), and compare its borders, dashes, tints, symbols, counts and stroke widths with the model's. Those countries are in kilometers, so maps in degrees have only examples, including a script that maps 10,000 villages. No test renders a sheet in a browser.
+
+**Checked at run time:** indexes and arithmetic that aren't proved safe. The proofs don't show that a run finishes, or that a valid survey is accepted. Only the tests do.
+
+NOTES.md has the open questions and the finer rules.
