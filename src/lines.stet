@@ -53,6 +53,19 @@ fn follow(
 
   var line = Line { points: [start], members: [] }, here = start, next = first
   loop {
+    // The line has come as far as `here`, where the next segment starts.
+    invariant ends_at(segments, next, here) and not is_used[next]
+
+    // It has a point at each end of each member.
+    invariant line.points.size == line.members.size + 1 and line.points[line.members.size] == here
+
+    // Without these facts, the proof takes a long search.
+    invariant if line.members.is_empty() {
+      next == first
+    } else {
+      is_used[first] and runs_along(line, segments)
+    }
+
     // A segment is marked just when the line takes it, and a marked one is never taken.
     invariant every at in 0..is_used.size {
       Int(is_used[at]) == Int((old is_used)[at]) + line.members.count(member => member == at)
