@@ -81,6 +81,18 @@ test "the bundles are printed, and lettered on the summary" with scenarios {
   })
 }
 
+test "characters that can't be seen make no border, and don't reach the terminal" with scenarios {
+  table = """
+    village,x_km,y_km,make,I,apple
+    Aue\u{1b},5,5,maken,ik,appel
+    Berg,15,5,\u{200e},ich,ap\u{ad}pel
+    """
+  with_survey(table, () => {
+    expect run_command("{command} --bundle 1").stdout.lines()[2..]
+      == ["  A  20.0 km, 1 word, strongest at Aue | Berg", "     I"]
+  })
+}
+
 test "a village outside the outline gets a warning" with scenarios {
   with_survey(four_villages + "\nEms,21,5,,,", () => {
     result = run_command(command)
