@@ -45,6 +45,33 @@ test "a space of no width is no form, and no part of one" {
   expect word.records == [[], [], [0], [0], [1]]  // A non-joiner is part of a spelling.
 }
 
+// Every character that Unicode gives nothing to show, apart from spaces.
+fn unseen_chars() -> List<Char> {
+  var chars = List<Char>()
+  for code in 0..=0x10ffff {
+    char = Char.of(u32(code)) else continue
+    is_unseen = unicode.is_default_ignorable(char) or char.is_unsafe_to_print()
+    if is_unseen and not char.is_space() { chars.push(char) }
+  }
+
+  chars
+}
+
+test "a record that looks missing is missing, whatever is hidden in it" {
+  for char in unseen_chars() {
+    word = word_from(["{char}", "{char} {char}{char}", "{char}-{char}", "a;{char}", "{char}a"])
+    expect word.forms == ["a"] and word.records == [[], [], [], [0], [0]]
+  }
+}
+
+test "no name or form can send a command to the terminal" {
+  for char in unseen_chars().filter(each => each.is_unsafe_to_print()) {
+    survey = read("village,x_km,y_km,ma{char}ke\nA{char}ue,1,2,ma{char}ken")
+    expect survey.villages[0].name == "Aue"
+    expect survey.words == [Word { name: "make", forms: ["maken"], records: [[0]] }]
+  }
+}
+
 test "a spreadsheet's semicolons, decimal commas and byte-order mark are understood" {
   survey = read("\u{feff}village;longitude;latitude;make\r\nAue;7,5;51,25;\"maken; machen\"\r\n")
   expect survey.villages[0].position == Position { east: 7.5, north: 51.25 }
