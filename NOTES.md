@@ -16,7 +16,8 @@
 ## Other rules
 - A village without a record keeps its land, so a word's border has a gap there, and the summary's count is lower.
 - `-`, `–`, `—`, `?`, `NA`, `N/A`, `n/a` and `#N/A` also mean that nothing was recorded. Write a zero form as `∅`.
-- Forms are compared as they're spelled, with case and accents. Extra spaces don't count, even those of no width, and nor does the way that an accent is encoded.
+- Forms are compared as they're spelled, with case and accents. Extra spaces don't count, and nor does the way that an accent is encoded.
+- Characters that can't be seen, such as soft hyphens, direction marks and controls, are dropped from names and forms. A joiner or a variation selector stays if it follows a letter, and a non-joiner if it's between two.
 - The survey may be separated by semicolons, tabs or bars, and may have decimal commas. Every row needs a cell for each column, and empty rows are skipped.
 - Degrees are drawn in a stereographic projection about the land's center, where the scale is exact and north is straight up. Lengths are 0.6% too long at 1,000 km from there, and 6% at 3,000 km. A place on the far side of the globe is refused.
 - Positions are rounded to 10 cm. Villages whose land meets only at a corner, or for less than a meter, aren't neighbors.

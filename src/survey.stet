@@ -19,10 +19,34 @@ const separators: [csv.Separator; 4] = [',', ';', '\t', '|']
 // it would be ringed by borders.
 const missing_marks = ["", "-", "–", "—", "?", "NA", "N/A", "n/a", "#N/A"]
 
+fn is_letter_or_mark(char: Char?) -> Bool {
+  char is some(present) and unicode.category(present).label[0] is 'L' | 'M'
+}
+
+// Whether a character makes any difference to how its text looks. A few that can't be seen
+// themselves choose the shape of the letters beside them, as in Persian, Malayalam and Mongolian.
+fn shows(before: Char?, char: Char, after: Char?) -> Bool {
+  if char.is_space() { return true }
+  if not unicode.is_default_ignorable(char) { return not char.is_unsafe_to_print() }
+
+  is_letter_or_mark(before) and match char {
+    '\u{200c}' | '\u{180e}' => is_letter_or_mark(after)  // These keep two letters apart.
+    '\u{200d}' => true                                   // A joiner
+    else => unicode.category(char) == :nonspacing_mark   // Such as a variation selector
+  }
+}
+
 // Makes texts that look alike compare equal, however their accents and spaces were typed. Pasted
-// text can have spaces of no width, which would turn a blank cell into a form.
+// text can have characters that don't show, which would turn a blank cell into a form.
 fn tidy(text: Str) -> Text {
-  visible = text.replace("\u{200b}", "").replace("\u{2060}", "").replace("\u{feff}", "")
+  chars = text.char_list()
+  var visible = "", last: Char? = none
+  for at, char in chars {
+    if not shows(last, char, chars.get(at + 1)) { continue }
+    visible.push_char(char)
+    last = char
+  }
+
   unicode.nfc(unicode.words(visible).join(" "))
 }
 

@@ -64,6 +64,14 @@ test "a record that looks missing is missing, whatever is hidden in it" {
   }
 }
 
+test "an unseen character is part of a spelling only if it shapes a letter" {
+  for spelling in ["a\u{200c}b", "a\u{180e}b", "ab\u{200d}", "ab\u{fe00}", "x\u{301}\u{200d}"] {
+    expect word_from([spelling]).forms == [spelling]
+  }
+
+  expect word_from(["ab", "ab\u{200c}", "a\u{ad}b", "\u{202b}ab\u{202c}"]).forms == ["ab"]
+}
+
 test "no name or form can send a command to the terminal" {
   for char in unseen_chars().filter(each => each.is_unsafe_to_print()) {
     survey = read("village,x_km,y_km,ma{char}ke\nA{char}ue,1,2,ma{char}ken")
