@@ -118,6 +118,11 @@ test "a mistake is reported with its line" {
   expect complaint(header + "Aue,7,51,a\"b\n").starts_with("2: ")
 }
 
+test "two ditto marks don't swallow a village" {
+  expect complaint(header + "Aue,7,51,maken\nBerg,8,51,\"\nCalw,9,51,\"\n")
+    == "3: a quote here takes in the rows below it, so write out any ditto marks"
+}
+
 test "a damaged survey is refused, or has a record for every village" (at: u8, byte: u8?) {
   var input = copy (header + "Aue,7,51,\"a; b\"\nBerg,8,52,\n").bytes
   index = Int(at) % input.size
