@@ -123,6 +123,28 @@ test "two ditto marks don't swallow a village" {
     == "3: a quote here takes in the rows below it, so write out any ditto marks"
 }
 
+test "wherever its stray quotes are, a survey is refused or keeps every village" {
+  separator = each(",", ";")
+  rows = ["Aue,1,5,a,b,c", "Berg,2,5,a,b,c", "Calw,3,5,a,b,c"]
+
+  // Each bit of `quotes` puts a quote in place of one cell, in the first row or in a later one.
+  later = each(1, 2)
+  for quotes in 0..4096 {
+    var cells: List<List<Text>> = rows[..].map(row => row.split(',').map(cell => copy cell))
+    for bit in 0..12 {
+      if (quotes >> bit) % 2 == 1 { cells[bit / 6 * later][bit % 6] = "\"" }
+    }
+
+    table = "village,x_km,y_km,u,v,w\n{cells.map(row => row.join(",")).join("\n")}"
+    survey = read(table.replace(",", separator)) catch _ {
+      expect quotes != 0
+      continue
+    }
+
+    expect survey.villages.size == 3
+  }
+}
+
 test "a damaged survey is refused, or has a record for every village" (at: u8, byte: u8?) {
   var input = copy (header + "Aue,7,51,\"a; b\"\nBerg,8,52,\n").bytes
   index = Int(at) % input.size
