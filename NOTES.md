@@ -19,6 +19,7 @@
 - Forms are compared as they're spelled, with case and accents. Extra spaces don't count, and nor does the way that an accent is encoded.
 - Characters that can't be seen, such as soft hyphens, direction marks and controls, are dropped from names and forms. A joiner or a variation selector stays if it follows a letter, and a non-joiner if it's between two.
 - The survey may be separated by semicolons, tabs or bars, and may have decimal commas. Every row needs a cell for each column, and empty rows are skipped.
+- A line break in a quoted cell is a space. Quotes that take in a whole row, as two ditto marks would, are refused.
 - Degrees are drawn in a stereographic projection about the land's center, where the scale is exact and north is straight up. Lengths are 0.6% too long at 1,000 km from there, and 6% at 3,000 km. A place on the far side of the globe is refused.
 - Positions are rounded to 10 cm. Villages whose land meets only at a corner, or for less than a meter, aren't neighbors.
 - A crack of less than a meter between the outline's provinces counts as land. So does water that an edge runs along with land a meter away on both sides.

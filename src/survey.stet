@@ -138,8 +138,15 @@ fn record_in(cell: Str, edit forms: List<Text>) -> Record {
   record.sorted()
 }
 
+// CSV takes all that's between two ditto marks for one cell, and the row may still have the right
+// number of cells. But then they have a line break in them, and a whole row's worth of separators.
+fn hides_a_row(row: [Text], separator: csv.Separator) -> Bool {
+  contents = row.join("")
+  contents.has('\n') and contents.bytes.count(byte => byte == separator) >= row.size - 1
+}
+
 // Returns the next row that has anything in it.
-fn next_row(edit reader: csv.Reader) -> List<Text>? {
+fn next_row(edit reader: csv.Reader, separator: csv.Separator) -> List<Text>? {
   loop {
     has_row = reader.next() catch e {
       fail SurveyError { line: e.line, message: "{e.kind.message()}" }
@@ -147,7 +154,15 @@ fn next_row(edit reader: csv.Reader) -> List<Text>? {
 
     if not has_row { return none }
     row = reader.row.map(cell => tidy(cell))
-    if row.any(cell => not cell.is_empty()) { return row }
+    if row.all(cell => cell.is_empty()) { continue }
+    if hides_a_row(reader.row, separator) {
+      fail SurveyError {
+        line: reader.line,
+        message: "a quote here takes in the rows below it, so write out any ditto marks",
+      }
+    }
+
+    return row
   }
 }
 
@@ -156,7 +171,7 @@ fn next_row(edit reader: csv.Reader) -> List<Text>? {
 fn separator_of(text: Str) -> csv.Separator {
   for separator in separators {
     var reader = csv.reader(text, separator)
-    header = next_row(edit reader) catch _ { none }
+    header = next_row(edit reader, separator) catch _ { none }
     if header is some(names) and units_in(names) is not none { return separator }
   }
 
@@ -170,15 +185,17 @@ pub fn read(text: Str) -> Survey {
     }
   }
 
-  var reader = csv.reader(text, separator_of(text))
-  header = next_row(edit reader) else fail SurveyError { line: 1, message: "the file is empty" }
+  separator = separator_of(text)
+  var reader = csv.reader(text, separator)
+  header = next_row(edit reader, separator)
+    else fail SurveyError { line: 1, message: "the file is empty" }
   units = units_in(header) else fail SurveyError {
     line: reader.line,
     message: "the first columns must be village,longitude,latitude or village,x_km,y_km",
   }
 
   var words = words_in(header, reader.line), villages = List<Village>()
-  while next_row(edit reader) is some(row) {
+  while next_row(edit reader, separator) is some(row) {
     invariant every word in words {
       word.records.size == villages.size and has_no_repeats(word.forms)
     }

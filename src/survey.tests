@@ -123,6 +123,10 @@ test "two ditto marks don't swallow a village" {
     == "3: a quote here takes in the rows below it, so write out any ditto marks"
 }
 
+test "a line break in a cell is a space" {
+  expect word_from(["\"ja,\r\nik\"", "\"ja, ik\n\""]).forms == ["ja, ik"]
+}
+
 test "wherever its stray quotes are, a survey is refused or keeps every village" {
   separator = each(",", ";")
   rows = ["Aue,1,5,a,b,c", "Berg,2,5,a,b,c", "Calw,3,5,a,b,c"]
