@@ -34,3 +34,11 @@ test "an edge along the seam between two provinces isn't lost in its cracks" {
   [part] = atlas.edges[0].edge.segments else panic("the edge is broken")
   expect kilometers(part.length()).is_near(222.4, 0.05)
 }
+
+test "a shore on the meridian between two villages doesn't make them neighbors" {
+  west = "[[[8,50],[10,50],[10,52],[8,52]]]"
+  east = "[[[10.05,50],[12,50],[12,52],[10.05,52]]]"
+  land = outline.read("\{\"type\":\"MultiPolygon\",\"coordinates\":[{west},{east}]}", :degrees)
+  atlas = Atlas.of(survey.read("village,longitude,latitude,make\nA,9.9,51,a\nB,10.1,51,b"), land)
+  expect atlas.edges.size == 0
+}

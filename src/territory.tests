@@ -18,6 +18,11 @@ test "villages with only water between their lands aren't neighbors" {
   expect share_out(islands, [km(2, 2), km(8, 2)]).edges.is_empty()
 }
 
+test "a slanting shore that's halfway between two villages doesn't make them neighbors" {
+  islands = land_of([[km(0, 0), km(40, 20), km(0, 20)], [km(2, 0), km(40, 0), km(40, 19)]])
+  expect pairs(share_out(islands, [km(19, 12), km(21, 8), km(0, 14)])) == [(0, 2), (1, 2)]
+}
+
 test "villages are neighbors if their land meets for a meter, and not for less" {
   height = each(9, 10)
   land = land_of([rectangle(km(0, 0), point(100_000, height))])
