@@ -1,6 +1,7 @@
 import random
 import ./fixtures { km, land_of, rectangle, segment }
-import ./model { Country, Node, Tile }
+import ./land { Polygon }
+import ./model { Country, Node, Spot, Stroke, Study, Tile }
 import ./plane { point }
 
 fn pairs(territory: Territory) -> List<(Size, Size)> {
@@ -77,15 +78,32 @@ test "a walk over land crosses an edge just when the nearest village changes" (s
   }
 }
 
-fn check_edges(country: Country) {
-  land = country.atlas([country.villages.map(_ => "a")]).land
-  villages = country.villages.map(spot => km(spot.x.to_int_clamped(), spot.y.to_int_clamped()))
-  territory = share_out(land, villages)
+// Turns and enlarges the map about the origin, so that a step of 1 km east comes to end at `east`.
+fn turned(spot: Spot, east: Spot) -> Spot {
+  Spot { x: spot.x * east.x - spot.y * east.y, y: spot.x * east.y + spot.y * east.x }
+}
+
+fn turned_point(spot: Spot, east: Spot) -> Point {
+  Spot { x, y } = turned(spot, east)
+  km(x.to_int_clamped(), y.to_int_clamped())
+}
+
+fn check_edges(country: Country, east: Spot = Spot { x: 1.0, y: 0.0 }) {
+  rings = country.atlas([country.villages.map(_ => "a")]).land.rings.map(ring => {
+    model.steps_through(ring + [ring[0]]).map(step => turned_point(step.from, east))
+  })
+
+  land = Land.of([Polygon { shore: rings[0], lakes: rings[1..] }]) else panic("it has an area")
+  territory = share_out(land, country.villages.map(spot => turned_point(spot, east)))
   meetings = country.meetings()
   expect pairs(territory) == meetings.map(meeting => (meeting.first, meeting.second))
   for at, edge in territory.edges {
     strokes = edge.segments.flat_map(part => model.steps_through([part.from, part.to]))
-    expect model.are_same(strokes, meetings[at].strokes, 0.001)
+    expected = meetings[at].strokes.map(stroke => {
+      Stroke { from: turned(stroke.from, east), to: turned(stroke.to, east) }
+    })
+
+    expect model.are_same(strokes, expected, 0.001)
   }
 }
 
@@ -101,4 +119,12 @@ test "the edges are the model's in a crowded country too" (seed: u64) {
   var rng = random.new(seed)
   water: List<Tile> = List.filled_by(5, _ => (rng.below(4), rng.below(4)))
   check_edges(Country.of(water, List.filled_by(16, _ => (rng.between(-1, 8), rng.between(-1, 8)))))
+}
+
+test "the edges are the model's, whichever way the shores run" (seed: u64) {
+  var rng = random.new(seed)
+  for _ in 0..8 {
+    east = Spot { x: F64(rng.between(-7, 7)), y: F64(rng.between(1, 7)) }
+    check_edges(Study.random(u64(rng.below(1_000_000_000)), 0).country, east)
+  }
 }
