@@ -26,6 +26,9 @@ data Crossing { at: F64, left: Int, right: Int }
 // A stretch of a segment's line, in fractions of the segment.
 data Span { start: F64, end: F64 }
 
+// A line that crosses a shore is soon clear of it. One that stays close for over 100 m follows it.
+const longest_crossing = 100.0 * shortest_length
+
 // This is positive if the ring runs counterclockwise.
 fn twice_area(ring: [Point]) -> i128 {
   var total = i128(0)
@@ -120,6 +123,24 @@ fn joined(spans: [Span], line: Segment) -> List<Span> {
   whole
 }
 
+// What two lists of spans both cover. Each has to be in order, with no overlaps.
+fn common(ones: [Span], others: [Span]) -> List<Span> {
+  ones
+    .flat_map(one => others.map(other => {
+      Span { start: max(one.start, other.start), end: min(one.end, other.end) }
+    }))
+    .filter(span => span.start < span.end)
+}
+
+fn without(spans: [Span], removed: [Span]) -> List<Span> {
+  gaps = List.filled_by(removed.size + 1, at => Span {
+    start: removed.get(at - 1)?.end else -F64.infinity(),
+    end: removed.get(at)?.start else F64.infinity(),
+  })
+
+  common(spans, gaps)
+}
+
 // Where the segment's whole line has land on both sides.
 fn Land.spans_along(self, line: Segment) -> List<Span> {
   crossings = @crossings(line)
@@ -134,26 +155,47 @@ fn Land.spans_along(self, line: Segment) -> List<Span> {
   joined(spans, line)
 }
 
+// The same, for a line that's this far to the left. Returns none at the end of the plane.
+fn Land.spans_beside(self, line: Segment, distance: F64) -> List<Span>? {
+  @spans_along(try line.moved_left(distance))
+}
+
 // Where there's land a meter away on both sides, even if the line itself is in a crack. Each span
 // is cut a little short, or it would reach into the corner of every bay.
 fn Land.flanked_spans(self, line: Segment) -> List<Span> {
-  left = line.moved_left(shortest_length) else return []
-  right = line.moved_left(-shortest_length) else return []
+  left = @spans_beside(line, shortest_length) else return []
+  right = @spans_beside(line, -shortest_length) else return []
   margin = 2.0 * shortest_length / line.length()
-  on_the_right = @spans_along(right)
-  @spans_along(left)
-    .flat_map(one => on_the_right.map(other => {
-      Span { start: max(one.start, other.start) + margin, end: min(one.end, other.end) - margin }
-    }))
+  common(left, right)
+    .map(span => Span { start: span.start + margin, end: span.end - margin })
     .filter(span => span.start < span.end)
 }
 
-// The parts of the segment that have land on both sides, in order. Cracks, such as rounding leaves
-// between two provinces of an outline, are bridged, and specks are dropped.
+// Where there's land on one side of the line. It looks this far and twice as far, since a crack
+// could hold either.
+fn Land.bank(self, line: Segment, distance: F64) -> List<Span>? {
+  near = try @spans_beside(line, distance)
+  far = try @spans_beside(line, 2.0 * distance)
+  joined(near + far, line)
+}
+
+// Where the line follows a shore, so that only rounding decides whether it's on land. `own` has its
+// spans on land.
+fn Land.shore_spans(self, line: Segment, own: [Span]) -> List<Span> {
+  left = @bank(line, shortest_length) else return []
+  right = @bank(line, -shortest_length) else return []
+  without(joined(own + left + right, line), common(left, right))
+    .filter(span => (span.end - span.start) * line.length() > longest_crossing)
+}
+
+// The parts of the segment that have land on both sides, in order. Rounding leaves cracks between
+// an outline's provinces, which are bridged, and slivers and specks at the shore, which are
+// dropped.
 pub fn Land.parts_of(self, segment: Segment) -> List<Segment> {
-  var spans = @spans_along(segment)
+  var spans = @flanked_spans(segment)
   if not spans.any(span => span.start <= 0.0 and span.end >= 1.0) {
-    spans = joined(spans + @flanked_spans(segment), segment)
+    own = @spans_along(segment)
+    spans = without(joined(spans + own, segment), @shore_spans(segment, own))
   }
 
   spans

@@ -43,6 +43,18 @@ test "a crack between provinces is bridged, even along it or at a slant" {
   expect 0 <= part.from.y <= 20 and 99_980 <= part.to.y <= 100_000
 }
 
+test "a crack that runs beside a segment isn't taken for a shore" {
+  x = 50_000 + each(-35..=45)
+  line = segment(point(x, 10_000), point(x + each(0, 7, 60), 90_000))
+  expect provinces(each(1, 9)).parts_of(line) == [line]
+}
+
+test "a segment that follows the shore is over land only if it's more than a meter inland" {
+  (x, length) = (each(-3..=25), each(200, 80_000))
+  line = segment(point(x, 10_000), point(x, 10_000 + length))
+  expect land_of([rectangle(km(0, 0), km(10, 10))]).parts_of(line).size == Int(x > 10)
+}
+
 test "a channel of a few meters is water" {
   expect provinces(each(12, 25)).parts_of(segment(km(1, 5), km(9, 5))).size == 2
   expect provinces(25).parts_of(segment(point(50_012, 10_000), point(50_012, 90_000))).is_empty()
