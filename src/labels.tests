@@ -1,4 +1,5 @@
 import random
+import tasks
 import ./fixtures { atlas_of, each_between, number, pixels_in }
 import ./svg
 
@@ -48,4 +49,10 @@ test "on a crowded map, a name is beside its own village, and covers no village"
       if place.name == label.text { expect max(across, down) <= 10.0 }
     }
   }
+}
+
+test "naming 300 villages along one road needs little memory" {
+  rows = List.filled_by(300, at => "V{at},{F64(at) / 15.0},10,{at % 2}").join("\n")
+  limits = tasks.Limits { memory: 20_000_000 }
+  expect tasks.isolated(limits: limits, () => heights(labels_for(rows)).size) == 300
 }

@@ -1,3 +1,4 @@
+import tasks
 import ./fixtures { km, land_of, rectangle, segment }
 
 test "a segment is cut at the shore and at a lake, whichever way the rings run" {
@@ -73,6 +74,13 @@ test "a ring of many runs has no gap between them" {
   land = land_of([[km(0, 0), km(200, 0)] + teeth])
   parts = land.parts_of(segment(km(0, 11), km(200, 11)))
   expect parts.size == 100 and parts.all(part => part.length() == 10_000.0)
+}
+
+test "a segment that crosses 2,000 islands needs little memory" {
+  land = land_of(List.filled_by(2000, at => rectangle(km(2 * at, 0), km(2 * at + 1, 2))))
+  limits = tasks.Limits { memory: 10_000_000 }
+  expect tasks.isolated(limits: limits, () => land.parts_of(segment(km(0, 1), km(4000, 1))).size)
+    == 2000
 }
 
 test "an outline without area isn't land" {
