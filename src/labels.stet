@@ -48,16 +48,29 @@ fn mark_area(atlas: Atlas, layout: Layout, village: Size) -> Area {
   }
 }
 
-// For each square that a border passes through, about how many words' borders do.
-fn border_squares(atlas: Atlas, layout: Layout) -> Map<Square, Int> {
+// No part of any name is this far from its village.
+fn name_reach(atlas: Atlas, marks: [Area]) -> F64 {
+  var widest = 0.0
+  for village, place in atlas.places {
+    widest = max(widest, marks[village].half_width + text_width(place.name, font_size))
+  }
+
+  widest + 2.0 * font_size
+}
+
+// For each square that a border passes through, about how many words' borders do. It leaves out
+// those that no name can reach, since a border may run a long way from any village.
+fn border_squares(atlas: Atlas, layout: Layout, marks: [Area]) -> Map<Square, Int> {
+  reach = name_reach(atlas, marks)
   var counts = Map<Square, Int>()
   for counted in atlas.edges {
     if counted.words.is_empty() { continue }
+    nearest = marks[counted.edge.neighbors.first].center
     for part in counted.edge.segments {
       steps = (part.length() * layout.scale / layout.sized(square_size)).ceil().to_int_clamped(1)
       for step in 0..=steps {
-        pixel = layout.pixel(part.point_at(F64(step) / F64(steps)))
-        counts[square_at(roomy(layout, pixel))] = counted.words.size
+        pixel = roomy(layout, layout.pixel(part.point_at(F64(step) / F64(steps))))
+        if pixel.distance(nearest) < reach { counts[square_at(pixel)] = counted.words.size }
       }
     }
   }
@@ -80,7 +93,7 @@ fn choices(mark: Area, name: Str) -> List<Area> {
 // that are free, it takes the one that hides the least of the borders.
 pub fn draw(atlas: Atlas, layout: Layout) -> Html {
   marks = List.filled_by(atlas.places.size, village => mark_area(atlas, layout, village))
-  borders = border_squares(atlas, layout)
+  borders = border_squares(atlas, layout, marks)
   var taken = Set.of(marks.flat_map(mark => mark.squares())), names = List<Html>()
   for village, place in atlas.places {
     free = choices(marks[village], place.name)

@@ -125,11 +125,13 @@ fn joined(spans: [Span], line: Segment) -> List<Span> {
 
 // What two lists of spans both cover. Each has to be in order, with no overlaps.
 fn common(ones: [Span], others: [Span]) -> List<Span> {
-  ones
-    .flat_map(one => others.map(other => {
-      Span { start: max(one.start, other.start), end: min(one.end, other.end) }
-    }))
-    .filter(span => span.start < span.end)
+  ones.flat_map(one => {
+    later = others[others.partition_point(other => other.end <= one.start)..]
+    later[..later.partition_point(other => other.start < one.end)].map(other => Span {
+      start: max(one.start, other.start),
+      end: min(one.end, other.end),
+    })
+  })
 }
 
 fn without(spans: [Span], removed: [Span]) -> List<Span> {

@@ -70,6 +70,8 @@ pub fn Layout.pixel(self, spot: Point) -> Pixel {
 // The size on the map of something that's `size` pixels on a roomy one.
 pub fn Layout.sized(self, size: F64) -> F64 { (size * @detail).round_to(6) }
 
+pub fn Pixel.distance(self, other: Pixel) -> F64 { (@x - other.x).hypot(@y - other.y) }
+
 pub fn Pixel.pair(self) -> Text { "{rounded(@x)},{rounded(@y)}" }
 
 // The `d` of an SVG path through the points.

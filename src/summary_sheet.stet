@@ -125,7 +125,7 @@ fn tag_pixels(layout: Layout, strongest: [Bundle]) -> List<Pixel> {
     var avoided = ends.map(end => layout.pixel(end))
     avoided.extend(placed)
     best = tag_spots(bundle).map(spot => layout.pixel(spot)).min_by(pixel => {
-      avoided.sum(other => max(tag_room - (pixel.x - other.x).hypot(pixel.y - other.y), 0.0))
+      avoided.sum(other => max(tag_room - pixel.distance(other), 0.0))
     })
 
     placed.push(best else panic("a line has a segment"))
