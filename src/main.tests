@@ -102,6 +102,14 @@ test "a village outside the outline gets a warning" with scenarios {
   })
 }
 
+test "a village on the outline's own parallel gets no warning" with scenarios {
+  with_survey("village,longitude,latitude,make\nAue,8.03,50,maken", () => {
+    write_file("land.json", `{"type":"Polygon","coordinates":[[[8,50],[12,50],[12,52],[8,52]]]}`)
+    result = run_command(command)
+    expect result.exit_code == 0 and result.stderr == ""
+  })
+}
+
 test "bad input is refused, and nothing is saved" with scenarios {
   with_survey(four_villages + "\nEms,5.0,5,,,", () => {
     expect run_command(command)
