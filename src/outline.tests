@@ -1,3 +1,4 @@
+import random
 import ./fixtures { km }
 
 const square = "[[0,0],[9,0],[9,9],[0,9],[0,0]]"
@@ -48,6 +49,25 @@ test "every polygon of several is land" {
 test "a long side follows its parallel" {
   outline = read(shape("Polygon", "[[[0,50],[20,50],[20,60],[0,60]]]"), :degrees)
   expect is_land(outline, 10.0, 50.001) and not is_land(outline, 10.0, 60.001)
+}
+
+test "every place on a shore or a seam is on land, and none that's 3 m out to sea" (seed: u64) {
+  var rng = random.new(seed)
+  (west, south) = (F64(rng.between(-170, 170)), F64(rng.between(-75, 75)))
+  (east, north) = (west + 2.0, south + 2.0)
+
+  // Two triangles make a square, and just one has a point partway along the diagonal.
+  upper = "[[[{west},{south}],[{west + 0.77},{south + 0.77}],[{east},{north}],[{west},{north}]]]"
+  lower = "[[[{west},{south}],[{east},{south}],[{east},{north}]]]"
+  outline = read(shape("MultiPolygon", "[{upper},{lower}]"), :degrees)
+  three_meters = 0.000027
+  for _ in 0..50 {
+    along = 2.0 * rng.float()
+    (x, y) = (west + along, south + along)
+    expect [south, y, north].all(each => is_land(outline, x, each))
+    expect is_land(outline, west, y) and is_land(outline, east, y)
+    expect not [south - three_meters, north + three_meters].any(each => is_land(outline, x, each))
+  }
 }
 
 test "land may cross the 180th meridian" {
