@@ -25,7 +25,7 @@
 - A crack of less than a meter between the outline's provinces counts as land. So does water that an edge runs along with land a meter away on both sides.
 - An edge is left out where it follows a shore, less than a meter from it. One that meets the shore at under 2° stops when it comes that close.
 - Two villages in the same spot are refused, and two with the same name are allowed.
-- A village outside the outline gets a warning. It's still drawn, and still gets any land that's nearest to it.
+- A village that's outside the outline by about a meter or more gets a warning. It's still drawn, and still gets any land that's nearest to it.
 - Points and lines in the outline are ignored. A step of over 180° of longitude goes the short way around.
 - A bundle ends at a fork or at water. Bundles are ranked by the summed length of their words' borders, and the first 12 get a letter on the map. A word that follows half of one, to within a meter, is named with it.
 - Each sheet gives its first symbol and tint to its commonest form. After 12 forms, the symbols are numbers.

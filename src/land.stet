@@ -1,5 +1,5 @@
 // The land outline, and which parts of a straight line run over it.
-import ./plane { Bounds, Point, Segment, max_coordinate, point, shortest_length }
+import ./plane { Bounds, Coordinate, Point, Segment, max_coordinate, point, shortest_length }
 
 // A closed loop of points. The last one is joined to the first.
 pub type Ring = List<Point>
@@ -98,12 +98,16 @@ fn Land.crossings(self, line: Segment) -> List<Crossing> {
   found
 }
 
-// A spot that's exactly on the shore is on land.
+fn next_to(coordinate: Coordinate) -> Coordinate {
+  if coordinate < max_coordinate { coordinate + 1 } else { coordinate - 1 }
+}
+
+// A spot on the shore is on land, even if rounding has moved them up to a meter apart.
 pub fn Land.holds(self, spot: Point) -> Bool {
-  beside = point(if spot.x < max_coordinate { spot.x + 1 } else { spot.x - 1 }, spot.y)
-  crossings = @crossings(Segment { from: spot, to: beside })
-  passed = crossings.filter(crossing => crossing.at < 0.0)
-  crossings.any(crossing => crossing.at == 0.0)
+  across = @crossings(Segment { from: spot, to: point(next_to(spot.x), spot.y) })
+  upward = @crossings(Segment { from: spot, to: point(spot.x, next_to(spot.y)) })
+  passed = across.filter(crossing => crossing.at < 0.0)
+  (across + upward).any(crossing => crossing.at.abs() < shortest_length)
     or passed.sum(crossing => crossing.left) != 0
     or passed.sum(crossing => crossing.right) != 0
 }

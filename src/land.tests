@@ -64,7 +64,7 @@ test "a channel of a few meters is water" {
 test "land at the very end of the plane is still found" {
   corner = point(max_coordinate, max_coordinate)
   land = land_of([rectangle(km(0, 0), corner)])
-  expect land.holds(corner) and not land.holds(point(max_coordinate, -1))
+  expect land.holds(corner) and not land.holds(point(max_coordinate, -10))
   expect land.parts_of(segment(point(max_coordinate, 0), corner)).is_empty()
   expect land.parts_of(segment(km(1, 1), km(1, 1))).is_empty()
 }
