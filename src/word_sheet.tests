@@ -44,6 +44,12 @@ test "no two forms look alike, however many there are" {
   expect Set.of(List.filled_by(40, rank => symbols.tint(rank))).size == 40
 }
 
+test "forms 101 and 102 aren't printed over each other in a village that has both" {
+  [one, other] =
+    svg.parse("<g>{symbols.row([100, 101]).text()}</g>").children else panic("it has two")
+  expect other.number("x") - one.number("x") > sheet.text_width("101", one.number("font-size"))
+}
+
 test "close villages don't cover each other's symbols" {
   atlas = atlas_of("village,x_km,y_km,make\nA,10,10,a;b\nB,10.3,10,a;c\nC,1,1,a\nD,19,19,a")
   layout = Layout.of(atlas)
