@@ -50,6 +50,14 @@ test "forms 101 and 102 aren't printed over each other in a village that has bot
   expect other.number("x") - one.number("x") > sheet.text_width("101", one.number("font-size"))
 }
 
+test "every form's number fits in a symbol's place, and nearly fills it" {
+  for rank in 12..11_000 {
+    symbol = svg.parse(symbols.row([rank]).text())
+    expect symbol.text == "{rank + 1}"
+    expect 10.0 <= sheet.text_width(symbol.text, symbol.number("font-size")) <= 12.0
+  }
+}
+
 test "close villages don't cover each other's symbols" {
   atlas = atlas_of("village,x_km,y_km,make\nA,10,10,a;b\nB,10.3,10,a;c\nC,1,1,a\nD,19,19,a")
   layout = Layout.of(atlas)
