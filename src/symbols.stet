@@ -1,7 +1,7 @@
 // How forms look on a word's sheet. A form's rank is 0 for the commonest. Each rank has a symbol of
 // its own as well as a tint, so that a sheet still reads when it's copied in black and white.
 import markup
-import ./sheet { ink }
+import ./sheet { ink, rounded }
 
 // The distance between the centers of two symbols that stand side by side.
 pub const pitch = 13.0
@@ -35,7 +35,9 @@ pub fn tint(rank: Size) -> Text {
 // Each shape is used once filled and once hollow. Rarer forms than that get numbers.
 fn symbol(rank: Size, x: F64) -> Html {
   if rank >= 2 * shapes.size {
-    return "<text class='form-{rank}' x='{x}' y='3.5' font-size='10' text-anchor='middle'>{rank + 1}</text>"
+    number = "{rank + 1}"
+    size = rounded(20.0 / F64(number.size))  // A longer number is no wider than one of two digits.
+    return "<text class='form-{rank}' x='{x}' y='{rounded(0.35 * size)}' font-size='{size}' text-anchor='middle'>{number}</text>"
   }
 
   fill = if (rank + rank / shapes.size) % 2 == 0 { ink } else { "#fff" }
