@@ -56,3 +56,9 @@ test "naming 300 villages along one road needs little memory" {
   limits = tasks.Limits { memory: 20_000_000 }
   expect tasks.isolated(limits: limits, () => heights(labels_for(rows)).size) == 300
 }
+
+test "a long name on the west coast isn't cut off" {
+  name = "Sankt Margarethen an der Sierning im Walde"
+  (x, _) = pixels_in(each_between(labels_for("{name},0,10,a"), "translate(", ")")[0])[0]
+  expect x >= text_width(name, font_size) / 2.0
+}
