@@ -2,6 +2,7 @@ import random
 import tasks
 import ./fixtures { atlas_of, each_between, number, pixels_in }
 import ./svg
+import ./word_sheet
 
 fn labels_for(rows: Str) -> Text {
   atlas = atlas_of("village,x_km,y_km,make\n{rows}")
@@ -61,4 +62,18 @@ test "a long name on the west coast isn't cut off" {
   name = "Sankt Margarethen an der Sierning im Walde"
   (x, _) = pixels_in(each_between(labels_for("{name},0,10,a"), "translate(", ")")[0])[0]
   expect x >= text_width(name, font_size) / 2.0
+}
+
+test "a name of any length is on the sheet and clear of the legend" (seed: u64) {
+  var rng = random.new(seed)
+  name = "n".repeat(rng.between(1, 60))
+  atlas = atlas_of("village,x_km,y_km,make\n{name},{each(0, 1, 10, 19, 20)},{rng.below(21)},a")
+  layout = Layout { ..Layout.of(atlas), detail: each(1.0, 0.6) }
+  page = svg.parse(word_sheet.draw(atlas, layout, draw(atlas, layout), atlas.words[0]))
+  (legend_x, _) = pixels_in(page.children[page.children.size - 1].transform("translate"))[0]
+
+  [label] = page.descendants().filter(each => each.text == name) else panic("there's room for it")
+  (x, _) = pixels_in(label.transform("translate"))[0]
+  half_width = text_width(name, font_size) / 2.0
+  expect x - half_width >= 0.0 and (x + half_width) * layout.detail <= legend_x
 }
