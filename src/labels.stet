@@ -34,6 +34,10 @@ fn Area.squares(self) -> List<Square> {
   squares
 }
 
+fn Area.is_in_view(self, layout: Layout) -> Bool {
+  @center.x - @half_width >= 0.0 and layout.sized(@center.x + @half_width) <= layout.legend_x()
+}
+
 fn roomy(layout: Layout, pixel: Pixel) -> Pixel {
   Pixel { x: pixel.x / layout.detail, y: pixel.y / layout.detail }
 }
@@ -89,14 +93,15 @@ fn choices(mark: Area, name: Str) -> List<Area> {
   })
 }
 
-// A name never covers a mark or another name, and is left out if it would have to. Of the spots
-// that are free, it takes the one that hides the least of the borders.
+// A name is never cut off, and never covers a mark or another name. Of the spots that are free, it
+// takes the one that hides the least of the borders. If none is, it's left out.
 pub fn draw(atlas: Atlas, layout: Layout) -> Html {
   marks = List.filled_by(atlas.places.size, village => mark_area(atlas, layout, village))
   borders = border_squares(atlas, layout, marks)
   var taken = Set.of(marks.flat_map(mark => mark.squares())), names = List<Html>()
   for village, place in atlas.places {
     free = choices(marks[village], place.name)
+      .filter(area => area.is_in_view(layout))
       .filter(area => { not area.squares().any(square => taken.has(square)) })
     best =
       free.min_by(area => area.squares().sum(square => borders.get(square) else 0)) else continue

@@ -67,6 +67,9 @@ pub fn Layout.pixel(self, spot: Point) -> Pixel {
   Pixel { x: @origin.x + F64(spot.x) * @scale, y: @origin.y - F64(spot.y) * @scale }
 }
 
+// Where the legend starts, to the right of the map.
+pub fn Layout.legend_x(self) -> F64 { rounded(margin + @width + 28.0) }
+
 // The size on the map of something that's `size` pixels on a roomy one.
 pub fn Layout.sized(self, size: F64) -> F64 { (size * @detail).round_to(6) }
 
@@ -143,7 +146,7 @@ pub fn Sheet.render(self, atlas: Atlas, layout: Layout) -> Text {
     legend_width = max(legend_width, row.width())
   }
 
-  legend_x = rounded(margin + layout.width + 28.0)
+  legend_x = layout.legend_x()
   header_width = max(text_width(@title, 32.0), text_width(@subtitle, 15.0))
   width = (max(legend_x + legend_width, margin + header_width) + margin).ceil()
   height = (header_height + max(layout.height, y) + footer_height).ceil()
