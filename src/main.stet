@@ -65,6 +65,11 @@ fn save_all(options: Options, atlas: Atlas, bundled: Bundles) {
 fn message_line(message: Str) -> LogLine { "isogloss: {system.unquoted_line(message)}" }
 
 fn run(options: Options) {
+  // A file is saved only once it's known to be neither input, and nothing else changes a file.
+  claim before io.save(path: saved) { io.is_same_file(saved, options.survey.path()) returned false }
+  claim before io.save(path: saved) { io.is_same_file(saved, options.land.path()) returned false }
+  claim never uses files except [io.read, io.read_text, io.is_same_file, io.make_folders, io.save]
+
   atlas = load(options)
   for place in atlas.places {
     if not atlas.land.holds(place.spot) {
