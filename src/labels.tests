@@ -52,6 +52,16 @@ test "on a crowded map, a name is beside its own village, and covers no village"
   }
 }
 
+test "a border is noticed wherever a name could cover it" {
+  name = "n".repeat(each(1, 8, 50))
+  atlas = atlas_of("village,x_km,y_km,make\nA,1,1,a\n{name},10,10,{each("a", "a;b;c;d;e;f")}")
+  marks = List.filled_by(2, village => mark_area(atlas, Layout.of(atlas), village))
+  for (x, y) in choices(marks[1], name).flat_map(area => area.squares()) {
+    middle = Pixel { x: (F64(x) + 0.5) * square_size, y: (F64(y) + 0.5) * square_size }
+    expect middle.distance(marks[1].center) + square_size < name_reach(atlas, marks)
+  }
+}
+
 test "naming 300 villages along one road needs little memory" {
   rows = List.filled_by(300, at => "V{at},{F64(at) / 15.0},10,{at % 2}").join("\n")
   limits = tasks.Limits { memory: 20_000_000 }
