@@ -1,4 +1,6 @@
+import random
 import ./model { Study }
+import ./projection { Position }
 
 test "the table has each pair of neighbors, with all of their edge and just their words" (
   seed: u64,
@@ -41,4 +43,41 @@ test "a shore on the meridian between two villages doesn't make them neighbors" 
   land = outline.read("\{\"type\":\"MultiPolygon\",\"coordinates\":[{west},{east}]}", :degrees)
   atlas = Atlas.of(survey.read("village,longitude,latitude,make\nA,9.9,51,a\nB,10.1,51,b"), land)
   expect atlas.edges.size == 0
+}
+
+// The haversine formula, which the program doesn't use.
+fn globe_km(one: Position, other: Position) -> F64 {
+  (from, to) = (one.north.to_radians(), other.north.to_radians())
+  across = ((other.east - one.east).to_radians() / 2.0).sin().powi(2)
+  2.0 * 6371.0 * (((to - from) / 2.0).sin().powi(2) + from.cos() * to.cos() * across).sqrt().asin()
+}
+
+fn moved(from: Position, east: F64, north: F64) -> Position {
+  Position { east: (from.east + east + 180.0).floor_mod(360.0) - 180.0, north: from.north + north }
+}
+
+test "on two degrees of land, a place goes to its nearest village on the globe, to 20 m" (
+  seed: u64,
+) {
+  var rng = random.new(seed)
+  corner = Position { east: each(179.0, 360.0 * rng.float()), north: F64(rng.between(-80, 78)) }
+  ring = [(0.0, 0.0), (2.0, 0.0), (2.0, 2.0), (0.0, 2.0)][..]
+    .map(((east, north)) => moved(corner, east, north))
+    .map(position => "[{position.east},{position.north}]")
+  land = outline.read("\{\"type\":\"Polygon\",\"coordinates\":[[{ring.join(",")}]]}", :degrees)
+
+  positions = List.filled_by(200, _ => moved(corner, 2.0 * rng.float(), 2.0 * rng.float()))
+  villages = positions[..12]
+  rows = villages.map(village => "\nV,{village.east},{village.north},a")
+  atlas = Atlas.of(survey.read("village,longitude,latitude,make{rows.join("")}"), land)
+  for position in positions {
+    spot = land.projection.place(position) else panic("it's on the map")
+    owner = atlas.places.find_where(place => {
+      place.cell.sides.all(side => side.segment.leftness(spot) >= 0)
+    }) else panic("nobody has it")
+
+    distance = globe_km(position, villages[owner])
+    expect atlas.land.holds(spot)
+    expect villages.all(village => distance <= globe_km(position, village) + 0.02)
+  }
 }
