@@ -3,15 +3,19 @@
 ## Open questions
 - **Does a village with two forms differ from a neighbor with just one of them?** SPEC.md doesn't say. Here it does: two records agree only if they list the same forms, in any order. Otherwise a belt of mixed villages between *maken* and *machen* would hide the border altogether. Such a border is dashed, and counts as one word in the summary.
 - **Is "nearest" measured across water?** Here it's in a straight line, so a village can hold land beyond a strait, and an empty island goes to the villages nearest to it.
+- **Is one flat map good enough for a continent?** Here both "nearest" and the scale bar go by the flat map. With 50 villages over Europe, about 0.25% of the land goes to a village that's up to 4 km farther away on the globe, and over Germany it's about 20 m. That can also give a village a sliver of a shore that lies exactly halfway to another, and so a border there. The sheets don't say that the bar is exact only at the center. The alternative is to share out the land on the sphere, and to print the range of scales.
+- **Should an outline that breaks GeoJSON's rules be refused?** Here it's drawn without a warning, since simplified coastlines often cross themselves slightly. Two lakes are land where they overlap, and so is any part of a lake outside its shore. A shore that crosses itself can cancel out a province that it overlaps, or vanish if its loops are equal.
+- **Which other marks mean "not recorded"?** Only those listed below do. `--`, `??`, `n.a.` and a minus sign (`−`) are forms, so they're in the legend and make borders. The alternative is to take any cell of just dashes and question marks as missing.
+- **Should old spreadsheets' files be read?** A survey is refused, with a message, if it isn't UTF-8 or its lines end in a bare CR. Guessing the encoding could misspell the forms.
 
 ## Rules that must always hold
-1. Every piece of land belongs to the village nearest to it, and two villages are neighbors only where their land meets.
+1. Every piece of land belongs to the village nearest to it on the flat map, and two villages are neighbors only where their land meets.
 2. A word's border runs between two neighbors if their recorded forms differ, and nowhere else.
 3. A missing record never makes a border.
 4. The count on a summary edge is the number of words that divide there, and a higher count has a thicker stroke.
 5. A village with two forms shows both.
 6. Joining edges into lines neither loses an edge nor adds one.
-7. The land on every sheet is drawn to the scale that its bar shows.
+7. The flat map on every sheet is drawn to the scale that its bar shows.
 
 ## Other rules
 - A village without a record keeps its land, so a word's border has a gap there, and the summary's count is lower.
@@ -21,7 +25,7 @@
 - The survey may be separated by semicolons, tabs or bars, and may have decimal commas. Every row needs a cell for each column, and empty rows are skipped.
 - A line break in a quoted cell is a space. Quotes that take in a whole row, as two ditto marks would, are refused.
 - Degrees are drawn in a stereographic projection about the land's center, where the scale is exact and north is straight up. Lengths are 0.6% too long at 1,000 km from there, and 6% at 3,000 km. A place on the far side of the globe is refused.
-- Positions are rounded to 10 cm. Villages whose land meets only at a corner, or for less than a meter, aren't neighbors.
+- Positions are rounded to 10 cm. Villages whose land meets only at a corner, or for less than a meter, aren't neighbors. On a grid of degrees whose cells are over ten times as long as they're wide, rounding can stretch a corner into an edge of a few meters.
 - A crack of less than a meter between the outline's provinces counts as land. So does water that an edge runs along with land a meter away on both sides.
 - An edge is left out where it follows a shore, less than a meter from it. One that meets the shore at under 2° stops when it comes that close.
 - Two villages in the same spot are refused, and two with the same name are allowed.

@@ -34,7 +34,7 @@ It exits with 1 for bad input, 2 for a wrong option and 3 if it can't write its 
     Rosheim,2.2,55.2,maken; machen,appel
     Ostfeld,2.3,54.8,machen,
 
-Put `;` between two forms, and leave a cell empty if nothing was recorded. For a map that's already flat, name the columns `x_km` and `y_km`, and give the outline in kilometers too, with y running north.
+Put `;` between two forms, and leave a cell empty if nothing was recorded. Write each form out, with no ditto marks. For a map that's already flat, name the columns `x_km` and `y_km`, and give the outline in kilometers too, with y running north.
 
 ## What's proved, and what's tested
 **Proved,** for any survey and outline that get as far as a map:
@@ -42,17 +42,18 @@ Put `;` between two forms, and leave a cell empty if nothing was recorded. For a
 | What's proved | Where the proof stops, and tests take over |
 |-|-|
 | Each village's area is just the part of the flat map that's nearest to it, with its corners rounded to 10 cm. The areas cover all of the land. | Reading the outline, the projection, and clipping the areas to the shore. |
-| Two villages have an edge only if their areas share a side. | Which parts of that side are on land, and that no edge is left out. |
-| A cell of the survey gives a record with every form in it and no other. One spelling is never listed as two forms. | Splitting the table into cells, evening out spaces and accents, the list of marks for "no record", and filing the record under the right village and word. |
+| Two villages have an edge only if their areas share a side. | That the edge is the parts of that side that are on land, and that no edge is left out or listed twice. |
+| A cell of the survey gives a record with every form in it and no other. One spelling is never listed as two forms. | Splitting the table into cells, evening out spaces, accents and unseen characters, the list of marks for "no record", and filing the record under the right village and word. |
 | A word divides two neighbors exactly when both have a record, and one has a form that the other lacks. So a missing record never divides them. | |
 | Each edge lists exactly the words that divide there, and its count is their number. | Writing them on the summary and in `edges.csv`, and the strokes' widths. |
 | A word's borders are made of all the pieces of the edges where it divides, and no others. They're sorted into those whose sides share a form and those whose sides don't. | Drawing them, dashed or solid. |
 | Joining pieces into lines puts each piece in exactly one line, and adds none. | That a line goes on until it ends, closes or forks. |
 | Each village is assigned a place in the legend for each of its forms, and for no other. | Drawing the symbols, the tints and the legend. |
+| A file is saved only after a check has found that it's neither of the inputs. | Choosing its name, and what's written in it. |
 
-**Only tested,** besides the right-hand column: the bundles, the scale bar, the villages' names, the files' names, and that an input is never replaced.
+**Only tested,** besides the right-hand column: the bundles, the scale bar, the villages' names, the warnings and the memory that a run takes.
 
-The tests generate small countries with lakes, bays and islands, and work out their edges with a slow, separate model (src/model.tests). They then read each SVG back by its scale bar and its legend (src/svg.tests), and compare its borders, dashes, tints, symbols, counts and stroke widths with the model's. Those countries are in kilometers, so maps in degrees have only examples, including a script that maps 10,000 villages. No test renders a sheet in a browser.
+The tests generate small countries with lakes, bays and islands, and work out their edges with a slow, separate model (src/model.tests). They then read each SVG back by its scale bar and its legend (src/svg.tests), and compare its borders, dashes, tints, symbols, counts and stroke widths with the model's. Those countries are in kilometers. Generated maps in degrees are checked for which places are on land, and against the nearest village on the globe. Their borders have only examples, including a script that maps 10,000 villages. No test renders a sheet in a browser.
 
 **Checked at run time:** indexes and arithmetic that aren't proved safe. The proofs don't show that a run finishes, or that a valid survey is accepted. Only the tests do.
 

@@ -28,7 +28,7 @@ pub type Atlas {
   claim every counted in @edges {
     territory.is_on_a_side(counted.edge, @places.map(place => place.cell))
   }
-  // The summary can't disagree with the words' own sheets.
+  // An edge has just the words that divide there, by the rule that the words' own sheets use.
   claim every counted in @edges {
     counted.words.size == @words.count(word => borders.divides(word, counted.edge.neighbors))
   }
