@@ -27,7 +27,7 @@
 - Degrees are drawn in a stereographic projection about the land's center, where the scale is exact and north is straight up. Lengths are 0.6% too long at 1,000 km from there, and 6% at 3,000 km. A place on the far side of the globe is refused.
 - Positions are rounded to 10 cm. Villages whose land meets only at a corner, or for less than a meter, aren't neighbors. On a grid of degrees whose cells are over ten times as long as they're wide, rounding can stretch a corner into an edge of a few meters.
 - A crack of less than a meter between the outline's provinces counts as land. So does water that an edge runs along with land a meter away on both sides.
-- An edge is left out where it follows a shore, less than a meter from it. One that meets the shore at under 2° stops when it comes that close.
+- An edge is left out where it runs within a meter of a shore that keeps to its line for over 100 m. One that meets the shore at under 2° stops when it comes that close.
 - Two villages in the same spot are refused, and two with the same name are allowed.
 - A village that's outside the outline by about a meter or more gets a warning. It's still drawn, and still gets any land that's nearest to it.
 - Points and lines in the outline are ignored. A step of over 180° of longitude goes the short way around.
