@@ -1,12 +1,8 @@
 # Notes
 
 ## Open questions
-- **Does a village with two forms differ from a neighbor with just one of them?** SPEC.md doesn't say. Here it does: two records agree only if they list the same forms, in any order. Otherwise a belt of mixed villages between *maken* and *machen* would hide the border altogether. Such a border is dashed, and counts as one word in the summary.
-- **Is "nearest" measured across water?** Here it's in a straight line, so a village can hold land beyond a strait, and an empty island goes to the villages nearest to it.
-- **Is one flat map good enough for a continent?** Here both "nearest" and the scale bar go by the flat map. With 50 villages over Europe, about 0.25% of the land goes to a village that's up to 4 km farther away on the globe, and over Germany it's about 20 m. That can also give a village a sliver of a shore that lies exactly halfway to another, and so a border there. The sheets don't say that the bar is exact only at the center. The alternative is to share out the land on the sphere, and to print the range of scales.
 - **Should an outline that breaks GeoJSON's rules be refused?** Here it's drawn without a warning, since simplified coastlines often cross themselves slightly. Two lakes are land where they overlap, and so is any part of a lake outside its shore. A shore that crosses itself can cancel out a province that it overlaps, or vanish if its loops are equal.
 - **Which other marks mean "not recorded"?** Only those listed below do. `--`, `??`, `n.a.` and a minus sign (`−`) are forms, so they're in the legend and make borders. The alternative is to take any cell of just dashes and question marks as missing.
-- **Should old spreadsheets' files be read?** A survey is refused, with a message, if it isn't UTF-8 or its lines end in a bare CR. Guessing the encoding could misspell the forms.
 
 ## Rules that must always hold
 1. Every piece of land belongs to the village nearest to it on the flat map, and two villages are neighbors only where their land meets.
@@ -18,11 +14,13 @@
 7. The flat map on every sheet is drawn to the scale that its bar shows.
 
 ## Other rules
+- Two records agree only if they list the same forms, in any order. So a village with two forms differs from a neighbor with just one of them, and that dashed border counts once.
 - A village without a record keeps its land, so a word's border has a gap there, and the summary's count is lower.
 - `-`, `–`, `—`, `?`, `NA`, `N/A`, `n/a` and `#N/A` also mean that nothing was recorded. Write a zero form as `∅`.
 - Forms are compared as they're spelled, with case and accents. Extra spaces don't count, and nor does the way that an accent is encoded.
 - Characters that can't be seen, such as soft hyphens, direction marks and controls, are dropped from names and forms. A joiner or a variation selector stays if it follows a letter, and a non-joiner if it's between two.
 - The survey may be separated by semicolons, tabs or bars, and may have decimal commas. Every row needs a cell for each column, and empty rows are skipped.
+- A survey that isn't UTF-8, or whose lines end in a bare CR, is refused.
 - A line break in a quoted cell is a space. Quotes that take in a whole row, as two ditto marks would, are refused.
 - Degrees are drawn in a stereographic projection about the land's center, where the scale is exact and north is straight up. Lengths are 0.6% too long at 1,000 km from there, and 6% at 3,000 km. A place on the far side of the globe is refused.
 - Positions are rounded to 10 cm. Villages whose land meets only at a corner, or for less than a meter, aren't neighbors. On a grid of degrees whose cells are over ten times as long as they're wide, rounding can stretch a corner into an edge of a few meters.
@@ -37,3 +35,4 @@
 - The summary writes the count on an edge if it's 2 or more and the edge is long enough.
 - A word's file is named by its letters and digits in lower case, with a number added if two would clash.
 - A run replaces its own files in the folder, and leaves any others, including the sheet of a word that has left the survey. It never replaces an input.
+- A failed write may leave the files that were saved before it.

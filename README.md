@@ -36,6 +36,18 @@ It exits with 1 for bad input, 2 for a wrong option and 3 if it can't write its 
 
 Put `;` between two forms, and leave a cell empty if nothing was recorded. Write each form out, with no ditto marks. For a map that's already flat, name the columns `x_km` and `y_km`, and give the outline in kilometers too, with y running north.
 
+## The limits of a flat map
+"Nearest" is measured in a straight line on the flat map, also across water. So a village can hold land beyond a strait, and an empty island goes to the villages nearest to it.
+
+A map made from degrees is true to scale only at its center, so a strip beside a border can go to a village that's a little farther away on the globe. The fewer the villages, the more so. These are the worst figures from trials with villages placed at random:
+
+| Land | Share that goes to a farther village | How much farther, with 50 villages | With 2 to 5 villages |
+|-|-|-|-|
+| A country the size of Germany | Under 0.1% | About 20 m | About 150 m |
+| A continent the size of Europe | About 0.25%, or 1% with few villages | 4 km to 10 km | About 45 km |
+
+For the same reason, a shore that's exactly halfway between two villages on the globe can get a border, since the village across the water is given a sliver of it.
+
 ## What's proved, and what's tested
 **Proved,** for any survey and outline that get as far as a map:
 

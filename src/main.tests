@@ -122,6 +122,14 @@ test "bad input is refused, and nothing is saved" with scenarios {
   })
 }
 
+test "a survey that isn't UTF-8, or whose lines end in a bare CR, is refused" with scenarios {
+  with_survey(four_villages.replace("\n", "\r"), () => {
+    expect run_command(command) == refusal(1, "survey, line 1: a CR isn't followed by an LF")
+    write_file("survey.csv", concat([four_villages, [0xe4]]))
+    expect run_command(command) == refusal(1, "\"survey.csv\": it isn't UTF-8 text")
+  })
+}
+
 test "an input is never overwritten" with scenarios {
   with_survey(four_villages, () => {
     write_file("edges.csv", four_villages)
