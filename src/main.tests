@@ -94,6 +94,39 @@ test "characters that can't be seen make no border, and don't reach the terminal
   })
 }
 
+const oblong = "[[[[0,0],[20,0],[20,10],[0,10],[0,0]]]]"
+
+// Maps a MultiPolygon's coordinates, with every border as a bundle, and expects no warning.
+fn check_bundles(polygons: Str, table: Str, expected: [Str]) {
+  with_survey(table, () => {
+    write_file("land.json", "\{\"type\":\"MultiPolygon\",\"coordinates\":{polygons}}")
+    result = run_command("{command} --bundle 1")
+    expect result.exit_code == 0 and result.stderr == ""
+    expect result.stdout.lines()[2..] == expected
+  })
+}
+
+test "a mark for no record makes no border" with scenarios {
+  table = """
+    village,x_km,y_km,make,water,time,that,pound,us,I,village hall,apple
+    West,5,5,maken,water,tid,dat,pund,us,ik,saal,appel
+    East,15,5,--,??,n.a.,−,…,N/a,ik; ??,‐ ? .,apfel
+    """
+  check_bundles(oblong, table, ["  A  10.0 km, 1 word, strongest at West | East", "     apple"])
+}
+
+test "a form that's like a mark still makes a border" with scenarios {
+  table = """
+    village,x_km,y_km,on,final t,ending,plural,make,that
+    West,5,5,an,t,e,-s,maken,dat
+    East,15,5,na,ʔ,∅,-en,maken?,„das“
+    """
+  check_bundles(oblong, table, [
+    "  A  10.0 km, 6 words, strongest at West | East",
+    "     on; final t; ending; plural; make; that",
+  ])
+}
+
 test "a village outside the outline gets a warning" with scenarios {
   with_survey(four_villages + "\nEms,21,5,,,", () => {
     result = run_command(command)
