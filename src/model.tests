@@ -172,9 +172,11 @@ pub fn Country.meetings(self) -> List<Meeting> {
 pub table Answer | cell: Str | forms: Str {
   blank          | ""        | ""
   dash           | "-"       | ""
+  unknown        | "??;n.a." | ""
   a              | "a"       | "a"
   b              | "b"       | "b"
   c              | "c"       | "c"
+  partly_known   | "--;a"    | "a"
   both           | "a;b"     | "ab"
   swapped        | "b;a"     | "ab"
   overlap        | "b;c"     | "bc"

@@ -1,3 +1,5 @@
+import random
+
 const header = "village,longitude,latitude,make\n"
 
 // Reads a survey of one word, with a village for each cell.
@@ -32,6 +34,47 @@ test "a cell can list several forms, in any order" {
 test "a blank or a mark for no answer is a missing record" {
   word = word_from([each("", " ", "\u{a0}", "-", "–", "—", "?", "NA", "N/A", "n/a", "#N/A", ";")])
   expect word.forms.is_empty() and word.records == [[]]
+}
+
+const blanks = "-\u{2010}\u{2011}\u{2012}\u{2013}\u{2014}\u{2015}\u{2212}?.\u{2026}"
+
+// One to five of the marks, with spaces here and there.
+fn mix_of(marks: Str, edit rng: random.Rng) -> Text {
+  chars = marks.char_list()
+  List
+    .filled_by(rng.between(1, 5), _ => {
+      "{["", "", " ", "\u{a0}"][rng.below(4)]}{chars[rng.below(chars.size)]}"
+    })
+    .join("")
+}
+
+fn check_missing(mark: Str) {
+  word = word_from([mark, "a; {mark}", "{mark};b;{mark}", "{mark} ;{mark}"])
+  expect word.forms == ["a", "b"] and word.records == [[], [0], [1], []]
+}
+
+test "any mix of dashes, question marks and dots is no record, but may be part of a form" (
+  seed: u64,
+) {
+  var rng = random.new(seed)
+  mark = mix_of(blanks, edit rng)
+  check_missing(mark)
+  expect word_from(["{mark}en", "maken{mark}"]).records == [[0], [1]]
+}
+
+test "n.a., n/a and #n/a are no record in any case, and NA only in capitals" {
+  (n, a) = (each("n", "N"), each("a", "A"))
+  for mark in ["{n}.{a}.", "{n}/{a}", "#{n}/{a}"] { check_missing(mark) }
+  expect word_from(["{n}{a}"]).forms.is_empty() == (n == "N" and a == "A")
+  expect word_from(["{n}.{a}", "{n}. {a}.", "#{n}{a}", "{n}/{a}?"]).forms.size == 4
+}
+
+test "every other letter, sign or punctuation mark is a form" {
+  for code in 0..0x3100 {
+    text = "{Char.of(u32(code)) else continue}"
+    if tidy(text) is "" | ";" | "\"" or blanks.contains(text) { continue }
+    expect word_from(["\"{text}\""]).records == [[0]]
+  }
 }
 
 test "forms are the same however they were typed, but case and accents count" {
