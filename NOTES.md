@@ -2,12 +2,11 @@
 
 ## Open questions
 - **Should an outline that breaks GeoJSON's rules be refused?** Here it's drawn without a warning, since simplified coastlines often cross themselves slightly. Two lakes are land where they overlap, and so is any part of a lake outside its shore. A shore that crosses itself can cancel out a province that it overlaps, or vanish if its loops are equal.
-- **Which other marks mean "not recorded"?** Only those listed below do. `--`, `??`, `n.a.` and a minus sign (`−`) are forms, so they're in the legend and make borders. The alternative is to take any cell of just dashes and question marks as missing.
 
 ## Rules that must always hold
 1. Every piece of land belongs to the village nearest to it on the flat map, and two villages are neighbors only where their land meets.
 2. A word's border runs between two neighbors if their recorded forms differ, and nowhere else.
-3. A missing record never makes a border.
+3. A missing record never makes a border. A mark for one never adds to a count, or appears in a legend as a form.
 4. The count on a summary edge is the number of words that divide there, and a higher count has a thicker stroke.
 5. A village with two forms shows both.
 6. Joining edges into lines neither loses an edge nor adds one.
@@ -16,7 +15,7 @@
 ## Other rules
 - Two records agree only if they list the same forms, in any order. So a village with two forms differs from a neighbor with just one of them, and that dashed border counts once.
 - A village without a record keeps its land, so a word's border has a gap there, and the summary's count is lower.
-- `-`, `–`, `—`, `?`, `NA`, `N/A`, `n/a` and `#N/A` also mean that nothing was recorded. Write a zero form as `∅`.
+- A cell, or a part of one between semicolons, means "not recorded" if it has only dashes (`-`, U+2010 to U+2015 and U+2212), `?`, `.`, `…` and spaces. So do `n.a.`, `n/a` and `#n/a` in any case, and `NA` in capitals. `na`, `-en` and `maken?` are forms. Write a zero form as `∅`.
 - Forms are compared as they're spelled, with case and accents. Extra spaces don't count, and nor does the way that an accent is encoded.
 - Characters that can't be seen, such as soft hyphens, direction marks and controls, are dropped from names and forms. A joiner or a variation selector stays if it follows a letter, and a non-joiner if it's between two.
 - The survey may be separated by semicolons, tabs or bars, and may have decimal commas. Every row needs a cell for each column, and empty rows are skipped.

@@ -34,7 +34,7 @@ It exits with 1 for bad input, 2 for a wrong option and 3 if it can't write its 
     Rosheim,2.2,55.2,maken; machen,appel
     Ostfeld,2.3,54.8,machen,
 
-Put `;` between two forms, and leave a cell empty if nothing was recorded. Write each form out, with no ditto marks. For a map that's already flat, name the columns `x_km` and `y_km`, and give the outline in kilometers too, with y running north.
+Put `;` between two forms, and if nothing was recorded, leave the cell empty or put a mark such as `--`, `?` or `n.a.` in it. Write each form out, with no ditto marks. For a map that's already flat, name the columns `x_km` and `y_km`, and give the outline in kilometers too, with y running north.
 
 ## The limits of a flat map
 "Nearest" is measured in a straight line on the flat map, also across water. So a village can hold land beyond a strait, and an empty island goes to the villages nearest to it.

@@ -17,7 +17,11 @@ const separators: [csv.Separator; 4] = [',', ';', '\t', '|']
 
 // The ways that people and spreadsheets write "nothing was recorded". If one were taken for a form,
 // it would be ringed by borders.
-const missing_marks = ["", "-", "–", "—", "?", "NA", "N/A", "n/a", "#N/A"]
+fn is_missing(part: Str) -> Bool {
+  part.chars.all(char => char is '-' | '\u{2010}'..='\u{2015}' | '\u{2212}' | '?' | '.' | '…' | ' ')
+    or ["n.a.", "n/a", "#n/a"].any(mark => part.equals_no_case_ascii(mark))
+    or part == "NA"  // In small letters, it's a word in many languages.
+}
 
 fn is_letter_or_mark(char: Char?) -> Bool {
   char is some(present) and unicode.category(present).label[0] is 'L' | 'M'
@@ -113,12 +117,12 @@ spec fn has_no_repeats(forms: [Text]) -> Bool {
 fn record_in(cell: Str, edit forms: List<Text>) -> Record {
   // The record has every form that the cell names, and nothing else.
   claim every part in cell.split(';') {
-    missing_marks.has(part.trim()) or any at in result { forms.get(at) == part.trim() }
+    is_missing(part.trim()) or any at in result { forms.get(at) == part.trim() }
   }
 
   claim every at in result {
     at < forms.size
-      and not missing_marks.has(forms[at])
+      and not is_missing(forms[at])
       and any part in cell.split(';') { part.trim() == forms[at] }
   }
 
@@ -130,7 +134,7 @@ fn record_in(cell: Str, edit forms: List<Text>) -> Record {
   var record = Record()
   for part in cell.split(';') {
     form = part.trim()
-    if missing_marks.has(form) { continue }
+    if is_missing(form) { continue }
     forms.push_unique(form)
     record.push_unique(forms.find_where(known => known == form) else panic("it was just added"))
   }
