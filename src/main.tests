@@ -127,6 +127,14 @@ test "a form that's like a mark still makes a border" with scenarios {
   ])
 }
 
+test "a ditto mark that a spreadsheet saved is refused, and nothing is saved" with scenarios {
+  with_survey("village,x_km,y_km,make\nWest,5,5,maken\nEast,15,5,\"\"\"\"\n", () => {
+    expect run_command(command)
+      == refusal(1, "survey, line 3: a cell has a ditto mark, so write the form out")
+    expect read_file("maps/edges.csv") is none
+  })
+}
+
 test "a village outside the outline gets a warning" with scenarios {
   with_survey(four_villages + "\nEms,21,5,,,", () => {
     result = run_command(command)
