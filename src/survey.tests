@@ -161,6 +161,34 @@ test "a mistake is reported with its line" {
   expect complaint(header + "Aue,7,51,a\"b\n").starts_with("2: ")
 }
 
+const dittos = "\"\u{201c}\u{201d}\u{201e}\u{3003}"
+
+// As a spreadsheet saves it.
+fn quoted(cell: Str) -> Text { "\"{cell.replace("\"", "\"\"")}\"" }
+
+test "any mix of ditto marks is refused, in any part of any word's cell" (seed: u64) {
+  var rng = random.new(seed), cells: List<Text> = List.filled(6, "a")
+  mark = mix_of(dittos, edit rng)
+  at = rng.below(6)
+  cells[at] = quoted(each("{mark} ", "a;{mark}", "{mark};a", "?; {mark}\u{200e} ;b"))
+  table = "village,x_km,y_km,u,v,w\nA,1,1,{cells[..3].join(",")}\nB,2,2,{cells[3..].join(",")}"
+  expect complaint(table) == "{2 + at / 3}: a cell has a ditto mark, so write the form out"
+}
+
+test "quotes may be in a name, or in a form that has anything else" (seed: u64) {
+  var rng = random.new(seed)
+  mark = mix_of(dittos, edit rng)
+  expect word_from([quoted("{mark}das{mark}"), quoted("{mark}?")]).records == [[0], [1]]
+  expect complaint("village,x_km,y_km,{quoted(mark)}\n{quoted(mark)},1,1,a") == "accepted"
+}
+
+test "a ditto mark that was typed straight into the file is named too" {
+  cells = each(`",a`, `a,"`, `","`, `a; ",b`, ` " ,b`, `""",b`)
+  message =
+    complaint("village,x_km,y_km,u,v\nA,1,1,a,b\nB,2,2,{cells}\n".replace(",", each(",", "\t")))
+  expect message.starts_with("3: ") and message.contains("ditto")
+}
+
 test "two ditto marks don't swallow a village" {
   expect complaint(header + "Aue,7,51,maken\nBerg,8,51,\"\nCalw,9,51,\"\n")
     == "3: a quote here takes in the rows below it, so write out any ditto marks"
