@@ -16,6 +16,7 @@
 - Two records agree only if they list the same forms, in any order. So a village with two forms differs from a neighbor with just one of them, and that dashed border counts once.
 - A village without a record keeps its land, so a word's border has a gap there, and the summary's count is lower.
 - A cell, or a part of one between semicolons, means "not recorded" if it has only dashes (`-`, U+2010 to U+2015 and U+2212), `?`, `.`, `…` and spaces. So do `n.a.`, `n/a` and `#n/a` in any case, and `NA` in capitals. `na`, `-en` and `maken?` are forms. Write a zero form as `∅`.
+- A word's cell, or a part of one, that has only the ditto marks `"`, `“`, `”`, `„` and `〃`, with or without spaces, is refused. A name may be just those, and a form with anything else in it may have them.
 - Forms are compared as they're spelled, with case and accents. Extra spaces don't count, and nor does the way that an accent is encoded.
 - Characters that can't be seen, such as soft hyphens, direction marks and controls, are dropped from names and forms. A joiner or a variation selector stays if it follows a letter, and a non-joiner if it's between two.
 - The survey may be separated by semicolons, tabs or bars, and may have decimal commas. Every row needs a cell for each column, and empty rows are skipped.

@@ -15,6 +15,9 @@ const first_word_column = 3
 
 const separators: [csv.Separator; 4] = [',', ';', '\t', '|']
 
+// A ditto mark that's typed straight into the file breaks the CSV before any cell can be looked at.
+const ditto_hint = " (if a quote is a ditto mark, write the form out)"
+
 // The ways that people and spreadsheets write "nothing was recorded". If one were taken for a form,
 // it would be ringed by borders.
 fn is_missing(part: Str) -> Bool {
@@ -22,6 +25,13 @@ fn is_missing(part: Str) -> Bool {
     or ["n.a.", "n/a", "#n/a"].any(mark => part.equals_no_case_ascii(mark))
     or part == "NA"  // In small letters, it's a word in many languages.
 }
+
+// A ditto mark stands for another village's form, and the rows may have been sorted since.
+fn is_ditto(part: Str) -> Bool {
+  not part.is_blank() and part.chars.all(char => char is '"' | '“' | '”' | '„' | '\u{3003}' | ' ')
+}
+
+spec fn is_form(part: Str) -> Bool { not is_missing(part) and not is_ditto(part) }
 
 fn is_letter_or_mark(char: Char?) -> Bool {
   char is some(present) and unicode.category(present).label[0] is 'L' | 'M'
@@ -114,17 +124,26 @@ spec fn has_no_repeats(forms: [Text]) -> Bool {
 }
 
 // Adds any forms that are new to `forms`.
-fn record_in(cell: Str, edit forms: List<Text>) -> Record {
+fn record_in(cell: Str, edit forms: List<Text>, line: Int) -> Record {
+  claim fails == any part in cell.split(';') { is_ditto(part.trim()) }
+
   // The record has every form that the cell names, and nothing else.
-  claim every part in cell.split(';') {
-    is_missing(part.trim()) or any at in result { forms.get(at) == part.trim() }
+  claim if succeeds {
+    every part in cell.split(';') {
+      is_missing(part.trim()) or any at in result { forms.get(at) == part.trim() }
+    }
   }
 
-  claim every at in result {
-    at < forms.size
-      and not is_missing(forms[at])
-      and any part in cell.split(';') { part.trim() == forms[at] }
+  claim if succeeds {
+    every at in result {
+      at < forms.size
+        and is_form(forms[at])
+        and any part in cell.split(';') { part.trim() == forms[at] }
+    }
   }
+
+  // A legend lists all of `forms`, so no mark may get in.
+  claim every form in forms { is_form(form) or (old forms).has(form) }
 
   // Earlier records keep their meaning, and one form never has two positions, which would put a
   // border between villages that agree.
@@ -134,6 +153,10 @@ fn record_in(cell: Str, edit forms: List<Text>) -> Record {
   var record = Record()
   for part in cell.split(';') {
     form = part.trim()
+    if is_ditto(form) {
+      fail SurveyError { line, message: "a cell has a ditto mark, so write the form out" }
+    }
+
     if is_missing(form) { continue }
     forms.push_unique(form)
     record.push_unique(forms.find_where(known => known == form) else panic("it was just added"))
@@ -153,7 +176,9 @@ fn hides_a_row(row: [Text], separator: csv.Separator) -> Bool {
 fn next_row(edit reader: csv.Reader, separator: csv.Separator) -> List<Text>? {
   loop {
     has_row = reader.next() catch e {
-      fail SurveyError { line: e.line, message: "{e.kind.message()}" }
+      is_quote = e.kind is :bare_quote | :text_after_quote | :unclosed_quote
+      hint = if is_quote { ditto_hint } else { "" }
+      fail SurveyError { line: e.line, message: "{e.kind.message()}{hint}" }
     }
 
     if not has_row { return none }
@@ -206,7 +231,9 @@ pub fn read(text: Str) -> Survey {
 
     line = reader.line
     if row.size != header.size {
-      fail SurveyError { line, message: "expected {header.size} cells, but found {row.size}" }
+      // Two ditto marks in a row make one cell of all that's between them.
+      hint = if reader.row.any(cell => cell.get(0) == separator) { ditto_hint } else { "" }
+      fail SurveyError { line, message: "expected {header.size} cells, but found {row.size}{hint}" }
     }
 
     villages.push(village_in(row, units, line))
@@ -215,7 +242,7 @@ pub fn read(text: Str) -> Survey {
         each.records.size == villages.size - Int(index >= at) and has_no_repeats(each.forms)
       }
 
-      word.records.push(record_in(row[first_word_column + at], edit word.forms))
+      word.records.push(record_in(row[first_word_column + at], edit word.forms, line))
     }
   }
 
