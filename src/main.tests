@@ -135,6 +135,35 @@ test "a ditto mark that a spreadsheet saved is refused, and nothing is saved" wi
   })
 }
 
+// Expects the border between two villages on the line y = 10 to have parts of these lengths.
+fn check_border(polygons: Str, lengths: [Int], west: Int = 2, east: Int = 18) {
+  var expected = ""
+  for rank, km in lengths {
+    expected.add(
+      "  {bundles.letter(rank)}  {km}.0 km, 1 word, strongest at West | East\n     make\n"
+    )
+  }
+
+  table = "village,x_km,y_km,make\nWest,{west},10,maken\nEast,{east},10,machen\n"
+  check_bundles(polygons, table, expected.lines())
+}
+
+const shore = "[[0,0],[20,0],[20,20],[0,20],[0,0]]"
+
+test "two lakes are water where they overlap" with scenarios {
+  lakes = "[[6,3],[12,3],[12,12],[6,12],[6,3]],[[8,10],[14,10],[14,16],[8,16],[8,10]]"
+  check_border("[[{shore},{lakes}]]", [4, 3])
+}
+
+test "a lake is water where it reaches beyond its shore" with scenarios {
+  check_border("[[{shore},[[6,15],[14,15],[14,30],[6,30],[6,15]]]]", [15])
+}
+
+test "an island is land where two lakes overlap" with scenarios {
+  lakes = "[[6,3],[14,3],[14,14],[6,14],[6,3]],[[7,5],[13,5],[13,16],[7,16],[7,5]]"
+  check_border("[[{shore},{lakes}],[[[8,7],[12,7],[12,12],[8,12],[8,7]]]]", [5, 4, 3])
+}
+
 test "a village outside the outline gets a warning" with scenarios {
   with_survey(four_villages + "\nEms,21,5,,,", () => {
     result = run_command(command)
