@@ -164,6 +164,15 @@ test "an island is land where two lakes overlap" with scenarios {
   check_border("[[{shore},{lakes}],[[[8,7],[12,7],[12,12],[8,12],[8,7]]]]", [5, 4, 3])
 }
 
+test "a shore that crosses itself encloses both of its loops" with scenarios {
+  island = each("", ",[[[30,0],[35,0],[35,5],[30,0]]]")
+  check_border("[[[[0,0],[20,20],[20,0],[0,20],[0,0]]]{island}]", [12], west: 1, east: 7)
+}
+
+test "a shore that crosses itself takes no land from another province" with scenarios {
+  check_border("[[{shore}],[[[5,5],[45,25],[45,-5],[5,15],[5,5]]]]", [20])
+}
+
 test "a village outside the outline gets a warning" with scenarios {
   with_survey(four_villages + "\nEms,21,5,,,", () => {
     result = run_command(command)
