@@ -1,7 +1,7 @@
 # Notes
 
 ## Open questions
-- **Should an outline that breaks GeoJSON's rules be refused?** Here it's drawn without a warning, since simplified coastlines often cross themselves slightly. Two lakes are land where they overlap, and so is any part of a lake outside its shore. A shore that crosses itself can cancel out a province that it overlaps, or vanish if its loops are equal.
+None.
 
 ## Rules that must always hold
 1. Every piece of land belongs to the village nearest to it on the flat map, and two villages are neighbors only where their land meets.
@@ -11,6 +11,8 @@
 5. A village with two forms shows both.
 6. Joining edges into lines neither loses an edge nor adds one.
 7. The flat map on every sheet is drawn to the scale that its bar shows.
+8. A place is land if some polygon's shore encloses it, and none of that same polygon's lakes does. A ring encloses every place that it winds around, in either direction, once or more. So a lake never adds land, and one polygon never takes land from another.
+9. The land that a sheet shows is the land that its borders were worked out on.
 
 ## Other rules
 - Two records agree only if they list the same forms, in any order. So a village with two forms differs from a neighbor with just one of them, and that dashed border counts once.

@@ -1,5 +1,9 @@
+import random
 import tasks
 import ./fixtures { km, land_of, rectangle, segment }
+import ./model { Spot, Stroke }
+import ./svg
+import ./tracing { Tracing }
 
 test "a segment is cut at the shore and at a lake, whichever way the rings run" {
   var shore = rectangle(km(0, 0), km(10, 10)), lake = rectangle(km(4, 4), km(6, 6))
@@ -102,5 +106,59 @@ test "on land made of tiles, a grid line is kept just where it has a tile on eac
     is_kept = parts.any(part => part.from.x <= km(x, 0).x and km(x + 1, 0).x <= part.to.x)
     expect is_kept == (tiles.has((x, row)) and tiles.any(((at, y)) => at == x and y == row - 1))
     expect land.holds(point(x * 10_000 + 5000, row * 10_000 + 5000)) == tiles.has((x, row))
+  }
+}
+
+fn point_of(spot: Spot) -> Point {
+  point((spot.x * 10_000.0).round().to_int_clamped(), (spot.y * 10_000.0).round().to_int_clamped())
+}
+
+fn coastline(land: Land) -> List<Stroke> {
+  land.rings.flat_map(ring => model.steps_through(ring + [ring[0]]))
+}
+
+test "the rings enclose just an untidy outline's land, to 10 cm, whatever its size" (seed: u64) {
+  var rng = random.new(seed)
+  (spacing, steps) = each((0.0001, 1), (0.0013, 1), (10.0, 1), (10.0, 20), (12_500.0, 1))
+  traced = Tracing.random(edit rng, spacing)
+  strokes = coastline(traced.outline(steps).land)
+  for _ in 0..100 {
+    spot = tracing.random_spot(edit rng, spacing)
+    if traced.is_clear(spot, 0.0001) { expect svg.covers(strokes, spot) == traced.is_land(spot) }
+  }
+}
+
+test "every step of an untidy outline's coast has land on its left and water on its right" (
+  seed: u64,
+) {
+  var rng = random.new(seed)
+  traced = Tracing.random(edit rng, 1000.0)
+  for stroke in coastline(traced.outline().land) {
+    Spot { x, y } = stroke.at(0.381966)  // No other ring touches it here.
+    east = (stroke.from.y - stroke.to.y) / stroke.length() * 0.0002
+    north = (stroke.to.x - stroke.from.x) / stroke.length() * 0.0002
+    expect traced.is_land(Spot { x: x + east, y: y + north })
+    expect not traced.is_land(Spot { x: x - east, y: y - north })
+  }
+}
+
+test "a village or an edge is on an untidy outline just where that has land" (seed: u64) {
+  var rng = random.new(seed)
+  traced = Tracing.random(edit rng, 10.0)
+  land = traced.outline().land
+  for _ in 0..5 {
+    line = Stroke {
+      from: tracing.random_spot(edit rng, 10.0),
+      to: tracing.random_spot(edit rng, 10.0),
+    }
+
+    parts = land.parts_of(segment(point_of(line.from), point_of(line.to)))
+      .flat_map(part => model.steps_through([part.from, part.to]))
+    for _ in 0..30 {
+      spot = line.at(rng.float())
+      if not traced.is_clear(spot, 0.003) { continue }
+      expect land.holds(point_of(spot)) == traced.is_land(spot)
+      expect parts.any(part => tracing.distance(part, spot) < 0.001) == traced.is_land(spot)
+    }
   }
 }

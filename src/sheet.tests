@@ -1,6 +1,12 @@
+import random
+import ./bundles
 import ./fixtures { atlas_of, each_between, number, pixels_in }
-import ./model { Study }
-import ./svg
+import ./model { Spot, Study }
+import ./summary_sheet
+import ./survey
+import ./svg { Ruler }
+import ./tracing { Tracing }
+import ./word_sheet
 
 fn blank_sheet(width: F64, height: F64, title: Str = "make") -> Text {
   atlas = atlas_of("village,x_km,y_km,make\nAue,0,0,maken", width, height)
@@ -65,4 +71,43 @@ test "marks shrink on a crowded map, but never to nothing" {
   (km, detail) = each((2.0, 1.0), (0.5, 0.352), (0.001, 0.02))
   atlas = atlas_of("village,x_km,y_km,make\nA,10,10,a\nB,{10.0 + km},10,b")
   expect Layout.of(atlas).detail == detail
+}
+
+test "each sheet of an untidy outline paints its land, and draws the border on just that" (
+  seed: u64,
+) {
+  var rng = random.new(seed)
+  traced = Tracing.random(edit rng, 10.0)
+  atlas = Atlas.of(survey.read("village,x_km,y_km,make\nA,-37,0,a\nB,43,0,b"), traced.outline())
+  layout = Layout.of(atlas)
+  page = svg.parse(
+    each(
+      word_sheet.draw(atlas, layout, "", atlas.words[0]),
+      summary_sheet.draw(atlas, layout, "", bundles.find(atlas, none)),
+    )
+  )
+
+  // One path serves for the coastline, the land, and the clip around the tints.
+  expect page.descendants().filter(each => each.name == "use").map(each => each.get("href"))
+    == ["#land", "#land", "#land", "#land"]
+  ruler = Ruler {
+    left: layout.origin.x,
+    bottom: layout.origin.y,
+    pixels_per_km: layout.scale * units_per_km,
+  }
+
+  shores = ruler.strokes(page.find("id", "land"))
+  borders = page.children
+    .filter(child => child.get("id") == "borders" or child.get("class") == "edge")
+    .flat_map(group => group.children.flat_map(path => ruler.strokes(path)))
+  for _ in 0..50 {
+    anywhere = tracing.random_spot(edit rng, 10.0)
+    halfway = Spot { ..anywhere, x: 3.0 }
+    for spot in [anywhere, halfway] {
+      if traced.is_clear(spot, 0.02) { expect svg.covers(shores, spot) == traced.is_land(spot) }
+    }
+
+    if not traced.is_clear(halfway, 0.02) { continue }
+    expect borders.any(part => tracing.distance(part, halfway) < 0.01) == traced.is_land(halfway)
+  }
 }
