@@ -58,8 +58,19 @@ pub fn Country.of(water: [Tile], nodes: [Node]) -> Country {
   Country { water: Set.of(water), villages }
 }
 
-fn ring(x: F64, y: F64, size: F64) -> Text {
-  "[[{x},{y}],[{x + size},{y}],[{x + size},{y + size}],[{x},{y + size}]]"
+fn square(x: F64, y: F64, size: F64) -> List<Spot> {
+  [
+    Spot { x, y },
+    Spot { x: x + size, y },
+    Spot { x: x + size, y: y + size },
+    Spot { x, y: y + size },
+  ]
+}
+
+// The shore, and then a lake for each tile of water.
+pub fn Country.rings(self) -> List<List<Spot>> {
+  [square(0.0, 0.0, land_size)]
+    + @water.map(((x, y)) => square(F64(x) * tile_size, F64(y) * tile_size, tile_size))
 }
 
 // What the program makes of this country. Village 0 is named V0, and word 0 is named w0. Each word
@@ -72,11 +83,7 @@ pub fn Country.atlas(self, words: [List<Text>]) -> Atlas {
     for word in words { table.add(",{word[at]}") }
   }
 
-  var rings = ring(0.0, 0.0, land_size)
-  for (x, y) in @water {
-    rings.add(",{ring(F64(x) * tile_size, F64(y) * tile_size, tile_size)}")
-  }
-
+  rings = @rings().map(ring => "[{ring.map(spot => "[{spot.x},{spot.y}]").join(",")}]").join(",")
   land = outline.read("\{\"type\":\"Polygon\",\"coordinates\":[{rings}]}", :kilometers)
   Atlas.of(survey.read(table), land)
 }

@@ -89,10 +89,7 @@ fn turned_point(spot: Spot, east: Spot) -> Point {
 }
 
 fn check_edges(country: Country, east: Spot = Spot { x: 1.0, y: 0.0 }) {
-  rings = country.atlas([country.villages.map(_ => "a")]).land.rings.map(ring => {
-    model.steps_through(ring + [ring[0]]).map(step => turned_point(step.from, east))
-  })
-
+  rings = country.rings().map(ring => ring.map(spot => turned_point(spot, east)))
   land = Land.of([Polygon { shore: rings[0], lakes: rings[1..] }]) else panic("it has an area")
   territory = share_out(land, country.villages.map(spot => turned_point(spot, east)))
   meetings = country.meetings()
