@@ -1,8 +1,9 @@
 // Shapes and surveys for the tests, with coordinates in kilometers.
 import ./atlas { Atlas }
-import ./land { Land, Polygon, Ring }
+import ./land { Land }
 import ./outline
 import ./plane { Bounds, Point, Segment, point }
+import ./shapes { Polygon, Ring }
 import ./survey
 
 pub fn km(x: Int, y: Int) -> Point { point(x * 10_000, y * 10_000) }

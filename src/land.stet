@@ -1,10 +1,6 @@
 // The land outline, and which parts of a straight line run over it.
 import ./plane { Bounds, Coordinate, Point, Segment, max_coordinate, point, shortest_length }
-
-// A closed loop of points. The last one is joined to the first.
-pub type Ring = List<Point>
-
-pub data Polygon { shore: Ring, lakes: List<Ring> = [] }
+import ./shapes { Polygon, Ring, Run, runs_of }
 
 // Shores run counterclockwise and lakes clockwise. So land is wherever the rings' winding number
 // isn't zero, even if polygons touch or overlap. SVG fills a path by the same rule.
@@ -12,11 +8,6 @@ pub type Land { pub readonly rings: List<Ring>, pub readonly bounds: Bounds, run
   claim every ring in @rings {
     every corner in ring { @bounds.holds(corner) }
   }
-
-// A few steps of a ring, which a line that misses their bounds can skip all at once.
-data Run { bounds: Bounds, points: List<Point> }
-
-const steps_per_run = 64
 
 // Where a ring crosses a segment's line, as a fraction of the segment, and how that changes the
 // winding number just to the left of the line and just to the right. Those differ if the ring only
@@ -37,17 +28,6 @@ fn twice_area(ring: [Point]) -> i128 {
   }
 
   total
-}
-
-fn runs_of(ring: [Point]) -> List<Run> {
-  var runs = List<Run>()
-  for first in 0..ring.size by steps_per_run {
-    steps = min(steps_per_run, ring.size - first)
-    points = List.filled_by(steps + 1, step => ring[(first + step) % ring.size])
-    runs.push(Run { bounds: Bounds.around(points), points })
-  }
-
-  runs
 }
 
 // Returns none if the polygons have no area. Their rings may run either way.

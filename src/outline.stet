@@ -1,7 +1,8 @@
 // Reads the land outline from GeoJSON, and lays it on the flat map.
 import json
-import ./land { Land, Polygon, Ring }
+import ./land { Land }
 import ./projection { Position, Projection, Units }
+import ./shapes { Polygon, Ring }
 
 pub data Outline { land: Land, projection: Projection }
 pub data OutlineError { message: Text }

@@ -1,8 +1,8 @@
 import random
 import ./fixtures { km, land_of, rectangle, segment }
-import ./land { Polygon }
 import ./model { Country, Node, Spot, Stroke, Study, Tile }
 import ./plane { point }
+import ./shapes { Polygon }
 
 fn pairs(territory: Territory) -> List<(Size, Size)> {
   territory.edges.map(edge => (edge.neighbors.first, edge.neighbors.second))

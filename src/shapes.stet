@@ -1,0 +1,23 @@
+// The shapes that an outline is made of, on the flat map.
+import ./plane { Bounds, Point }
+
+// A closed loop of points. The last one is joined to the first.
+pub type Ring = List<Point>
+
+pub data Polygon { shore: Ring, lakes: List<Ring> = [] }
+
+// A few steps of a ring, which a line that misses their bounds can skip all at once.
+pub data Run { bounds: Bounds, points: List<Point> }
+
+const steps_per_run = 64
+
+pub fn runs_of(ring: [Point]) -> List<Run> {
+  var runs = List<Run>()
+  for first in 0..ring.size by steps_per_run {
+    steps = min(steps_per_run, ring.size - first)
+    points = List.filled_by(steps + 1, step => ring[(first + step) % ring.size])
+    runs.push(Run { bounds: Bounds.around(points), points })
+  }
+
+  runs
+}
