@@ -45,6 +45,11 @@ pub fn Bounds.holds(self, spot: Point) -> Bool {
   @low.x <= spot.x <= @high.x and @low.y <= spot.y <= @high.y
 }
 
+// Boxes meet even if they only touch.
+pub fn Bounds.meets(self, other: Bounds) -> Bool {
+  @low.x <= other.high.x and other.low.x <= @high.x and @low.y <= other.high.y and other.low.y <= @high.y
+}
+
 pub fn Segment.length(self) -> F64 { F64(@from.distance_squared(@to)).sqrt() }
 
 // The point that's this fraction of the way along.
