@@ -1,7 +1,8 @@
 # Notes
 
 ## Open questions
-None.
+- **Should an outline be refused if its lakes leave no land?** Here it's accepted, since its shores enclose something. The sheets show only sea, and every village gets a warning.
+- **Does a ring enclose a place that it goes around once each way?** Here the two cancel out. So a shore that's traced in to a lake, around it the other way and back out leaves the lake as water.
 
 ## Rules that must always hold
 1. Every piece of land belongs to the village nearest to it on the flat map, and two villages are neighbors only where their land meets.
@@ -26,6 +27,8 @@ None.
 - A line break in a quoted cell is a space. Quotes that take in a whole row, as two ditto marks would, are refused.
 - Degrees are drawn in a stereographic projection about the land's center, where the scale is exact and north is straight up. Lengths are 0.6% too long at 1,000 km from there, and 6% at 3,000 km. A place on the far side of the globe is refused.
 - Positions are rounded to 10 cm. Villages whose land meets only at a corner, or for less than a meter, aren't neighbors. On a grid of degrees whose cells are over ten times as long as they're wide, rounding can stretch a corner into an edge of a few meters.
+- Rings that cross or overlap get no warning. An outline whose shores enclose nothing is refused.
+- A coastline is drawn only where land meets water. If a lake follows a slanting shore without sharing its points, rounding can leave a sliver of land between them, which shows as a line.
 - A crack of less than a meter between the outline's provinces counts as land. So does water that an edge runs along with land a meter away on both sides.
 - An edge is left out where it runs within a meter of a shore that keeps to its line for over 100 m. One that meets the shore at under 2° stops when it comes that close.
 - Two villages in the same spot are refused, and two with the same name are allowed.

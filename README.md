@@ -26,7 +26,7 @@ By default a bundle takes half the highest count on the map, and at least 2 word
 It exits with 1 for bad input, 2 for a wrong option and 3 if it can't write its output.
 
 ## What to supply
-**The land** is a GeoJSON file of polygons, which may have islands, lakes and several provinces.
+**The land** is a GeoJSON file of polygons, which may have islands, lakes and several provinces. They may overlap, and a ring may cross itself. A place is land if some polygon's shore winds around it, and none of that polygon's lakes does.
 
 **The survey** is a CSV file in UTF-8, with a row for each village and a column for each word:
 
@@ -53,7 +53,7 @@ For the same reason, a shore that's exactly halfway between two villages on the 
 
 | What's proved | Where the proof stops, and tests take over |
 |-|-|
-| Each village's area is just the part of the flat map that's nearest to it, with its corners rounded to 10 cm. The areas cover all of the land. | Reading the outline, the projection, and clipping the areas to the shore. |
+| Each village's area is just the part of the flat map that's nearest to it, with its corners rounded to 10 cm. The areas cover all of the land. | Reading the outline, the projection, finding the coast, and clipping the areas to the shore. |
 | Two villages have an edge only if their areas share a side. | That the edge is the parts of that side that are on land, and that no edge is left out or listed twice. |
 | A cell of the survey is refused if a part of it is a ditto mark. Otherwise it gives a record with every form in it and no other. One spelling is never listed as two forms, and a mark for "no record" is never listed as one. | Splitting the table into cells, evening out spaces, accents and unseen characters, which marks mean "no record" or "ditto", and filing the record under the right village and word. |
 | A word divides two neighbors exactly when both have a record, and one has a form that the other lacks. So a missing record never divides them. | |
@@ -66,6 +66,8 @@ For the same reason, a shore that's exactly halfway between two villages on the 
 **Only tested,** besides the right-hand column: the bundles, the scale bar, the villages' names, the warnings and the memory that a run takes.
 
 The tests generate small countries with lakes, bays and islands, and work out their edges with a slow, separate model (src/model.tests). They then read each SVG back by its scale bar and its legend (src/svg.tests), and compare its borders, dashes, tints, symbols, counts and stroke widths with the model's. Those countries are in kilometers. Generated maps in degrees are checked for which places are on land, and against the nearest village on the globe. Their borders have only examples, including a script that maps 10,000 villages. No test renders a sheet in a browser.
+
+Other tests generate outlines whose rings cross, touch and overlap, and decide what's land by a second model (src/tracing.tests). They compare that with the coastline, the edges, the villages that count as outside, and the land on each sheet.
 
 **Checked at run time:** indexes and arithmetic that aren't proved safe. The proofs don't show that a run finishes, or that a valid survey is accepted. Only the tests do.
 

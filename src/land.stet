@@ -1,9 +1,10 @@
 // The land outline, and which parts of a straight line run over it.
+import ./coast
 import ./plane { Bounds, Coordinate, Point, Segment, max_coordinate, point, shortest_length }
 import ./shapes { Polygon, Ring, Run, runs_of }
 
-// Shores run counterclockwise and lakes clockwise. So land is wherever the rings' winding number
-// isn't zero, even if polygons touch or overlap. SVG fills a path by the same rule.
+// The rings are the coast, with the land on their left. So land is wherever their winding number
+// isn't zero, and SVG fills a path by the same rule.
 pub type Land { pub readonly rings: List<Ring>, pub readonly bounds: Bounds, runs: List<Run> }
   claim every ring in @rings {
     every corner in ring { @bounds.holds(corner) }
@@ -30,20 +31,18 @@ fn twice_area(ring: [Point]) -> i128 {
   total
 }
 
-// Returns none if the polygons have no area. Their rings may run either way.
-pub fn Land.of(polygons: [Polygon]) -> Land? {
-  var rings = List<Ring>()
-  for Polygon { shore, lakes } in polygons {
-    if twice_area(shore) == 0 { continue }
-    rings.push(if twice_area(shore) > 0 { shore } else { shore.reversed() })
-    for lake in lakes {
-      if twice_area(lake) == 0 { continue }
-      rings.push(if twice_area(lake) < 0 { lake } else { lake.reversed() })
-    }
-  }
+// The loops of a ring that crosses itself can have areas that cancel out.
+fn encloses_something(shore: [Point]) -> Bool {
+  twice_area(shore) != 0 or not coast.around([Polygon { shore }]).is_empty()
+}
 
-  if rings.is_empty() { return none }
-  bounds = Bounds.around(rings.flat_map(ring => ring))
+// Returns none if the shores enclose nothing. Rings may run either way, and may cross.
+pub fn Land.of(polygons: [Polygon]) -> Land? {
+  shores = polygons.filter(each => encloses_something(each.shore)).flat_map(each => each.shore)
+  if shores.is_empty() { return none }
+
+  rings = coast.around(polygons)
+  bounds = Bounds.around(shores + rings.flat_map(ring => ring))
   runs = rings.flat_map(ring => runs_of(ring))
   Land { rings, bounds, runs }
 }
@@ -60,8 +59,8 @@ fn Land.crossings(self, line: Segment) -> List<Crossing> {
     if corners.all(corner => line.leftness(corner) > 0) { continue }
     if corners.all(corner => line.leftness(corner) < 0) { continue }
 
-    for at in 1..run.points.size {
-      step = Segment { from: run.points[at - 1], to: run.points[at] }
+    for position in 0..run.step_count() {
+      step = run.step(position)
       before = line.leftness(step.from)
       after = line.leftness(step.to)
       if before.sign() == after.sign() { continue }

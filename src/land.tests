@@ -92,6 +92,18 @@ test "an outline without area isn't land" {
   expect Land.of([Polygon { shore: [] }, Polygon { shore: [km(0, 0), km(1, 1), km(2, 2)] }]) is none
 }
 
+test "a shore that goes back the way it came encloses nothing, and its lake adds nothing" {
+  square = rectangle(km(0, 0), km(9, 9))
+  expect Land.of([Polygon { shore: square + square.reversed(), lakes: [square] }]) is none
+}
+
+test "a second loop of a shore is land if it runs the same way, and water if it runs back" {
+  (outer, inner) = (rectangle(km(0, 0), km(9, 9)), rectangle(km(3, 3), km(6, 6)) + [km(3, 3)])
+  runs_back = each(false, true)
+  land = land_of([outer + [km(0, 0)] + (if runs_back { inner.reversed() } else { inner })])
+  expect land.holds(km(1, 2)) and land.holds(km(4, 5)) != runs_back
+}
+
 type Tile = Int where 0 <= it <= 3
 
 test "on land made of tiles, a grid line is kept just where it has a tile on each side" (

@@ -181,6 +181,15 @@ test "a village outside the outline gets a warning" with scenarios {
   })
 }
 
+test "a village in any lake gets a warning, even if the lakes leave no land" with scenarios {
+  with_survey("village,x_km,y_km,make\nAue,10,10,a\nBerg,20,10,b\nCalw,25,10,c", () => {
+    rings = "[{shore},{shore},[[5,5],[30,5],[30,15],[5,15]]]"
+    write_file("land.json", "\{\"type\":\"Polygon\",\"coordinates\":{rings}}")
+    result = run_command(command)
+    expect result.exit_code == 0 and result.stderr.count("is outside the land outline") == 3
+  })
+}
+
 test "a village on the outline's own parallel gets no warning" with scenarios {
   with_survey("village,longitude,latitude,make\nAue,8.03,50,maken", () => {
     write_file("land.json", `{"type":"Polygon","coordinates":[[[8,50],[12,50],[12,52],[8,52]]]}`)

@@ -94,6 +94,14 @@ pub fn Country.is_land(self, spot: Spot) -> Bool {
   not @water.has((column, row))
 }
 
+// The corner of the smallest box that holds the land.
+pub fn Country.southwest(self) -> Spot {
+  tiles = List
+    .filled_by(16, at => Spot { x: F64(at % 4) * tile_size, y: F64(at / 4) * tile_size })
+    .filter(corner => @is_land(corner))
+  Spot { x: tiles.map(corner => corner.x).min() else panic("it's all water"), y: tiles[0].y }
+}
+
 pub fn Country.nearest(self, spot: Spot) -> Size {
   @villages.find_min_by(village => village.distance(spot)) else panic("there are villages")
 }

@@ -47,8 +47,13 @@ pub fn Bounds.holds(self, spot: Point) -> Bool {
 
 // Boxes meet even if they only touch.
 pub fn Bounds.meets(self, other: Bounds) -> Bool {
-  @low.x <= other.high.x and other.low.x <= @high.x and @low.y <= other.high.y and other.low.y <= @high.y
+  @low.x <= other.high.x
+    and other.low.x <= @high.x
+    and @low.y <= other.high.y
+    and other.low.y <= @high.y
 }
+
+pub fn Segment.bounds(self) -> Bounds { Bounds.around([@from, @to]) }
 
 pub fn Segment.length(self) -> F64 { F64(@from.distance_squared(@to)).sqrt() }
 

@@ -1,5 +1,5 @@
 // The shapes that an outline is made of, on the flat map.
-import ./plane { Bounds, Point }
+import ./plane { Bounds, Point, Segment }
 
 // A closed loop of points. The last one is joined to the first.
 pub type Ring = List<Point>
@@ -20,4 +20,10 @@ pub fn runs_of(ring: [Point]) -> List<Run> {
   }
 
   runs
+}
+
+pub fn Run.step_count(self) -> Int { @points.size - 1 }
+
+pub fn Run.step(self, position: Size) -> Segment {
+  Segment { from: @points[position], to: @points[position + 1] }
 }

@@ -110,7 +110,7 @@ fn page_of(study: Study, threshold: Int? = none) -> Element {
 
 fn check_edges(study: Study) {
   page = page_of(study)
-  ruler = Ruler.of(page)
+  ruler = Ruler.of(page, study.country)
   groups = page.children.filter(child => child.get("class") == "edge")
   divided = study.country.meetings().filter(meeting => study.count(meeting) > 0)
   expect groups.size == divided.size
@@ -147,7 +147,7 @@ test "an edge goes on beyond a lake" {
 test "each count of two or more is written on its own edge, if there's room" (seed: u64) {
   study = Study.random(seed, 4)
   page = page_of(study)
-  ruler = Ruler.of(page)
+  ruler = Ruler.of(page, study.country)
   var badges = page.find("pointer-events", "none").children
   for meeting in study.country.meetings() {
     found = badges.find_where(badge => {
@@ -170,7 +170,7 @@ test "the bundles are highlighted, and each letter stands on its own bundle" (se
   study = Study.random(seed, 4)
   found = bundles.find(study.atlas(), 1).found
   page = page_of(study, 1)
-  ruler = Ruler.of(page)
+  ruler = Ruler.of(page, study.country)
   highlights = page.children.filter(child => child.get("class") == "bundle")
   tags = page.children.filter(child => child.get("transform").contains("scale"))
   expect highlights.size == found.size and tags.size == min(found.size, 12)
@@ -197,7 +197,7 @@ test "the bundles are highlighted, and each letter stands on its own bundle" (se
 test "each village has a dot at its own spot" (seed: u64) {
   study = Study.random(seed, 1)
   page = page_of(study)
-  ruler = Ruler.of(page)
+  ruler = Ruler.of(page, study.country)
   dots = page.children.filter(child => child.name == "circle")
   expect dots.size == study.country.villages.size
   for at, dot in dots {

@@ -1,6 +1,6 @@
 // Reads a sheet back as a student would: by its scale bar and its legend.
 import ./fixtures { number, pixels_in }
-import ./model { Spot, Stroke }
+import ./model { Country, Spot, Stroke }
 
 // `text` is what comes before the first child.
 pub data Element { name: Text, attributes: Map<Text, Text>, text: Text, children: List<Element> }
@@ -74,18 +74,25 @@ pub fn Element.legend(self) -> List<(Text, Element)> {
   entries
 }
 
-// Measures from the outline's first point, which has to be the origin.
+// `left` and `bottom` are where the origin falls on the sheet.
 pub data Ruler { left: F64, bottom: F64, pixels_per_km: F64 }
 
 // The sheet's numbers have two decimals, which on the model's land comes to less than 20 m.
 pub const tolerance_km = 0.02
 
-pub fn Ruler.of(sheet: Element) -> Ruler {
-  (left, bottom) = pixels_in(sheet.find("id", "land").get("d").cut(' ').0)[0]
+// Measures from the country's westmost and southmost shores.
+pub fn Ruler.of(sheet: Element, country: Country) -> Ruler {
   label = sheet.descendants().first_where(each => each.text.ends_with(" km"))
     else panic("the scale bar has no label")
   width = sheet.find("id", "scale-bar").number("width")
-  Ruler { left, bottom, pixels_per_km: width / number(label.text.trim_suffix(" km")) }
+  pixels_per_km = width / number(label.text.trim_suffix(" km"))
+
+  corners =
+    sheet.find("id", "land").get("d").split('M').list()[1..].flat_map(ring => pixels_in(ring))
+  (some(west), some(south)) = (corners.map(each => each.0).min(), corners.map(each => each.1).max())
+    else panic("the sheet has no land")
+  Spot { x, y } = country.southwest()
+  Ruler { left: west - x * pixels_per_km, bottom: south + y * pixels_per_km, pixels_per_km }
 }
 
 pub fn Ruler.spot(self, pixel: (F64, F64)) -> Spot {

@@ -80,7 +80,7 @@ fn is_solid(path: Element) -> Bool { path.get("stroke-dasharray") == "none" }
 
 fn check_borders(study: Study) {
   page = page_of(study)
-  ruler = Ruler.of(page)
+  ruler = Ruler.of(page, study.country)
   paths = page.find("id", "borders").children
   answers = study.words[0]
   meetings = study.country.meetings()
@@ -172,7 +172,7 @@ fn check_symbols(group: Element, looks: [Look]) {
 test "each village shows the legend's symbols for its own forms, at its own spot" (seed: u64) {
   study = Study.random(seed, 1)
   page = page_of(study)
-  ruler = Ruler.of(page)
+  ruler = Ruler.of(page, study.country)
   marks = page.children.filter(child => child.title() is not none)
   expect marks.size == study.country.villages.size
   for at, mark in marks {
@@ -190,7 +190,7 @@ test "each village shows the legend's symbols for its own forms, at its own spot
 test "each piece of land has the legend's tints for the nearest village's forms" (seed: u64) {
   study = Study.random(seed, 1)
   page = page_of(study)
-  ruler = Ruler.of(page)
+  ruler = Ruler.of(page, study.country)
   expect page.find("id", "on-land").children.map(shape => shape.get("href")) == ["#land"]
   shores = ruler.strokes(page.find("id", "land"))
   patches = page.find("clip-path", "url(#on-land)").children
