@@ -70,6 +70,16 @@ test "every place on a shore or a seam is on land, and none that's 3 m out to se
   }
 }
 
+test "a lake that's out at sea doesn't move the land, or change its scale" (seed: u64) {
+  var rng = random.new(seed)
+  (x, y) = (rng.between(10, 90) * each(-1, 1), rng.between(-80, 80))
+  stray = "[[{x},{y}],[{x + 1},{y}],[{x},{y + 1}]]"
+  alone = read(shape("Polygon", "[{square}]"), :degrees)
+  outline = read(shape("Polygon", "[{square},{stray}]"), :degrees)
+  expect outline.projection == alone.projection
+  expect outline.land.bounds == alone.land.bounds and outline.land.rings == alone.land.rings
+}
+
 test "land may cross the 180th meridian" {
   outline = read(shape("Polygon", "[[[179,-17],[-179,-17],[-179,-16],[179,-16]]]"), :degrees)
   expect is_land(outline, 180.0, -16.5) and not is_land(outline, 178.0, -16.5)
