@@ -25,7 +25,7 @@
 - The survey may be separated by semicolons, tabs or bars, and may have decimal commas. Every row needs a cell for each column, and empty rows are skipped.
 - A survey that isn't UTF-8, or whose lines end in a bare CR, is refused.
 - A line break in a quoted cell is a space. Quotes that take in a whole row, as two ditto marks would, are refused.
-- Degrees are drawn in a stereographic projection about the land's center, where the scale is exact and north is straight up. Lengths are 0.6% too long at 1,000 km from there, and 6% at 3,000 km. A place on the far side of the globe is refused.
+- Degrees are drawn in a stereographic projection about the center of the shores, where the scale is exact and north is straight up. Lengths are 0.6% too long at 1,000 km from there, and 6% at 3,000 km. A place on the far side of the globe is refused.
 - Positions are rounded to 10 cm. Villages whose land meets only at a corner, or for less than a meter, aren't neighbors. On a grid of degrees whose cells are over ten times as long as they're wide, rounding can stretch a corner into an edge of a few meters.
 - Rings that cross or overlap get no warning. An outline whose shores enclose nothing is refused.
 - A coastline is drawn only where land meets water. If a lake follows a slanting shore without sharing its points, rounding can leave a sliver of land between them, which shows as a line.

@@ -61,7 +61,9 @@ pub fn read(source: [u8], units: Units) -> Outline {
   }
 
   no_land = OutlineError { message: "there's no polygon with any area" }
-  positions = written.flat_map(rings => rings.flat_map(ring => ring))
+
+  // Only the shores decide the map's center, since a lake may reach far beyond the land.
+  positions = written.flat_map(rings => rings.first() else [])
   if positions.is_empty() { fail no_land }
 
   projection = Projection.around(units, positions)
