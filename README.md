@@ -39,7 +39,7 @@ Put `;` between two forms, and if nothing was recorded, leave the cell empty or 
 ## The limits of a flat map
 "Nearest" is measured in a straight line on the flat map, also across water. So a village can hold land beyond a strait, and an empty island goes to the villages nearest to it.
 
-A map made from degrees is true to scale only at its center, so a strip beside a border can go to a village that's a little farther away on the globe. The fewer the villages, the more so. These are the worst figures from trials with villages placed at random:
+A map made from degrees is true to scale only at its center, as each of its sheets says by the scale bar. So a strip beside a border can go to a village that's a little farther away on the globe. The fewer the villages, the more so. These are the worst figures from trials with villages placed at random:
 
 | Land | Share that goes to a farther village | How much farther, with 50 villages | With 2 to 5 villages |
 |-|-|-|-|

@@ -5,6 +5,7 @@ import ./cells { Cell }
 import ./land { Land }
 import ./outline { Outline }
 import ./plane { Point, kilometers }
+import ./projection { Units }
 import ./survey { Survey, SurveyError }
 import ./territory { Edge }
 
@@ -14,6 +15,7 @@ pub data Place { name: Text, spot: Point, cell: Cell }
 pub data CountedEdge { edge: Edge, words: List<Size> }
 
 pub type Atlas {
+  pub readonly units: Units,
   pub readonly land: Land,
   pub readonly places: List<Place>,
   pub readonly words: List<Word>,
@@ -84,7 +86,7 @@ pub fn Atlas.of(survey: Survey, outline: Outline) -> Atlas {
     CountedEdge { edge, words: borders.dividing_words(survey.words, edge.neighbors) }
   })
 
-  Atlas { land: outline.land, places, words: survey.words, edges }
+  Atlas { units: survey.units, land: outline.land, places, words: survey.words, edges }
 }
 
 pub fn Atlas.word_names(self, words: [Size]) -> Text { words.map(at => @words[at].name).join("; ") }

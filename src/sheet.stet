@@ -4,6 +4,7 @@ import unicode
 import ./atlas { Atlas }
 import ./cells { Cell }
 import ./plane { Bounds, Point, Segment, units_per_km }
+import ./projection { Units }
 
 pub const ink = "#26221d"
 
@@ -93,7 +94,15 @@ fn round_length(limit: F64) -> F64 {
   F64.from_decimal(digit, exponent)
 }
 
-fn Layout.scale_bar(self) -> Html {
+// This has a line of its own, below the scale bar's labels.
+fn scale_note(units: Units) -> Html {
+  match units {
+    :degrees => "<text y='42'>Scale is true at the center of the map</text>\n"
+    :kilometers => ""
+  }
+}
+
+fn Layout.scale_bar(self, units: Units) -> Html {
   pixels_per_km = @scale * units_per_km
   km = round_length(260.0 / pixels_per_km)
   width = km * pixels_per_km
@@ -103,11 +112,11 @@ fn Layout.scale_bar(self) -> Html {
     <rect width="{rounded(width / 2.0)}" height="6"/>
     <text y="23">0</text>
     <text x="{rounded(width)}" y="23" text-anchor="middle">{km.without_exponent()} km</text>
-    </g>
+    {scale_note(units)}</g>
     """
 }
 
-// The shore is stroked under the land, which hides any seams between an outline's provinces.
+// The shore is stroked under the land, which hides any cracks between an outline's provinces.
 fn Layout.base_map(self, atlas: Atlas) -> Html {
   shores = atlas.land.rings.map(ring => "{@path(ring)}Z").join("")
   """
@@ -158,7 +167,7 @@ pub fn Sheet.render(self, atlas: Atlas, layout: Layout) -> Text {
     <text x="{margin}" y="82" font-size="15" fill="#5f584e">{@subtitle}</text>
     {layout.base_map(atlas)}
     {@map}
-    {layout.scale_bar()}
+    {layout.scale_bar(atlas.units)}
     <g transform="translate({legend_x},{header_height + 6.0})">
     {rows}</g>
     </svg>

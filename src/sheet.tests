@@ -1,7 +1,9 @@
 import random
 import ./bundles
 import ./fixtures { atlas_of, each_between, number, pixels_in }
+import ./labels
 import ./model { Spot, Study }
+import ./outline
 import ./summary_sheet
 import ./survey
 import ./svg { Ruler }
@@ -44,6 +46,75 @@ test "the scale bar's labels stand at its ends, and it's shaded to halfway" {
   expect not group.get("transform").contains("scale")
   expect half.number("width").is_near(bar.number("width") / 2.0, 0.01)
   expect start.text == "0" and start.get("x") == "" and end.get("x") == bar.get("width")
+}
+
+// The room that a text takes on the sheet.
+data Writing { text: Text, left: F64, right: F64, top: F64, bottom: F64 }
+
+// What an element inherits. The sheet has to be a roomy one, where nothing is scaled.
+data Pen { x: F64 = 0.0, y: F64 = 0.0, size: F64 = 16.0, is_centered: Bool = false }
+
+fn writings(element: svg.Element, inherited: Pen) -> List<Writing> {
+  var pen = inherited
+  if element.get("transform").contains("translate") {
+    (x, y) = element.transform("translate").cut(',')
+    pen.x += number(x)
+    pen.y += number(y else "0")
+  }
+
+  if element.attributes.has("font-size") { pen.size = element.number("font-size") }
+  if element.get("text-anchor") == "middle" { pen.is_centered = true }
+  if element.name != "text" {
+    return element.children.flat_map(child => writings(child, pen))
+  }
+
+  width = text_width(element.text, pen.size)
+  x = pen.x + number(element.attributes.get("x") else "0")
+  y = pen.y + number(element.attributes.get("y") else "0")
+  left = if pen.is_centered { x - width / 2.0 } else { x }
+  [
+    Writing {
+      text: element.text,
+      left,
+      right: left + width,
+      top: y - pen.size,
+      bottom: y + 0.3 * pen.size,
+    },
+  ]
+}
+
+test "just a sheet in degrees says where its scale is true, by the bar and clear of other text" {
+  units = each(Units.all)
+  (east, north) = each((0.01, 0.01), (0.1, 9.0), (9.0, 0.1))
+  ring = "[[0,0],[{east},0],[{east},{north}],[0,{north}]]"
+  land = outline.read("\{\"type\":\"Polygon\",\"coordinates\":[{ring}]}", units)
+
+  // One village is in the corner above the bar, and many forms make the legend reach below it.
+  forms = List.filled_by(each(1, 50), at => "f{at}").join(";")
+  header = "village,{units.east_column},{units.north_column},make"
+  atlas = Atlas.of(survey.read("{header}\nAue,0,0,a\nBerg,{east},{north},{forms}"), land)
+  layout = Layout.of(atlas)
+  names = labels.draw(atlas, layout)
+  page = svg.parse(
+    each(
+      word_sheet.draw(atlas, layout, names, atlas.words[0]),
+      summary_sheet.draw(atlas, layout, names, bundles.find(atlas, 1)),
+    )
+  )
+
+  texts = writings(page, Pen {})
+  notes = texts.filter(each => each.text == "Scale is true at the center of the map")
+  expect notes.size == Int(units == :degrees)
+  note = notes.first() else return
+  zero = texts.first_where(each => each.text == "0") else panic("the bar has no label")
+  expect note.left == zero.left and 0.0 < note.top - zero.bottom < 10.0
+  expect note.right < layout.legend_x() and note.bottom < page.number("height")
+  expect texts.filter(other => {
+    other.left < note.right
+      and note.left < other.right
+      and other.top < note.bottom
+      and note.top < other.bottom
+  }) == notes
 }
 
 test "the land and every village are in view, and the map is painted over the land" (seed: u64) {
