@@ -1,5 +1,5 @@
 import random
-import ./fixtures { km }
+import ./fixtures { km, segment }
 
 const square = "[[0,0],[9,0],[9,9],[0,9],[0,0]]"
 const lake = "[[4,4],[5,4],[5,5],[4,5],[4,4]]"
@@ -78,6 +78,35 @@ test "a lake that's out at sea doesn't move the land, or change its scale" (seed
   outline = read(shape("Polygon", "[{square},{stray}]"), :degrees)
   expect outline.projection == alone.projection
   expect outline.land.bounds == alone.land.bounds and outline.land.rings == alone.land.rings
+}
+
+test "no coast is left where a lake follows its shore or another lake" (seed: u64, units: Units) {
+  var rng = random.new(seed)
+  (east, north) = (F64(rng.between(-170, 170)), F64(rng.between(-80, 80)))
+  angle = each(0.0, 7.0 * rng.float())
+  (left, right) = (0.1 + 0.3 * rng.float(), 0.6 + 0.3 * rng.float())
+
+  // The first lake is a bay in the square's south side, and the second leads on from it.
+  boxes = [(0.0, 0.0, 1.0, 1.0), (left, 0.0, right, 0.3), (0.43, 0.3, 0.95, 0.6)]
+  rings = boxes[..].map(((low_x, low_y, high_x, high_y)) => {
+    corners = [(low_x, low_y), (high_x, low_y), (high_x, high_y), (low_x, high_y)][..].map(
+      ((x, y)) => {
+        "[{east + x * angle.cos() - y * angle.sin()},{north + x * angle.sin() + y * angle.cos()}]"
+      }
+    )
+
+    "[{corners.join(",")}]"
+  })
+
+  [coast] = read(shape("Polygon", "[{rings.join(",")}]"), units).land.rings
+    else panic("a sliver of land is left in the water")
+
+  // Nor does the coast run out along a sliver, and double back at its tip.
+  for at, corner in coast {
+    (next, after) = (coast[(at + 1) % coast.size], coast[(at + 2) % coast.size])
+    (out, back) = (segment(corner, next).length(), segment(next, after).length())
+    expect min(out, back) < 10.0 or segment(corner, after).length() > (out - back).abs() + 2.0
+  }
 }
 
 test "land may cross the 180th meridian" {
