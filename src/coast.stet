@@ -62,10 +62,8 @@ fn Fraction.point_on(self, path: Segment) -> Point {
 
 // The point of the path that's nearest to the spot.
 fn Fraction.nearest(path: Segment, spot: Point) -> Fraction {
-  Segment { from, to } = path
-  whole = from.distance_squared(to)
-  along = (spot.x - from.x) * (to.x - from.x) + (spot.y - from.y) * (to.y - from.y)
-  Fraction { part: along.clamp(0, whole), whole }
+  whole = path.progress(path.to)
+  Fraction { part: path.progress(spot).clamp(0, whole), whole }
 }
 
 // Whether the spot is to the left of the line, once it has been nudged as a walker is.

@@ -129,15 +129,35 @@ fn coastline(land: Land) -> List<Stroke> {
   land.rings.flat_map(ring => model.steps_through(ring + [ring[0]]))
 }
 
-test "the rings enclose just an untidy outline's land, to 10 cm, whatever its size" (seed: u64) {
-  var rng = random.new(seed)
-  (spacing, steps) = each((0.0001, 1), (0.0013, 1), (10.0, 1), (10.0, 20), (12_500.0, 1))
-  traced = Tracing.random(edit rng, spacing)
-  strokes = coastline(traced.outline(steps).land)
-  for _ in 0..100 {
-    spot = tracing.random_spot(edit rng, spacing)
-    if traced.is_clear(spot, 0.0001) { expect svg.covers(strokes, spot) == traced.is_land(spot) }
+fn check_rings(land: Land, traced: Tracing, spots: [Spot], margin: F64) {
+  strokes = coastline(land)
+  for spot in spots {
+    if traced.is_clear(spot, margin) { expect svg.covers(strokes, spot) == traced.is_land(spot) }
   }
+}
+
+fn check_tracing(seed: u64, spacing: F64, steps: Int) {
+  var rng = random.new(seed)
+  traced = Tracing.random(edit rng, spacing)
+  spots = List.filled_by(100, _ => tracing.random_spot(edit rng, spacing))
+  polygons = traced.polygons.map(polygon => {
+    rings = polygon.map(ring => tracing.corners_of(ring, steps).map(spot => point_of(spot)))
+    Polygon { shore: rings[0], lakes: rings[1..] }
+  })
+
+  check_rings(Land.of(polygons) else panic("it has a triangle"), traced, spots, 0.0001)
+
+  // Reading an outline also floods any slivers, which may be 20 cm wide.
+  check_rings(traced.outline(steps).land, traced, spots, 0.0003)
+}
+
+test "the rings enclose just an untidy outline's land, to 10 cm, whatever its size" (seed: u64) {
+  (spacing, steps) = each((0.0001, 1), (0.0013, 1), (10.0, 1), (10.0, 20), (12_500.0, 1))
+  check_tracing(seed, spacing, steps)
+}
+
+test "a sliver of over 10 cm is land until the outline's reader floods it" {
+  check_tracing(2_600_402_948, 0.0013, 1)
 }
 
 test "every step of an untidy outline's coast has land on its left and water on its right" (

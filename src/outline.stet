@@ -3,6 +3,7 @@ import json
 import ./land { Land }
 import ./projection { Position, Projection, Units }
 import ./shapes { Polygon, Ring }
+import ./slivers
 
 pub data Outline { land: Land, projection: Projection }
 pub data OutlineError { message: Text }
@@ -70,7 +71,9 @@ pub fn read(source: [u8], units: Units) -> Outline {
   var polygons = List<Polygon>()
   for rings in written {
     shore = project(rings.first() else continue, projection)
-    polygons.push(Polygon { shore, lakes: rings[1..].map(lake => project(lake, projection)) })
+    var polygon = Polygon { shore, lakes: rings[1..].map(lake => project(lake, projection)) }
+    slivers.flood(edit polygon, projection.slack())
+    polygons.push(polygon)
   }
 
   Outline { land: Land.of(polygons) else fail no_land, projection }

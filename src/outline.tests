@@ -109,6 +109,12 @@ test "no coast is left where a lake follows its shore or another lake" (seed: u6
   }
 }
 
+test "a strip between a lake and its shore is land, if it's wider than rounding" {
+  (units, gap) = each((Units.kilometers, 0.0002), (Units.degrees, 0.00002))
+  rings = "[{square},[[4.01,{gap}],[5,{gap}],[5,5]]]"
+  expect read(shape("Polygon", rings), units).land.rings.size == 2
+}
+
 test "land may cross the 180th meridian" {
   outline = read(shape("Polygon", "[[[179,-17],[-179,-17],[-179,-16],[179,-16]]]"), :degrees)
   expect is_land(outline, 180.0, -16.5) and not is_land(outline, 178.0, -16.5)

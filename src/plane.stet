@@ -45,6 +45,14 @@ pub fn Bounds.holds(self, spot: Point) -> Bool {
   @low.x <= spot.x <= @high.x and @low.y <= spot.y <= @high.y
 }
 
+// It stops at the end of the plane.
+pub fn Bounds.widened(self, margin: Size) -> Bounds {
+  Bounds {
+    low: point(max(@low.x - margin, -max_coordinate), max(@low.y - margin, -max_coordinate)),
+    high: point(min(@high.x + margin, max_coordinate), min(@high.y + margin, max_coordinate)),
+  }
+}
+
 // Boxes meet even if they only touch.
 pub fn Bounds.meets(self, other: Bounds) -> Bool {
   @low.x <= other.high.x
@@ -81,4 +89,9 @@ pub fn Segment.moved_left(self, distance: F64) -> Segment? {
 // This is positive if the spot is to the left of the segment's line, and zero if it's on it.
 pub fn Segment.leftness(self, spot: Point) -> Int {
   (@to.x - @from.x) * (spot.y - @from.y) - (@to.y - @from.y) * (spot.x - @from.x)
+}
+
+// How far along the segment the spot is, times the segment's length.
+pub fn Segment.progress(self, spot: Point) -> Int {
+  (@to.x - @from.x) * (spot.x - @from.x) + (@to.y - @from.y) * (spot.y - @from.y)
 }

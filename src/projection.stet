@@ -70,6 +70,11 @@ pub fn Projection.place(self, position: Position) -> Point? {
 // A step of this many degrees strays less than a meter from its curve.
 const longest_step = 0.05
 
+// Two tracings of one line are less than this many decimeters apart on the map.
+pub fn Projection.slack(self) -> Size {
+  if self is :flat { 2 } else { 10 }
+}
+
 // The positions to draw for a step of an outline, without its end. A line that's straight in
 // degrees, such as a parallel, is curved on the map, so a long one is broken up.
 pub fn Projection.trace_step(self, from: Position, to: Position) -> List<Position> {

@@ -41,14 +41,15 @@ pub fn random_spot(edit rng: random.Rng, spacing: F64) -> Spot {
   Spot { x: (8.0 * rng.float() - 4.0) * spacing, y: (8.0 * rng.float() - 4.0) * spacing }
 }
 
+pub fn corners_of(ring: [Stroke], steps: Int) -> List<Spot> {
+  ring.flat_map(side => List.filled_by(steps, step => side.at(F64(step) / F64(steps))))
+}
+
 // What the program makes of it, if each side is written as this many steps.
 pub fn Tracing.outline(self, steps: Int = 1) -> Outline {
   polygons = @polygons.map(rings => {
     written = rings.map(ring => {
-      ring
-        .flat_map(side => List.filled_by(steps, step => side.at(F64(step) / F64(steps))))
-        .map(spot => "[{spot.x},{spot.y}]")
-        .join(",")
+      corners_of(ring, steps).map(spot => "[{spot.x},{spot.y}]").join(",")
     })
 
     "[[{written.join("],[")}]]"
