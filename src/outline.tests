@@ -131,6 +131,14 @@ test "an outline that can't be drawn is refused" {
   expect complaint(shape("Polygon", "[[[0,0],[1]]]")).contains("coordinates[0][1][1]")
 }
 
+test "a shore that's just a line in degrees is refused, but not one with two equal loops" {
+  (x, y) = (each(0, 1, 3), each(0, 1, 2))
+  (east, north) = each((0, 0), (9, 51))
+  line = "[[[{east - x},{north - y}],[{east},{north}],[{east + x},{north + y}]]]"
+  expect complaint(shape("Polygon", line)) == "there's no polygon with any area"
+  expect complaint(shape("Polygon", "[[[-1,-1],[1,1],[1,-1],[-1,1]]]")) == "accepted"
+}
+
 test "a damaged outline never causes a panic" (at: u8, byte: u8?, units: Units) {
   var input = feature(shape("Polygon", "[{square},{lake}]")).into_bytes()
   index = Int(at) % input.size
