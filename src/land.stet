@@ -1,7 +1,7 @@
 // The land outline, and which parts of a straight line run over it.
 import ./coast
 import ./plane { Bounds, Coordinate, Point, Segment, max_coordinate, point, shortest_length }
-import ./shapes { Polygon, Ring, Run, runs_of }
+import ./shapes { Polygon, Ring, Run, runs_of, twice_area }
 
 // The rings are the coast, with the land on their left. So land is wherever their winding number
 // isn't zero, and SVG fills a path by the same rule.
@@ -20,16 +20,6 @@ data Span { start: F64, end: F64 }
 
 // A line that crosses a shore is soon clear of it. One that stays close for over 100 m follows it.
 const longest_crossing = 100.0 * shortest_length
-
-// This is positive if the ring runs counterclockwise.
-fn twice_area(ring: [Point]) -> i128 {
-  var total = i128(0)
-  for at, from in ring {
-    total += Segment { from, to: ring[(at + 1) % ring.size] }.leftness(ring[0])
-  }
-
-  total
-}
 
 // The loops of a ring that crosses itself can have areas that cancel out.
 fn encloses_something(shore: [Point]) -> Bool {

@@ -76,5 +76,10 @@ pub fn read(source: [u8], units: Units) -> Outline {
     polygons.push(polygon)
   }
 
+  // A line in degrees is a curve on the map, where it may enclose slivers.
+  if units == :degrees and polygons.all(each => slivers.is_line(each.shore, projection.slack())) {
+    fail no_land
+  }
+
   Outline { land: Land.of(polygons) else fail no_land, projection }
 }

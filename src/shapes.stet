@@ -11,6 +11,16 @@ pub data Run { bounds: Bounds, points: List<Point> }
 
 const steps_per_run = 64
 
+// This is positive if the ring runs counterclockwise.
+pub fn twice_area(ring: [Point]) -> i128 {
+  var total = i128(0)
+  for at, from in ring {
+    total += Segment { from, to: ring[(at + 1) % ring.size] }.leftness(ring[0])
+  }
+
+  total
+}
+
 pub fn runs_of(ring: [Point]) -> List<Run> {
   var runs = List<Run>()
   for first in 0..ring.size by steps_per_run {

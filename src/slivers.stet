@@ -1,8 +1,9 @@
 // Where a lake follows its shore or another lake without sharing its corners, the two are rounded
 // differently. That leaves slivers of land, whose coast would be drawn across the water.
 import ./box_tree { BoxTree }
+import ./coast
 import ./plane { Point, Segment }
-import ./shapes { Polygon, Ring, Run, runs_of }
+import ./shapes { Polygon, Ring, Run, runs_of, twice_area }
 
 // The space between a step and those of the corners that are within `slack` of it, if there's any.
 fn sliver_beside(step: Segment, corners: [Point], slack: Size) -> Ring? {
@@ -43,4 +44,17 @@ pub fn flood(edit polygon: Polygon, slack: Size) {
       polygon.lakes.push(sliver_beside(run.step(position), corners, slack) else continue)
     }
   }
+}
+
+// Whether the shore is just a line, which was rounded differently on the way back.
+pub fn is_line(shore: [Point], slack: Size) -> Bool {
+  var length = 0.0
+  for at, from in shore {
+    length += Segment { from, to: shore[(at + 1) % shore.size] }.length()
+  }
+
+  // The first test is quick, but loops that run opposite ways cancel out in it.
+  limit = F64(slack) * length
+  F64(twice_area(shore).abs()) <= limit
+    and coast.around([Polygon { shore }]).sum(ring => F64(twice_area(ring))) <= limit
 }
