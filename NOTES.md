@@ -28,7 +28,7 @@
 - Degrees are drawn in a stereographic projection about the center of the shores, where the scale is exact and north is straight up. Lengths are 0.6% too long at 1,000 km from there, and 6% at 3,000 km. A place on the far side of the globe is refused.
 - Positions are rounded to 10 cm. Villages whose land meets only at a corner, or for less than a meter, aren't neighbors. On a grid of degrees whose cells are over ten times as long as they're wide, rounding can stretch a corner into an edge of a few meters.
 - Rings that cross or overlap get no warning. An outline whose shores enclose nothing is refused. In degrees, so is one whose shores are all under a meter wide on average.
-- A coastline is drawn only where land meets water. A sliver between a lake and its shore, or between two lakes of one polygon, is put down to rounding and is water. That's one under a meter wide in degrees, or under 20 cm in kilometers.
+- A coastline is drawn only where land meets water. A sliver between a lake and its shore, or between two lakes of one polygon, is put down to rounding and is water. That's one under a meter wide in degrees, or under 20 cm in kilometers. The coast beside it may move inland by as much.
 - A crack of less than a meter between the outline's provinces counts as land. So does water that an edge runs along with land a meter away on both sides.
 - An edge is left out where it runs within a meter of a shore that keeps to its line for over 100 m. One that meets the shore at under 2° stops when it comes that close.
 - Two villages in the same spot are refused, and two with the same name are allowed.

@@ -55,7 +55,7 @@ For the same reason, a shore that's exactly halfway between two villages on the 
 |-|-|
 | Each village's area is just the part of the flat map that's nearest to it, with its corners rounded to 10 cm. The areas cover all of the land. | Reading the outline, the projection, finding the coast, and clipping the areas to the shore. |
 | Two villages have an edge only if their areas share a side. | That the edge is the parts of that side that are on land, and that no edge is left out or listed twice. |
-| A cell of the survey is refused if a part of it is a ditto mark. Otherwise it gives a record with every form in it and no other. One spelling is never listed as two forms, and a mark for "no record" is never listed as one. | Splitting the table into cells, evening out spaces, accents and unseen characters, which marks mean "no record" or "ditto", and filing the record under the right village and word. |
+| A word's cell in the survey is refused if a part of it is a ditto mark. Otherwise it gives a record with every form in it and no other. One spelling is never listed as two forms, and a mark for "no record" is never listed as one. | Splitting the table into cells, evening out spaces, accents and unseen characters, which marks mean "no record" or "ditto", and filing the record under the right village and word. |
 | A word divides two neighbors exactly when both have a record, and one has a form that the other lacks. So a missing record never divides them. | |
 | Each edge lists exactly the words that divide there, and its count is their number. | Writing them on the summary and in `edges.csv`, and the strokes' widths. |
 | A word's borders are made of all the pieces of the edges where it divides, and no others. They're sorted into those whose sides share a form and those whose sides don't. | Drawing them, dashed or solid. |
