@@ -1,19 +1,21 @@
 # Notes
 
 ## Open questions
-- **Should an outline be refused if its lakes leave no land?** Here it's accepted, since its shores enclose something. The sheets show only sea, and every village gets a warning.
-- **Does a ring enclose a place that it goes around once each way?** Here the two cancel out. So a shore that's traced in to a lake, around it the other way and back out leaves the lake as water.
+- **Is a word compared by class if the table classes only forms that no village has?** Here those are ignored, so it's compared by form, as it would be with its listed table.
+- **Is a mistake in the class table refused if it's about a form or a word that the survey lacks?** Here it is, even two classes for a form that no village has.
 
 ## Rules that must always hold
 1. Every piece of land belongs to the village nearest to it on the flat map, and two villages are neighbors only where their land meets.
-2. A word's border runs between two neighbors if their recorded forms differ, and nowhere else.
+2. A word's border runs between two neighbors if their recorded forms differ, and nowhere else. If the word is compared by class, it runs just where both have a class, and one has a class that the other lacks.
 3. A missing record never makes a border. A mark for one never adds to a count, or appears in a legend as a form.
 4. The count on a summary edge is the number of words that divide there, and a higher count has a thicker stroke.
-5. A village with two forms shows both.
+5. Every village shows all of its recorded forms, even those that are set aside.
 6. Joining edges into lines neither loses an edge nor adds one.
 7. The flat map on every sheet is drawn to the scale that its bar shows.
 8. A place is land if some polygon's shore encloses it, and none of that same polygon's lakes does. A ring encloses every place that it winds around, in either direction, once or more. So a lake never adds land, and one polygon never takes land from another.
 9. The land that a sheet shows is the land that its borders were worked out on.
+10. Classes never add a border that the recorded forms wouldn't make, and a form that's set aside never makes one.
+11. A listed table, given back unchanged, gives the same borders as the classes it was listed with.
 
 ## Other rules
 - Two records agree only if they list the same forms, in any order. So a village with two forms differs from a neighbor with just one of them, and that dashed border counts once.
@@ -25,9 +27,13 @@
 - The survey may be separated by semicolons, tabs or bars, and may have decimal commas. Every row needs a cell for each column, and empty rows are skipped.
 - A survey that isn't UTF-8, or whose lines end in a bare CR, is refused.
 - A line break in a quoted cell is a space. Quotes that take in a whole row, as two ditto marks would, are refused.
+- The class table follows the survey's rules above, so each row needs a cell for each column, and a row whose only form is a mark for "not recorded" has no form. Its word may be a ditto mark only if that's the name of a word in the survey.
+- In the class table, a `'` that guards a word, a form or a class from a spreadsheet is dropped. It stays if the survey has that word or form only with the `'`.
+- `--list-forms` checks the outline and the survey as a map would, but doesn't warn of villages outside the outline, and ignores `--bundle`. It writes "set aside" as `-`, and makes no folder. Its count of words includes any that have no recorded form.
 - Degrees are drawn in a stereographic projection about the center of the shores, where the scale is exact and north is straight up. Lengths are 0.6% too long at 1,000 km from there, and 6% at 3,000 km. A place on the far side of the globe is refused.
 - Positions are rounded to 10 cm. Villages whose land meets only at a corner, or for less than a meter, aren't neighbors. On a grid of degrees whose cells are over ten times as long as they're wide, rounding can stretch a corner into an edge of a few meters.
-- Rings that cross or overlap get no warning. An outline whose shores enclose nothing is refused. In degrees, so is one whose shores are all under a meter wide on average.
+- Rings that cross or overlap get no warning. An outline whose shores enclose nothing, or whose lakes leave no land, is refused. In degrees, so is one whose shores are all under a meter wide on average.
+- A ring that goes around a place once each way doesn't enclose it.
 - A coastline is drawn only where land meets water. A sliver between a lake and its shore, or between two lakes of one polygon, is put down to rounding and is water. That's one under a meter wide in degrees, or under 20 cm in kilometers. The coast beside it may move inland by as much.
 - A crack of less than a meter between the outline's provinces counts as land. So does water that an edge runs along with land a meter away on both sides.
 - An edge is left out where it runs within a meter of a shore that keeps to its line for over 100 m. One that meets the shore at under 2° stops when it comes that close.
@@ -35,7 +41,8 @@
 - A village that's outside the outline by about a meter or more gets a warning. It's still drawn, and still gets any land that's nearest to it.
 - Points and lines in the outline are ignored. A step of over 180° of longitude goes the short way around.
 - A bundle ends at a fork or at water. Bundles are ranked by the summed length of their words' borders, and the first 12 get a letter on the map. A word that follows half of one, to within a meter, is named with it.
-- Each sheet gives its first symbol and tint to its commonest form. After 12 forms, the symbols are numbers.
+- Each sheet gives its first symbol to its commonest form, and its first tint to its commonest form or class. A tie goes to the first recorded. After 12 forms, the symbols are numbers.
+- A legend of classes also shows each pair of classes that a village has, and "no record", before "Set aside". A village whose forms are all set aside counts as recorded.
 - On a crowded map, marks and strokes shrink, so zoom in. A name is left out if there's no room for it, and the symbols of two villages that nearly coincide may overlap.
 - The summary writes the count on an edge if it's 2 or more and the edge is long enough.
 - A word's file is named by its letters and digits in lower case, with a number added if two would clash.
