@@ -181,12 +181,21 @@ test "a village outside the outline gets a warning" with scenarios {
   })
 }
 
-test "a village in any lake gets a warning, even if the lakes leave no land" with scenarios {
+test "a village in any lake gets a warning" with scenarios {
   with_survey("village,x_km,y_km,make\nAue,10,10,a\nBerg,20,10,b\nCalw,25,10,c", () => {
-    rings = "[{shore},{shore},[[5,5],[30,5],[30,15],[5,15]]]"
+    rings = "[{shore},[[0,1],[20,1],[20,20],[0,20]],[[5,5],[30,5],[30,15],[5,15]]]"
     write_file("land.json", "\{\"type\":\"Polygon\",\"coordinates\":{rings}}")
     result = run_command(command)
     expect result.exit_code == 0 and result.stderr.count("is outside the land outline") == 3
+  })
+}
+
+test "an outline whose lakes leave no land is refused, and nothing is saved" with scenarios {
+  with_survey(four_villages, () => {
+    rings = "[{shore},{shore},[[5,5],[30,5],[30,15],[5,15]]]"
+    write_file("land.json", "\{\"type\":\"Polygon\",\"coordinates\":{rings}}")
+    expect run_command(command) == refusal(1, "outline: the lakes leave no land")
+    expect read_file("maps/edges.csv") is none
   })
 }
 

@@ -81,5 +81,7 @@ pub fn read(source: [u8], units: Units) -> Outline {
     fail no_land
   }
 
-  Outline { land: Land.of(polygons) else fail no_land, projection }
+  land = Land.of(polygons) else fail no_land
+  if land.rings.is_empty() { fail OutlineError { message: "the lakes leave no land" } }
+  Outline { land, projection }
 }

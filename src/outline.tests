@@ -80,15 +80,10 @@ test "a lake that's out at sea doesn't move the land, or change its scale" (seed
   expect outline.land.bounds == alone.land.bounds and outline.land.rings == alone.land.rings
 }
 
-test "no coast is left where a lake follows its shore or another lake" (seed: u64, units: Units) {
-  var rng = random.new(seed)
-  (east, north) = (F64(rng.between(-170, 170)), F64(rng.between(-80, 80)))
-  angle = each(0.0, 7.0 * rng.float())
-  (left, right) = (0.1 + 0.3 * rng.float(), 0.6 + 0.3 * rng.float())
-
-  // The first lake is a bay in the square's south side, and the second leads on from it.
-  boxes = [(0.0, 0.0, 1.0, 1.0), (left, 0.0, right, 0.3), (0.43, 0.3, 0.95, 0.6)]
-  rings = boxes[..].map(((low_x, low_y, high_x, high_y)) => {
+// A polygon's coordinates, with a ring for each box. They're turned about the origin, and then
+// moved.
+fn turned_boxes(boxes: [(F64, F64, F64, F64)], east: F64, north: F64, angle: F64) -> Text {
+  rings = boxes.map(((low_x, low_y, high_x, high_y)) => {
     corners = [(low_x, low_y), (high_x, low_y), (high_x, high_y), (low_x, high_y)][..].map(
       ((x, y)) => {
         "[{east + x * angle.cos() - y * angle.sin()},{north + x * angle.sin() + y * angle.cos()}]"
@@ -98,7 +93,18 @@ test "no coast is left where a lake follows its shore or another lake" (seed: u6
     "[{corners.join(",")}]"
   })
 
-  [coast] = read(shape("Polygon", "[{rings.join(",")}]"), units).land.rings
+  "[{rings.join(",")}]"
+}
+
+test "no coast is left where a lake follows its shore or another lake" (seed: u64, units: Units) {
+  var rng = random.new(seed)
+  (east, north) = (F64(rng.between(-170, 170)), F64(rng.between(-80, 80)))
+  angle = each(0.0, 7.0 * rng.float())
+  (left, right) = (0.1 + 0.3 * rng.float(), 0.6 + 0.3 * rng.float())
+
+  // The first lake is a bay in the square's south side, and the second leads on from it.
+  boxes = [(0.0, 0.0, 1.0, 1.0), (left, 0.0, right, 0.3), (0.43, 0.3, 0.95, 0.6)]
+  [coast] = read(shape("Polygon", turned_boxes(boxes, east, north, angle)), units).land.rings
     else panic("a sliver of land is left in the water")
 
   // Nor does the coast run out along a sliver, and double back at its tip.
@@ -137,6 +143,30 @@ test "a shore that's just a line in degrees is refused, but not one with two equ
   line = "[[[{east - x},{north - y}],[{east},{north}],[{east + x},{north + y}]]]"
   expect complaint(shape("Polygon", line)) == "there's no polygon with any area"
   expect complaint(shape("Polygon", "[[[-1,-1],[1,1],[1,-1],[-1,1]]]")) == "accepted"
+}
+
+test "lakes that fill their shore leave no land, however they're rounded" (
+  seed: u64,
+  units: Units,
+) {
+  var rng = random.new(seed)
+  (east, north) = (F64(rng.between(-170, 170)), F64(rng.between(-80, 80)))
+  (angle, across, up) = (each(0.0, 7.0 * rng.float()), rng.float(), rng.float())
+  boxes = [
+    (0.0, 0.0, 1.0, 1.0),
+    (0.0, 0.0, across, 1.0),
+    (across, 0.0, 1.0, up),
+    (1.0, up, across, 1.0),
+  ]
+  rings = turned_boxes(boxes, east, north, angle)
+  expect read(shape("Polygon", rings), units) fails OutlineError {
+    message: "the lakes leave no land",
+  }
+
+  // An island is enough, even if it's just a few meters across.
+  size = if units == :degrees { 0.0002 } else { 0.003 }
+  island = turned_boxes([(0.5, 0.5, 0.5 + size, 0.5 + size)], east, north, angle)
+  expect not read(shape("MultiPolygon", "[{rings},{island}]"), units).land.rings.is_empty()
 }
 
 test "a damaged outline never causes a panic" (at: u8, byte: u8?, units: Units) {
