@@ -6,7 +6,8 @@ import ./land { Land }
 import ./outline { Outline }
 import ./plane { Point, kilometers }
 import ./projection { Units }
-import ./survey { Survey, SurveyError }
+import ./survey { Survey }
+import ./tables { TableError }
 import ./territory { Edge }
 
 pub data Place { name: Text, spot: Point, cell: Cell }
@@ -49,10 +50,10 @@ fn spots_of(survey: Survey, outline: Outline) -> List<Point> {
   for at, village in survey.villages {
     line = village.line
     spot = outline.projection.place(village.position)
-      else fail SurveyError { line, message: "{village.name} is on the far side of the globe" }
+      else fail TableError { line, message: "{village.name} is on the far side of the globe" }
     if taken.get(spot) is some(earlier) {
       other = survey.villages[earlier]
-      fail SurveyError {
+      fail TableError {
         line,
         message: "{village.name} is in the same spot as {other.name}, on line {other.line}",
       }

@@ -1,6 +1,7 @@
 import random
 import ./model { Study }
 import ./projection { Position }
+import ./tables
 
 test "the table has each pair of neighbors, with all of their edge and just their words" (
   seed: u64,
@@ -21,7 +22,7 @@ test "the table has each pair of neighbors, with all of their edge and just thei
 test "a village on the far side of the globe is refused" {
   land = outline.read(`{"type":"Polygon","coordinates":[[[6,50],[8,50],[8,52]]]}`, :degrees)
   answers = survey.read("village,longitude,latitude,make\nAue,7,51,a\nOtago,-173,-51,b")
-  expect Atlas.of(answers, land) fails SurveyError {
+  expect Atlas.of(answers, land) fails tables.TableError {
     line: 3,
     message: "Otago is on the far side of the globe",
   }

@@ -11,7 +11,8 @@ import ./labels
 import ./outline { OutlineError }
 import ./sheet { Layout }
 import ./summary_sheet
-import ./survey { SurveyError }
+import ./survey
+import ./tables { TableError }
 import ./word_sheet
 
 // Draws the borders between word forms, and finds where many run together.
@@ -34,7 +35,7 @@ fn load(options: Options) -> Atlas {
     Atlas.of(answers, outline.read(io.read(options.land.path()), answers.units))
   } catch e {
     fail Failure.bad_input(match e {
-      SurveyError(error) => "survey, line {error.line}: {error.message}"
+      TableError(error) => "survey, line {error.line}: {error.message}"
       OutlineError(error) => "outline: {error.message}"
       io.Error(error) => "{error}"
     })

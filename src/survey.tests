@@ -1,4 +1,6 @@
 import random
+import unicode
+import ./tables
 
 const header = "village,longitude,latitude,make\n"
 
@@ -72,7 +74,7 @@ test "n.a., n/a and #n/a are no record in any case, and NA only in capitals" {
 test "every other letter, sign or punctuation mark is a form" {
   for code in 0..0x3100 {
     text = "{Char.of(u32(code)) else continue}"
-    if tidy(text) is "" | ";" or blanks.contains(text) or dittos.contains(text) { continue }
+    if tables.tidy(text) is "" | ";" or blanks.contains(text) or dittos.contains(text) { continue }
     expect word_from(["\"{text}\""]).records == [[0]]
   }
 }

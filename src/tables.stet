@@ -1,0 +1,109 @@
+// The rules for separators and spelling that every table of the students' follows.
+import csv
+import unicode
+
+pub data TableError { line: Int, message: Text }
+
+const separators: [csv.Separator; 4] = [',', ';', '\t', '|']
+
+// A ditto mark that's typed straight into the file breaks the CSV before any cell can be looked at.
+const ditto_hint = " (if a quote is a ditto mark, write the form out)"
+
+// The ways that people and spreadsheets write "nothing was recorded". If one were taken for a form,
+// it would be ringed by borders.
+pub fn is_missing(part: Str) -> Bool {
+  part.chars.all(char => char is '-' | '\u{2010}'..='\u{2015}' | '\u{2212}' | '?' | '.' | '…' | ' ')
+    or ["n.a.", "n/a", "#n/a"].any(mark => part.equals_no_case_ascii(mark))
+    or part == "NA"  // In small letters, it's a word in many languages.
+}
+
+// A ditto mark stands for another village's form, and the rows may have been sorted since.
+pub fn is_ditto(part: Str) -> Bool {
+  not part.is_blank() and part.chars.all(char => char is '"' | '“' | '”' | '„' | '\u{3003}' | ' ')
+}
+
+fn is_letter_or_mark(char: Char?) -> Bool {
+  char is some(present) and unicode.category(present).label[0] is 'L' | 'M'
+}
+
+// Whether a character makes any difference to how its text looks. A few that can't be seen
+// themselves choose the shape of the letters beside them, as in Persian, Malayalam and Mongolian.
+fn shows(before: Char?, char: Char, after: Char?) -> Bool {
+  if char.is_space() { return true }
+  if not unicode.is_default_ignorable(char) { return not char.is_unsafe_to_print() }
+
+  is_letter_or_mark(before) and match char {
+    '\u{200c}' | '\u{180e}' => is_letter_or_mark(after)  // These keep two letters apart.
+    '\u{200d}' => true                                   // A joiner
+    else => unicode.category(char) == :nonspacing_mark   // Such as a variation selector
+  }
+}
+
+// Makes texts that look alike compare equal, however their accents and spaces were typed. Pasted
+// text can have characters that don't show, which would turn a blank cell into a form.
+pub fn tidy(text: Str) -> Text {
+  chars = text.char_list()
+  var visible = "", last: Char? = none
+  for at, char in chars {
+    if not shows(last, char, chars.get(at + 1)) { continue }
+    visible.push_char(char)
+    last = char
+  }
+
+  unicode.nfc(unicode.words(visible).join(" "))
+}
+
+// CSV takes all that's between two ditto marks for one cell, and the row may still have the right
+// number of cells. But then they have a line break in them, and a whole row's worth of separators.
+fn hides_a_row(row: [Text], separator: csv.Separator) -> Bool {
+  contents = row.join("")
+  contents.has('\n') and contents.bytes.count(byte => byte == separator) >= row.size - 1
+}
+
+// Returns the next row that has anything in it.
+pub fn next_row(edit reader: csv.Reader, separator: csv.Separator) -> List<Text>? {
+  loop {
+    has_row = reader.next() catch e {
+      is_quote = e.kind is :bare_quote | :text_after_quote | :unclosed_quote
+      hint = if is_quote { ditto_hint } else { "" }
+      fail TableError { line: e.line, message: "{e.kind.message()}{hint}" }
+    }
+
+    if not has_row { return none }
+    row = reader.row.map(cell => tidy(cell))
+    if row.all(cell => cell.is_empty()) { continue }
+    if hides_a_row(reader.row, separator) {
+      fail TableError {
+        line: reader.line,
+        message: "a quote here takes in the rows below it, so write out any ditto marks",
+      }
+    }
+
+    return row
+  }
+}
+
+// Refuses the row that was just read, unless it has a cell for each column.
+pub fn check_width(reader: csv.Reader, separator: csv.Separator, columns: Size) {
+  row = reader.row
+  if row.size == columns { return }
+
+  // Two ditto marks in a row make one cell of all that's between them.
+  hint = if row.any(cell => cell.get(0) == separator) { ditto_hint } else { "" }
+  fail TableError {
+    line: reader.line,
+    message: "expected {columns} cells, but found {row.size}{hint}",
+  }
+}
+
+// Counting separators would mislead, since words and forms may have commas and semicolons of their
+// own. If none gives the first columns, the likeliest one is used to say what's wrong.
+pub fn separator_of(text: Str, is_header: fn([Text]) -> Bool) -> csv.Separator {
+  for separator in separators {
+    var reader = csv.reader(text, separator)
+    header = next_row(edit reader, separator) catch _ { none }
+    if header is some(names) and is_header(names) { return separator }
+  }
+
+  csv.guess_separator(text)
+}
