@@ -88,7 +88,7 @@ fn border_segments(edges: [CountedEdge], word: Word, kind: Border) -> List<Segme
   claim result == edges.flat_map(counted => {
     pair = counted.edge.neighbors
     is_border =
-      borders.divides(word, pair) and borders.share_a_form(word, pair) == (kind == :partial)
+      borders.divides(word, pair) and borders.partly_agree(word, pair) == (kind == :partial)
     if is_border { counted.edge.segments } else { [] }
   })
 
