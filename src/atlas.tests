@@ -6,7 +6,7 @@ import ./tables
 test "the table has each pair of neighbors, with all of their edge and just their words" (
   seed: u64,
 ) {
-  study = Study.random(seed, 4)
+  study = each(Study.random(seed, 4), Study.classed(seed, 4))
   rows = csv.rows(study.atlas().edge_table(), ',')
   meetings = study.country.meetings()
   expect rows.size == meetings.size + 1

@@ -64,7 +64,7 @@ fn meeting_along(meetings: [Meeting], step: Stroke) -> Meeting {
 test "the bundles cover just the edges that reach the threshold, and are measured truly" (
   seed: u64,
 ) {
-  study = Study.random(seed, 7)
+  study = each(Study.random(seed, 7), Study.classed(seed, 7))
   meetings = study.country.meetings()
   highest = meetings.map(meeting => study.count(meeting)).max() else 0
   chosen: Threshold? = each(none, 1, 3)

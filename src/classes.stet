@@ -120,3 +120,21 @@ pub fn ClassTable.classify(self, word: Word) -> Word {
 
   Word { ..word, classes }
 }
+
+// The recorded forms that have to be classed or set aside before a word can be mapped.
+pub fn unclassed_forms(word: Word) -> List<Text> {
+  claim every form: Text {
+    result.has(form)
+      == (word.classes.size > 0
+        and any at, recorded in word.forms { recorded == form and not word.classes.has(at) })
+  }
+
+  if not word.is_by_class() { return [] }
+
+  var unclassed = List<Text>()
+  for at, form in word.forms {
+    if not word.classes.has(at) { unclassed.push(form) }
+  }
+
+  unclassed
+}

@@ -1,11 +1,13 @@
-// isogloss LAND SURVEY --out FOLDER [--bundle N]
+// isogloss LAND SURVEY --out FOLDER [--classes FILE] [--bundle N]
 //
 // This is the only module that reads or writes files.
 import cli
 import io
 import system
 import ./atlas { Atlas }
+import ./borders { Word }
 import ./bundles { Bundles, Threshold }
+import ./classes
 import ./file_names
 import ./labels
 import ./outline { OutlineError }
@@ -20,31 +22,75 @@ data Options {
   land: cli.File,      // the land outline, as GeoJSON polygons
   survey: cli.File,    // a CSV table: village,longitude,latitude and a column for each word
   out: cli.File,       // the folder to save the sheets in
+  classes: cli.File?,  // a CSV table of the forms that count as the same: word,form,class
   bundle: Threshold?,  // how many words make a bundle, in place of half the highest count
 }
 
 Options is cli.Cli {
-  land as "LAND", survey as "SURVEY", out as "-o --out FOLDER", bundle as "--bundle N"
+  land as "LAND",
+  survey as "SURVEY",
+  out as "-o --out FOLDER",
+  classes as "--classes FILE",
+  bundle as "--bundle N"
 }
 
 type Failure = bad_input(Text) | write_failed(Text)
 
+fn with_classes(words: [Word], class_table: Str) -> List<Word> {
+  found = classes.read(class_table, words) catch TableError(error) {
+    fail Failure.bad_input("classes, line {error.line}: {error.message}")
+  }
+
+  for name in found.unknown_words {
+    io.print_error(
+      "isogloss: warning: the word \"{name}\" is in the class table, but not the survey"
+    )
+  }
+
+  words.map(word => found.classify(word))
+}
+
 fn load(options: Options) -> Atlas {
   {
-    answers = survey.read(io.read_text(options.survey.path()))
+    var answers = survey.read(io.read_text(options.survey.path()))
+    if options.classes is some(file) {
+      answers.words = with_classes(answers.words, io.read_text(file.path()))
+    }
+
     Atlas.of(answers, outline.read(io.read(options.land.path()), answers.units))
   } catch e {
     fail Failure.bad_input(match e {
       TableError(error) => "survey, line {error.line}: {error.message}"
       OutlineError(error) => "outline: {error.message}"
       io.Error(error) => "{error}"
+      Failure(failure) => fail failure
     })
+  }
+}
+
+fn refuse_unclassed(words: [Word]) {
+  claim succeeds == every word in words {
+    word.classes.size == 0 or every at in 0..word.forms.size { word.classes.has(at) }
+  }
+
+  var lists = List<Text>()
+  for word in words {
+    forms = classes.unclassed_forms(word)
+    if not forms.is_empty() { lists.push("\"{word.name}\" has {forms.join("; ")}") }
+  }
+
+  if not lists.is_empty() {
+    fail Failure.bad_input(
+      "classes: some forms are neither classed nor set aside: {lists.join(", and ")}"
+    )
   }
 }
 
 fn save(options: Options, name: Str, contents: Str) {
   path: Path = "{options.out.path()}/{name}"
-  if io.is_same_file(path, options.survey.path()) or io.is_same_file(path, options.land.path()) {
+  if io.is_same_file(path, options.survey.path())
+      or io.is_same_file(path, options.land.path())
+      or (options.classes is some(file) and io.is_same_file(path, file.path())) {
     fail Failure.write_failed("saving {name} would replace an input, so choose another folder")
   }
 
@@ -63,15 +109,26 @@ fn save_all(options: Options, atlas: Atlas, bundled: Bundles) {
   }
 }
 
+fn report(atlas: Atlas, bundled: Bundles) -> Text {
+  names = atlas.words.filter(word => word.is_by_class()).map(word => word.name)
+  by_class: Text = if names.is_empty() { "" } else { "By class: {names.join("; ")}\n" }
+  "Mapped {atlas.description()}.\n{by_class}{bundled.report(atlas)}"
+}
+
 fn message_line(message: Str) -> LogLine { "isogloss: {system.unquoted_line(message)}" }
 
 fn run(options: Options) {
-  // A file is saved only once it's known to be neither input, and nothing else changes a file.
+  // A file is saved only once it's known not to be an input, and nothing else changes a file.
   claim before io.save(path: saved) { io.is_same_file(saved, options.survey.path()) returned false }
   claim before io.save(path: saved) { io.is_same_file(saved, options.land.path()) returned false }
+  claim before io.save(path: saved) {
+    if options.classes is some(file) { io.is_same_file(saved, file.path()) returned false }
+  }
+
   claim never uses files except [io.read, io.read_text, io.is_same_file, io.make_folders, io.save]
 
   atlas = load(options)
+  refuse_unclassed(atlas.words)
   for place in atlas.places {
     if not atlas.land.holds(place.spot) {
       io.print_error("isogloss: warning: {place.name} is outside the land outline")
@@ -81,7 +138,7 @@ fn run(options: Options) {
   bundled = bundles.find(atlas, options.bundle)
   {
     save_all(options, atlas, bundled)
-    io.write_stdout("Mapped {atlas.description()}.\n{bundled.report(atlas)}")
+    io.write_stdout(report(atlas, bundled))
   } catch io.Error(error) {
     fail Failure.write_failed("{error}")
   }

@@ -2,6 +2,7 @@
 // NOTES.md, and shares no geometry with the program. Everything is in kilometers.
 import random
 import ./atlas { Atlas }
+import ./classes
 import ./outline
 import ./plane { Point }
 import ./survey
@@ -75,7 +76,7 @@ pub fn Country.rings(self) -> List<List<Spot>> {
 
 // What the program makes of this country. Village 0 is named V0, and word 0 is named w0. Each word
 // has a cell of the survey for each village.
-pub fn Country.atlas(self, words: [List<Text>]) -> Atlas {
+pub fn Country.atlas(self, words: [List<Text>], class_rows: Str = "") -> Atlas {
   var table = "village,x_km,y_km"
   for at in 0..words.size { table.add(",w{at}") }
   for at, village in @villages {
@@ -85,7 +86,10 @@ pub fn Country.atlas(self, words: [List<Text>]) -> Atlas {
 
   rings = @rings().map(ring => "[{ring.map(spot => "[{spot.x},{spot.y}]").join(",")}]").join(",")
   land = outline.read("\{\"type\":\"Polygon\",\"coordinates\":[{rings}]}", :kilometers)
-  Atlas.of(survey.read(table), land)
+  var answers = survey.read(table)
+  found = classes.read("word,form,class{class_rows}", answers.words)
+  answers.words = answers.words.map(word => found.classify(word))
+  Atlas.of(answers, land)
 }
 
 pub fn Country.is_land(self, spot: Spot) -> Bool {
@@ -202,15 +206,34 @@ pub fn differ(one: Answer, other: Answer) -> Bool {
   one.forms != "" and other.forms != "" and one.forms != other.forms
 }
 
-// `words` has each word's answer in each village.
-pub data Study { country: Country, words: List<List<Answer>> }
+// `words` has each word's answer in each village. `keys` has the classes of a, b, c and d, for the
+// words that are compared by class. Each is a capital, or a dash if the form is set aside.
+pub data Study { country: Country, words: List<List<Answer>>, keys: Map<Size, Text> = Map() }
 
 pub fn Study.atlas(self) -> Atlas {
-  @country.atlas(@words.map(word => word.map(answer => copy answer.cell)))
+  var class_rows = ""
+  for word, key in @keys {
+    for at, form in "abcd".bytes { class_rows.add("\nw{word},{Char(form)},{Char(key[at])}") }
+  }
+
+  @country.atlas(@words.map(word => word.map(answer => copy answer.cell)), class_rows)
+}
+
+// A key is ignored if no village has any of its forms.
+pub fn Study.is_by_class(self, word: Size) -> Bool {
+  @keys.has(word) and @words[word].any(answer => answer.forms != "")
+}
+
+// The forms or the classes that a village is compared by, as one letter each in alphabetical order.
+pub fn Study.compared(self, word: Size, village: Size) -> List<u8> {
+  forms = @words[word][village].forms.bytes
+  key = @keys.get(word) else return copy forms
+  "XYZ".bytes.filter(class => forms.any(form => key[form - 'a'] == class))
 }
 
 pub fn Study.divides(self, word: Size, meeting: Meeting) -> Bool {
-  differ(@words[word][meeting.first], @words[word][meeting.second])
+  (one, other) = (@compared(word, meeting.first), @compared(word, meeting.second))
+  not one.is_empty() and not other.is_empty() and one != other
 }
 
 fn Study.words_at(self, meeting: Meeting) -> List<Int> {
@@ -235,6 +258,16 @@ pub fn Study.random(seed: u64, word_count: Size) -> Study {
   })
 
   Study { country, words }
+}
+
+// The same, with classes for the first word and every second one after it.
+pub fn Study.classed(seed: u64, word_count: Size) -> Study {
+  var study = Study.random(seed, word_count), rng = random.new(~seed)
+  for word in 0..word_count by 2 {
+    study.keys[word] = List.filled_by(4, _ => "{Char("XXYZ-"[rng.below(5)])}").join("")
+  }
+
+  study
 }
 
 // A lake breaks the edge between villages 0 and 1, and a bay shortens the one between 1 and 2.

@@ -160,6 +160,12 @@ fn bundle_legend(bundled: Bundles) -> List<LegendRow> {
   rows
 }
 
+fn subtitle(atlas: Atlas) -> Text {
+  by_class = atlas.words.count(word => word.is_by_class())
+  if by_class == 0 { return atlas.description() }
+  "{atlas.description()}, {by_class.with_noun("word", "words")} compared by class"
+}
+
 pub fn draw(atlas: Atlas, layout: Layout, names: Html, bundled: Bundles) -> Text {
   // The thickest strokes come last, so that they're on top.
   divided = atlas.edges
@@ -181,7 +187,7 @@ pub fn draw(atlas: Atlas, layout: Layout, names: Html, bundled: Bundles) -> Text
 
   Sheet {
     title: "Where the borders run together",
-    subtitle: atlas.description(),
+    subtitle: subtitle(atlas),
     map,
     legend: count_legend(counts, layout) + bundle_legend(bundled),
   }.render(atlas, layout)

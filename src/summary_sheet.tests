@@ -140,6 +140,16 @@ test "each edge is drawn whole, and names just the words that divide there" (see
   check_edges(Study.random(seed, each(1, 7)))
 }
 
+test "the edges follow the classes, and the subtitle counts the words that have them" (seed: u64) {
+  study = Study.classed(seed, each(1, 5))
+  check_edges(study)
+
+  count = study.keys.count((word, _) => study.is_by_class(word))
+  subtitle = page_of(study).find("y", "82").text
+  expect (subtitle.cut(',').1 else "")
+    == if count == 0 { "" } else { " {count.with_noun("word", "words")} compared by class" }
+}
+
 test "an edge goes on beyond a lake" {
   check_edges(Study { country: model.lake_country(), words: [[:a, :b, :b], [:a, :both, :c]] })
 }
