@@ -17,6 +17,7 @@ const header_height = 100.0
 const footer_height = 76.0
 const legend_row_height = 26.0
 const legend_sample_width = 46.0
+const legend_indent = 24.0
 
 // Marks and strokes have their full size if neighbors are at least this far apart.
 const roomy_spacing = 64.0
@@ -28,8 +29,12 @@ pub data Pixel { x: F64, y: F64 }
 // `detail` is at most 1, and shrinks marks and strokes on a crowded map.
 pub data Layout { width: F64, height: F64, scale: F64, origin: Pixel, detail: F64 }
 
-// A sample is drawn around (0, 0), and can be 36 wide and 18 high.
-pub type LegendRow = heading(Text) | entry(sample: Html, text: Text)
+// A sample is drawn around (0, 0), and can be 36 wide and 18 high. A subentry belongs to the entry
+// above it.
+pub type LegendRow =
+  | heading(Text)
+  | entry(sample: Html, text: Text)
+  | subentry(sample: Html, text: Text)
 
 pub data Sheet { title: Text, subtitle: Text, map: Html, legend: List<LegendRow> }
 
@@ -132,16 +137,22 @@ fn LegendRow.width(self) -> F64 {
   match self {
     :heading(text) => text_width(text, 15.0)
     :entry(_, text) => legend_sample_width + text_width(text, 14.0)
+    :subentry(_, text) => legend_indent + legend_sample_width + text_width(text, 14.0)
   }
+}
+
+fn legend_entry(sample: Html, text: Str, x: F64, y: F64) -> Html {
+  """
+    <g transform="translate({x + 18.0},{y})">{sample}</g><text x="{x + legend_sample_width}" y="{y + 5.0}" font-size="14">{text}</text>
+
+    """
 }
 
 fn LegendRow.draw(self, y: F64) -> Html {
   match self {
     :heading(text) => "<text y='{y + 7.0}' font-size='14' font-weight='bold'>{text}</text>\n"
-    :entry(sample, text) => """
-      <g transform="translate(18,{y})">{sample}</g><text x="{legend_sample_width}" y="{y + 5.0}" font-size="14">{text}</text>
-
-      """
+    :entry(sample, text) => legend_entry(sample, text, 0.0, y)
+    :subentry(sample, text) => legend_entry(sample, text, legend_indent, y)
   }
 }
 

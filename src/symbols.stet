@@ -1,5 +1,6 @@
 // How forms look on a word's sheet. A form's rank is 0 for the commonest. Each rank has a symbol of
 // its own as well as a tint, so that a sheet still reads when it's copied in black and white.
+// If a word is compared by class, the tints go by the ranks of its classes.
 import markup
 import ./sheet { ink, rounded }
 

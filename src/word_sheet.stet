@@ -1,7 +1,8 @@
-// One word's sheet: each village's land tinted by its forms, and the borders between them.
+// One word's sheet: each village's land tinted by its forms or classes, and the borders between
+// them.
 import markup
 import ./atlas { Atlas, CountedEdge, Place }
-import ./borders { Border, Word }
+import ./borders { Border, Record, Word }
 import ./lines
 import ./plane { Segment }
 import ./sheet { Layout, LegendRow, Sheet, ink }
@@ -54,6 +55,34 @@ fn ranks_by_village(word: Word, tallies: [Tally]) -> List<List<Size>> {
     prove stand_for(ranks, record, tallies)
     ranks
   })
+}
+
+data Ranking { tallies: List<Tally>, by_village: List<List<Size>> }
+
+fn Ranking.of(word: Word) -> Ranking {
+  claim result.by_village.size == word.records.size
+  claim every at, record in word.records {
+    stand_for(result.by_village[at], record, result.tallies)
+  }
+
+  tallies = tallies_of(word)
+  Ranking { by_village: ranks_by_village(word, tallies), tallies }
+}
+
+// The word as if its classes had been recorded in place of its forms.
+fn recoded(word: Word) -> Word {
+  var positions = Map<Text, Size>(), records = List<Record>()
+  for record in word.records {
+    var classes = Record()
+    for name in word.classes_in(record) {
+      next = positions.size
+      classes.push_unique(positions.get_or_insert(name, next))
+    }
+
+    records.push(classes)
+  }
+
+  Word { name: word.name, forms: positions.keys(), records }
 }
 
 fn tinted_land(atlas: Atlas, layout: Layout, ranks: [List<Size>]) -> Html {
@@ -127,47 +156,97 @@ fn village_marks(atlas: Atlas, layout: Layout, word: Word, ranks: [List<Size>]) 
   marks
 }
 
-fn swatch(ranks: [Size]) -> Html {
+fn swatch(tints: [Size], marks: Html) -> Html {
   """
-    <rect x="-18" y="-9" width="36" height="18" fill="{symbols.paint(ranks)}" stroke="#b5ad9e"/>{symbols.row(ranks)}
+    <rect x="-18" y="-9" width="36" height="18" fill="{symbols.paint(tints)}" stroke="#b5ad9e"/>{marks}
     """
 }
 
-fn legend(word: Word, tallies: [Tally], ranks: [List<Size>]) -> List<LegendRow> {
+// An entry for each pair of forms or classes that a village has.
+fn pair_legend(word: Word, ranking: Ranking, sample: fn([Size]) -> Html) -> List<LegendRow> {
+  Ranking { tallies, by_village } = ranking
+  Set.of(by_village.filter(each => each.size == 2)).keys().sorted().map(pair => {
+    names = pair.map(rank => word.forms[tallies[rank].form]).join(" and ")
+    LegendRow.entry(sample(pair), "both {names} ({by_village.count(each => each == pair)})")
+  })
+}
+
+fn missing_legend(word: Word) -> List<LegendRow> {
+  missing = word.records.count(record => record.is_empty())
+  if missing == 0 { return [] }
+  [:entry(swatch([], symbols.row([])), "no record ({missing})")]
+}
+
+fn border_legend(singular: Str, plural: Str) -> List<LegendRow> {
+  [
+    :heading("Borders"),
+    :entry(border_stroke(:full, "M-17,0 17,0", 1.0), "no {singular} in common"),
+    :entry(border_stroke(:partial, "M-17,0 17,0", 1.0), "some {plural} in common"),
+  ]
+}
+
+fn label(word: Word, tally: Tally) -> Text { "{word.forms[tally.form]} ({tally.villages})" }
+
+fn form_legend(word: Word, forms: Ranking) -> List<LegendRow> {
   var rows: List<LegendRow> = [:heading("Forms (villages)")]
-  for rank, tally in tallies {
-    rows.push(:entry(swatch([rank]), "{word.forms[tally.form]} ({tally.villages})"))
+  for rank, tally in forms.tallies {
+    rows.push(:entry(swatch([rank], symbols.row([rank])), label(word, tally)))
   }
 
-  for pair in Set.of(ranks.filter(each => each.size == 2)).keys().sorted() {
-    forms = pair.map(rank => word.forms[tallies[rank].form]).join(" and ")
-    rows.push(:entry(swatch(pair), "both {forms} ({ranks.count(each => each == pair)})"))
+  rows += pair_legend(word, forms, pair => swatch(pair, symbols.row(pair)))
+  rows + missing_legend(word) + border_legend("form", "forms")
+}
+
+// `by_class` is the recoded word, and `classes` is its ranking. Every form has to be classed or set
+// aside.
+fn class_legend(word: Word, forms: Ranking, by_class: Word, classes: Ranking) -> List<LegendRow> {
+  var members = Map<Text, List<LegendRow>>(), set_aside = List<LegendRow>()
+  for rank, tally in forms.tallies {
+    row = LegendRow.subentry(symbols.row([rank]), label(word, tally))
+    match word.classes[tally.form] {
+      :named(name) => members.get_or_insert(name, []).push(row)
+      :set_aside => set_aside.push(row)
+    }
   }
 
-  missing = ranks.count(each => each.is_empty())
-  if missing > 0 { rows.push(:entry(swatch([]), "no record ({missing})")) }
+  var rows: List<LegendRow> = [:heading("Classes (villages)")]
+  for rank, tally in classes.tallies {
+    rows.push(:entry(swatch([rank], ""), label(by_class, tally)))
+    rows += members[by_class.forms[tally.form]]
+  }
 
-  rows.push(:heading("Borders"))
-  rows.push(:entry(border_stroke(:full, "M-17,0 17,0", 1.0), "no form in common"))
-  rows.push(:entry(border_stroke(:partial, "M-17,0 17,0", 1.0), "some forms in common"))
-  rows
+  rows += pair_legend(by_class, classes, pair => swatch(pair, "")) + missing_legend(word)
+  if not set_aside.is_empty() {
+    villages = word.records.count(record => record.any(form => word.classes[form] is :set_aside))
+    rows.push(:entry(swatch([], ""), "Set aside ({villages})"))
+    rows += set_aside
+  }
+
+  rows + border_legend("class", "classes")
+}
+
+// Each village's tints, and the legend. Symbols always stand for forms, but tints may not.
+fn tints_and_legend(word: Word, forms: Ranking) -> (List<List<Size>>, List<LegendRow>) {
+  if not word.is_by_class() { return (forms.by_village, form_legend(word, forms)) }
+
+  by_class = recoded(word)
+  classes = Ranking.of(by_class)
+  (classes.by_village, class_legend(word, forms, by_class, classes))
 }
 
 pub fn draw(atlas: Atlas, layout: Layout, names: Html, word: Word) -> Text {
-  tallies = tallies_of(word)
-  ranks = ranks_by_village(word, tallies)
+  forms = Ranking.of(word)
+  (tints, legend) = tints_and_legend(word, forms)
   map: Html = """
-    {tinted_land(atlas, layout, ranks)}
+    {tinted_land(atlas, layout, tints)}
     <g id="borders">
     {Border.all.flat_map(kind => border_lines(atlas, layout, word, kind))}</g>
     {names}
-    {village_marks(atlas, layout, word, ranks)}
+    {village_marks(atlas, layout, word, forms.by_village)}
     """
 
-  recorded = ranks.count(each => not each.is_empty())
+  recorded = word.records.count(record => not record.is_empty())
   villages = atlas.places.size.with_noun("village", "villages")
   subtitle = "{word.forms.size.with_noun("form", "forms")}, recorded in {recorded} of {villages}"
-  Sheet { title: word.name, subtitle, map, legend: legend(word, tallies, ranks) }.render(
-    atlas, layout,
-  )
+  Sheet { title: word.name, subtitle, map, legend }.render(atlas, layout)
 }

@@ -82,16 +82,14 @@ fn check_borders(study: Study) {
   page = page_of(study)
   ruler = Ruler.of(page, study.country)
   paths = page.find("id", "borders").children
-  answers = study.words[0]
   meetings = study.country.meetings()
-  for has_common_form in [false, true] {
+  for is_partial in [false, true] {
     expected = meetings.filter(meeting => {
-      (one, other) = (answers[meeting.first], answers[meeting.second])
-      model.differ(one, other)
-        and one.forms.bytes.any(form => other.forms.has(form)) == has_common_form
+      (one, other) = (study.compared(0, meeting.first), study.compared(0, meeting.second))
+      study.divides(0, meeting) and one.any(letter => other.has(letter)) == is_partial
     })
 
-    drawn = paths.filter(path => is_solid(path) != has_common_form)
+    drawn = paths.filter(path => is_solid(path) != is_partial)
     expect model.are_same(
       drawn.flat_map(path => ruler.strokes(path)),
       expected.flat_map(meeting => meeting.strokes),
@@ -105,14 +103,21 @@ fn check_borders(study: Study) {
     expect is_solid(path) or path.get("stroke-dasharray").words().all(size => number(size) > 0.0)
   }
 
-  expect is_solid(sample_for(page, "no form in common").children[0])
-  expect not is_solid(sample_for(page, "some forms in common").children[0])
+  (singular, plural) = if study.is_by_class(0) { ("class", "classes") } else { ("form", "forms") }
+  expect is_solid(sample_for(page, "no {singular} in common").children[0])
+  expect not is_solid(sample_for(page, "some {plural} in common").children[0])
 }
 
 test "a border runs just where the model's does, and is dashed just if a form is shared" (
   seed: u64,
 ) {
   check_borders(Study.random(seed, 1))
+}
+
+test "a border between classes is the model's too, and is dashed just if one is shared" (
+  seed: u64,
+) {
+  check_borders(Study.classed(seed, 1))
 }
 
 test "a border goes on beyond a lake" {
@@ -260,4 +265,63 @@ test "symbols don't vanish where two villages nearly coincide" {
   atlas = atlas_of("village,x_km,y_km,make\nA,10,10,a;b\nB,10.001,10,a\nC,1,1,a\nD,19,19,a")
   scales = each_between(draw(atlas, Layout.of(atlas), "", atlas.words[0]), " scale(", ")")
   expect scales[..2] == ["0.35", "0.35"]
+}
+
+// The legend's sample for a form or a class, given the letters that each village has.
+fn sample_of(page: Element, villages: [List<u8>], letter: u8) -> Element {
+  sample_for(page, "{Char(letter)} ({villages.count(each => each.has(letter))})")
+}
+
+test "land has the legend's tints for its village's classes, or none" (seed: u64) {
+  study = Study.classed(seed, 1)
+  page = page_of(study)
+  classes = List.filled_by(study.country.villages.size, village => study.compared(0, village))
+  tints = Map.of(classes.flat_map(each => each), class => {
+    (class, sample_of(page, classes, class).children[0].get("fill"))
+  })
+
+  expect Set.of(tints.values()).size == tints.size and tints.all((_, tint) => tint.starts_with("#"))
+  patches = page.find("clip-path", "url(#on-land)").children
+  for at, own in classes {
+    expected: List<Text> = if own.is_empty() { ["none"] } else { own.map(class => tints[class]) }
+    expect tints_of(page, patches[at]).sorted() == expected.sorted()
+  }
+}
+
+test "classes change no village's marks, and the legend has the symbol of each form" (seed: u64) {
+  study = Study.classed(seed, 1)
+  page = page_of(study)
+  marks = page.children.filter(child => child.title() is not none)
+  expect marks == page_of(Study.random(seed, 1)).children.filter(child => child.title() is not none)
+
+  forms = study.words[0].map(answer => copy answer.forms.bytes)
+  for at, own in forms {
+    for form in own {
+      [symbol] = symbols_in(sample_of(page, forms, form)) else panic("a form has one symbol")
+      expect symbols_in(marks[at]).any(each => shape(each) == shape(symbol))
+    }
+  }
+}
+
+// The legend's texts, with a space before each that's indented.
+fn legend_outline(page: Element) -> List<Text> {
+  page.legend().map(((text, sample)) => {
+    if sample.transform("translate").starts_with("18,") { text } else { " {text}" }
+  })
+}
+
+test "the legend has each class over its forms, commonest first, and counts a village once" {
+  country = model.Country.of([], List.filled_by(6, x => (x, 1)))
+  words: List<List<Answer>> = [[:both, :swapped, :c, :c, :three, :blank]]
+  (key, expected) = each(
+    (
+      "XXY-",
+      "X (3)| a (3)| b (2)|Y (3)| c (3)|both X and Y (1)|no record (1)|Set aside (1)| d (1)",
+    ),
+    ("XYYX", "Y (5)| c (3)| b (2)|X (3)| a (3)| d (1)|both Y and X (3)|no record (1)"),
+    ("--XX", "X (3)| c (3)| d (1)|no record (1)|Set aside (3)| a (3)| b (2)"),
+    ("----", "no record (1)|Set aside (5)| a (3)| c (3)| b (2)| d (1)"),
+  )
+  page = page_of(Study { country, words, keys: Map.of_pairs([(0, copy key)]) })
+  expect legend_outline(page).join("|") == "{expected}|no class in common|some classes in common"
 }
