@@ -117,6 +117,10 @@ test "an unseen character is part of a spelling only if it shapes a letter" {
   expect word_from(["ab", "ab\u{200c}", "a\u{ad}b", "\u{202b}ab\u{202c}"]).forms == ["ab"]
 }
 
+test "a joiner is dropped once the mark beside it has gone" {
+  expect word_from(["ab", "ab\u{200c}\u{fe00}", "≠", "=\u{338}\u{200d}"]).forms == ["ab", "≠"]
+}
+
 test "no name or form can send a command to the terminal" {
   for char in unseen_chars().filter(each => each.is_unsafe_to_print()) {
     survey = read("village,x_km,y_km,ma{char}ke\nA{char}ue,1,2,ma{char}ken")

@@ -39,9 +39,7 @@ fn shows(before: Char?, char: Char, after: Char?) -> Bool {
   }
 }
 
-// Makes texts that look alike compare equal, however their accents and spaces were typed. Pasted
-// text can have characters that don't show, which would turn a blank cell into a form.
-pub fn tidy(text: Str) -> Text {
+fn tidy_once(text: Str) -> Text {
   chars = text.char_list()
   var visible = "", last: Char? = none
   for at, char in chars {
@@ -51,6 +49,21 @@ pub fn tidy(text: Str) -> Text {
   }
 
   unicode.nfc(unicode.words(visible).join(" "))
+}
+
+// Makes texts that look alike compare equal, however their accents and spaces were typed. Pasted
+// text can have characters that don't show, which would turn a blank cell into a form.
+pub fn tidy(text: Str) -> Text {
+  // A listed table is tidied again when it's given back, and that mustn't change a spelling.
+  claim tidy_once(result) == result
+
+  // One pass can leave a joiner without the mark that it was kept for.
+  var current = copy text
+  loop {
+    next = tidy_once(current)
+    if next == current { return next }
+    current = next
+  }
 }
 
 // CSV takes all that's between two ditto marks for one cell, and the row may still have the right
