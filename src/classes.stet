@@ -1,6 +1,7 @@
 // The class table, which says what forms of a word count as the same.
 import csv
 import ./borders { Class, Word }
+import ./ranking { Ranking }
 import ./tables { TableError, is_ditto, is_missing, next_row }
 
 const columns: List<Text> = ["word", "form", "class"]
@@ -137,4 +138,27 @@ pub fn unclassed_forms(word: Word) -> List<Text> {
   }
 
   unclassed
+}
+
+fn cell_for(class: Class?) -> Text {
+  match class {
+    some(:named(name)) => name
+    some(:set_aside) => "-"
+    none => ""
+  }
+}
+
+// A table for students to fill in, which `read` takes back.
+pub fn list(words: [Word]) -> Text {
+  // As :words, a form such as 007 or 3-4 is also kept from turning into a number or a date.
+  var table = csv.Writer.for_people(',', [:words, :words, :words])
+  table.write_row(columns + ["villages"])
+  for word in words {
+    for tally in Ranking.of(word).tallies {
+      class = cell_for(word.classes.get(tally.form))
+      table.write_row([word.name, word.forms[tally.form], class, "{tally.villages}"])
+    }
+  }
+
+  "\u{feff}{table.take_text()}"  // Without this mark, Excel garbles accented letters.
 }

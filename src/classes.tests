@@ -1,13 +1,17 @@
+import random
 import ./survey
 
 const header = "word,form,class\n"
 const two_words = "village,x_km,y_km,make,do\nAue,1,1,maken; make,tun\nBerg,2,2,machen; tun,doen"
 
+fn with_classes(words: [Word], text: Str) -> List<Word> {
+  found = read(text, words)
+  words.map(word => found.classify(word))
+}
+
 // Each word's forms, with their classes.
 fn classed(text: Str, answers: Str = two_words) -> List<Text> {
-  words = survey.read(answers).words
-  found = read(text, words)
-  words.map(each => found.classify(each)).map(word => {
+  with_classes(survey.read(answers).words, text).map(word => {
     word.classes.map((at, _) => "{word.forms[at]}={word.class_name(at) else "(aside)"}").join(" ")
   })
 }
@@ -91,4 +95,54 @@ test "a damaged table never causes a panic" (at: u8, byte: u8?) {
   index = Int(at) % input.size
   if byte is some(new) { input[index] = new } else { input.truncate(index) }
   _ = complaint(input.utf8_lossy())
+}
+
+test "forms are listed by word, then commonest first, then first recorded" {
+  answers = "village,x_km,y_km,z,none,a\nA,1,1,q; p; q,,007\nB,2,2,r,,3-4\nC,3,3,o; r,,3-4"
+  expect csv.rows(list(survey.read(answers).words), ',')[1..].map(row => row.join("|"))
+    == ["z|r||2", "z|q||1", "z|p||1", "z|o||1", "a|'3-4||2", "a|'007||1"]
+}
+
+fn table_of(rows: [List<Text>]) -> Text {
+  var table = csv.Writer.for_programs(',')
+  for row in rows { table.write_row(row) }
+  table.take_text()
+}
+
+// These mean something to a spreadsheet, to CSV or to the rules for spelling.
+const awkward: List<Text> =
+  "'''--=+@,;|\" \n?a1\u{301}\u{338}\u{200c}\u{200d}\u{fe00}\u{34f}".chars.map(char => "{char}")
+    + ["007", "true", "NA"]
+
+fn awkward_text(edit rng: random.Rng) -> Text {
+  List.filled_by(rng.between(1, 4), _ => awkward[rng.below(awkward.size)]).join("")
+}
+
+test "a listed table gives back the classes it was listed with, however they're spelled" (
+  seed: u64,
+) {
+  var rng = random.new(seed), tried = 0
+  for _ in 0..100 {
+    (name, cell) = (awkward_text(edit rng), awkward_text(edit rng))
+
+    // A guard mustn't be confused with an apostrophe that tells two words or forms apart.
+    answers = table_of([
+      ["village", "x_km", "y_km", name, "'{name}"],
+      ["Aue", "1", "1", "{cell}; '{cell}; ''{cell}; x", "{awkward_text(edit rng)}; x"],
+    ])
+    plain = survey.read(answers).words catch _ { continue }
+    var words = copy plain
+    for edit word in words {
+      for form in 0..word.forms.size {
+        class = class_in(tables.tidy(awkward_text(edit rng)), 1) catch _ { none }
+        if class is some(given) { word.classes[form] = given }
+      }
+    }
+
+    expect with_classes(plain, list(words)) == words
+    expect with_classes(plain, list(plain)) == plain
+    tried += 1
+  }
+
+  expect tried > 50
 }

@@ -1,4 +1,5 @@
 // isogloss LAND SURVEY --out FOLDER [--classes FILE] [--bundle N]
+// isogloss LAND SURVEY --list-forms FILE [--classes FILE]
 //
 // This is the only module that reads or writes files.
 import cli
@@ -19,17 +20,19 @@ import ./word_sheet
 
 // Draws the borders between word forms, and finds where many run together.
 data Options {
-  land: cli.File,      // the land outline, as GeoJSON polygons
-  survey: cli.File,    // a CSV table: village,longitude,latitude and a column for each word
-  out: cli.File,       // the folder to save the sheets in
-  classes: cli.File?,  // a CSV table of the forms that count as the same: word,form,class
-  bundle: Threshold?,  // how many words make a bundle, in place of half the highest count
-}
+  land: cli.File,         // the land outline, as GeoJSON polygons
+  survey: cli.File,       // a CSV table: village,longitude,latitude and a column for each word
+  out: cli.File?,         // the folder to save the sheets in
+  list_forms: cli.File?,  // in place of --out, a new file to list the forms in, for classing
+  classes: cli.File?,     // a CSV table of the forms that count as the same: word,form,class
+  bundle: Threshold?,     // how many words make a bundle, in place of half the highest count
+} where (out is none) != (list_forms is none), "give either --out or --list-forms"
 
 Options is cli.Cli {
   land as "LAND",
   survey as "SURVEY",
   out as "-o --out FOLDER",
+  list_forms as "--list-forms FILE",
   classes as "--classes FILE",
   bundle as "--bundle N"
 }
@@ -86,8 +89,8 @@ fn refuse_unclassed(words: [Word]) {
   }
 }
 
-fn save(options: Options, name: Str, contents: Str) {
-  path: Path = "{options.out.path()}/{name}"
+fn save(options: Options, folder: Path, name: Str, contents: Str) {
+  path: Path = "{folder}/{name}"
   if io.is_same_file(path, options.survey.path())
       or io.is_same_file(path, options.land.path())
       or (options.classes is some(file) and io.is_same_file(path, file.path())) {
@@ -97,15 +100,15 @@ fn save(options: Options, name: Str, contents: Str) {
   io.save(path, contents, durable: false)
 }
 
-fn save_all(options: Options, atlas: Atlas, bundled: Bundles) {
-  io.make_folders(options.out.path())
-  save(options, "edges.csv", atlas.edge_table())
+fn save_all(options: Options, folder: Path, atlas: Atlas, bundled: Bundles) {
+  io.make_folders(folder)
+  save(options, folder, "edges.csv", atlas.edge_table())
 
   layout = Layout.of(atlas)
   names = labels.draw(atlas, layout)
-  save(options, "summary.svg", summary_sheet.draw(atlas, layout, names, bundled))
+  save(options, folder, "summary.svg", summary_sheet.draw(atlas, layout, names, bundled))
   for at, file_name in file_names.for_words(atlas.words.map(word => word.name[..])) {
-    save(options, file_name, word_sheet.draw(atlas, layout, names, atlas.words[at]))
+    save(options, folder, file_name, word_sheet.draw(atlas, layout, names, atlas.words[at]))
   }
 }
 
@@ -115,19 +118,7 @@ fn report(atlas: Atlas, bundled: Bundles) -> Text {
   "Mapped {atlas.description()}.\n{by_class}{bundled.report(atlas)}"
 }
 
-fn message_line(message: Str) -> LogLine { "isogloss: {system.unquoted_line(message)}" }
-
-fn run(options: Options) {
-  // A file is saved only once it's known not to be an input, and nothing else changes a file.
-  claim before io.save(path: saved) { io.is_same_file(saved, options.survey.path()) returned false }
-  claim before io.save(path: saved) { io.is_same_file(saved, options.land.path()) returned false }
-  claim before io.save(path: saved) {
-    if options.classes is some(file) { io.is_same_file(saved, file.path()) returned false }
-  }
-
-  claim never uses files except [io.read, io.read_text, io.is_same_file, io.make_folders, io.save]
-
-  atlas = load(options)
+fn make_maps(options: Options, folder: Path, atlas: Atlas) {
   refuse_unclassed(atlas.words)
   for place in atlas.places {
     if not atlas.land.holds(place.spot) {
@@ -136,9 +127,43 @@ fn run(options: Options) {
   }
 
   bundled = bundles.find(atlas, options.bundle)
+  save_all(options, folder, atlas, bundled)
+  io.write_stdout(report(atlas, bundled))
+}
+
+// An earlier list may have been filled in since, so it's never replaced.
+fn list_forms(path: Path, words: [Word]) {
+  io.save_new(path, classes.list(words))
+  forms = words.sum(word => word.forms.size).with_noun("form", "forms")
+  io.write_stdout("Listed {forms} of {words.size.with_noun("word", "words")}.\n")
+}
+
+fn message_line(message: Str) -> LogLine { "isogloss: {system.unquoted_line(message)}" }
+
+fn run(options: Options) {
+  // A file is replaced only once it's known not to be an input, and nothing else changes a file.
+  claim before io.save(path: saved) { io.is_same_file(saved, options.survey.path()) returned false }
+  claim before io.save(path: saved) { io.is_same_file(saved, options.land.path()) returned false }
+  claim before io.save(path: saved) {
+    if options.classes is some(file) { io.is_same_file(saved, file.path()) returned false }
+  }
+
+  claim never uses files except [
+    io.read,
+    io.read_text,
+    io.is_same_file,
+    io.make_folders,
+    io.save,
+    io.save_new,
+  ]
+
+  // A list replaces nothing at all.
+  claim if options.list_forms is not none { io.save never called }
+
+  atlas = load(options)
   {
-    save_all(options, atlas, bundled)
-    io.write_stdout(report(atlas, bundled))
+    if options.out is some(folder) { make_maps(options, folder.path(), atlas) }
+    if options.list_forms is some(file) { list_forms(file.path(), atlas.words) }
   } catch io.Error(error) {
     fail Failure.write_failed("{error}")
   }

@@ -437,3 +437,83 @@ test "the class table is never overwritten" with scenarios {
     expect read_file("edges.csv") == "word,form,class"
   })
 }
+
+const listing = "land.json survey.csv --list-forms listed.csv"
+
+fn listed_rows() -> List<Text> {
+  csv.rows(read_file("listed.csv") else panic("it wasn't saved"), ',').map(row => row.join("|"))
+}
+
+test "a list is safe in a spreadsheet, is never replaced, and can be given back" with scenarios {
+  answers = """
+    village,x_km,y_km,plural,the
+    Altau,5,5,-en,'t
+    Birkau,15,5,-e,het
+    Dornau,25,5,-s,de
+    Erlau,35,5,∅,de
+    """
+  class_table = """
+    word,form,class
+    plural,-en; -e,-e(n)
+    plural,-s,-s
+    plural,∅,-
+    the,'t; het,t
+    the,de,d
+    """
+  with_tables(answers, class_table, () => {
+    expect run_command("{listing} --classes classes.csv") == printed(["Listed 7 forms of 2 words."])
+    expect read_file("maps/edges.csv") is none
+
+    again = run_command(listing)
+    expect again.exit_code == 3 and again.stdout == "" and again.stderr.contains("exists")
+    expect read_file_bytes("listed.csv") is some(bytes) and bytes.starts_with("\u{feff}")
+    expect listed_rows() == [
+      "word|form|class|villages",
+      "plural|'-en|'-e(n)|1",
+      "plural|'-e|'-e(n)|1",
+      "plural|'-s|'-s|1",
+      "plural|∅|'-|1",
+      "the|de|d|2",
+      "the|'t|t|1",
+      "the|het|t|1",
+    ]
+
+    expect run_command("{command} --classes listed.csv --bundle 1") == printed([
+      "Mapped 2 words in 4 villages.",
+      "By class: plural; the",
+      "Bundles, where 1 or more words divide:",
+      "  A  12.0 km, 2 words, strongest at Birkau | Dornau",
+      "     plural; the",
+    ])
+  })
+}
+
+test "a list leaves unknown classes empty, but a wrong class table is refused" with scenarios {
+  with_tables(four_villages, "word,form,class\nI,,k", () => {
+    expect run_command("{listing} --classes classes.csv")
+      == refusal(1, "classes, line 2: the row has no form")
+    expect read_file("listed.csv") is none
+
+    write_file("classes.csv", "word,form,class\nI,ich,ch")
+    expect run_command("{listing} --classes classes.csv") == printed(["Listed 6 forms of 3 words."])
+    expect listed_rows()[1..5] == ["make|maken||2", "make|machen||2", "I|ik||3", "I|ich|ch|2"]
+  })
+}
+
+test "a run either lists or draws" with scenarios {
+  with_survey("village,x_km,y_km,make\nAue,5,5,maken", () => {
+    for wrong in ["{listing} --out maps", "land.json survey.csv"] {
+      result = run_command(wrong)
+      expect result.exit_code == 2 and result.stderr.contains("give either --out or --list-forms")
+    }
+
+    expect run_command(listing) == printed(["Listed 1 form of 1 word."])
+  })
+}
+
+test "the table of edges is safe in a spreadsheet too" with scenarios {
+  with_survey("village,x_km,y_km,-en\n=A1,5,5,a\n@B,15,5,b", () => {
+    expect run_command(command).exit_code == 0
+    expect csv.rows(saved("edges.csv"), ',')[1] == ["'=A1", "'@B", "20.000", "1", "'-en"]
+  })
+}
