@@ -37,3 +37,20 @@ END
 
 # The border is one line, and the legend has one more as a sample.
 test "$(grep -c 'class="full"' maps/word-w1.svg)" -eq 2
+
+# Now each village has a form of its own for the first word. Its list is filled in by the forms' stems,
+# which brings back the same edges.
+awk -F, -v OFS=, 'NR > 1 { $4 = "-" $4 NR } { print }' survey.csv > endings.csv
+"$PROGRAM" land.geojson endings.csv --list-forms listed.csv > printed
+echo 'Listed 10,038 forms of 20 words.' | diff - printed
+awk -F, -v OFS=, '$1 ~ /^"?w1"?$/ { $3 = ($2 ~ /south/ ? "s" : "n") } { print }' listed.csv > classes.csv
+"$PROGRAM" land.geojson endings.csv --classes classes.csv --out classed > printed
+cmp maps/edges.csv classed/edges.csv
+
+# A refusal names every form that has no class, however many there are.
+head -n 2 classes.csv > begun.csv
+code=0
+"$PROGRAM" land.geojson endings.csv --classes begun.csv --out refused 2> message || code=$?
+test "$code" -eq 1
+test ! -e refused
+test "$(grep -oE '(south|north)[0-9]+' message | sort -u | wc -l)" -eq 9999

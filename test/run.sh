@@ -18,11 +18,22 @@ cp -R maps first
 "$PROGRAM" "$example/land.geojson" "$example/survey.csv" --out maps > printed
 diff -r first maps
 
+"$PROGRAM" "$example/land.geojson" "$example/survey.csv" --classes "$example/classes.csv" \
+  --out classed > printed 2> warnings
+test "$(sed -n 2p printed)" = 'By class: us; potato'
+test ! -s warnings
+
+# A listed table gives the same sheets as the classes it was listed with.
+"$PROGRAM" "$example/land.geojson" "$example/survey.csv" --classes "$example/classes.csv" \
+  --list-forms listed.csv > printed
+"$PROGRAM" "$example/land.geojson" "$example/survey.csv" --classes listed.csv --out again > printed
+diff -r classed again
+
 # A real XML parser accepts every sheet, even if the survey's texts look like markup.
 printf 'village,longitude,latitude,<a & b>,../c\n]]>\001,3,55,<b>; &amp,\n"A ""B""",3.5,55,--,x\n' > odd.csv
 "$PROGRAM" "$example/land.geojson" odd.csv --out odd > printed
 python3 -c 'import sys, xml.dom.minidom as dom; [dom.parse(name) for name in sys.argv[1:]]' \
-  maps/*.svg odd/summary.svg odd/word-a-b.svg odd/word-c.svg
+  maps/*.svg classed/*.svg odd/summary.svg odd/word-a-b.svg odd/word-c.svg
 
 code=0
 "$PROGRAM" missing.geojson "$example/survey.csv" --out other 2> warnings || code=$?
