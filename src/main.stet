@@ -119,6 +119,8 @@ fn report(atlas: Atlas, bundled: Bundles) -> Text {
 }
 
 fn make_maps(options: Options, folder: Path, atlas: Atlas) {
+  claim before io.save(path: _) { refuse_unclassed(atlas.words) returned _ }
+
   refuse_unclassed(atlas.words)
   for place in atlas.places {
     if not atlas.land.holds(place.spot) {
