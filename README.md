@@ -26,7 +26,7 @@ By default a bundle takes half the highest count on the map, and at least 2 word
 It exits with 1 for bad input, 2 for a wrong option and 3 if it can't write its output.
 
 ## What to supply
-**The land** is a GeoJSON file of polygons, which may have islands, lakes and several provinces. They may overlap, and a ring may cross itself. A place is land if some polygon's shore winds around it, and none of that polygon's lakes does. A shore of a million points takes about a second, but thousands of long, slanting strips side by side are slow: 8,000 take about 10 s.
+**The land** is a GeoJSON file of polygons, which may have islands, lakes and several provinces. They may overlap, and a ring may cross itself. A place is land if some polygon's shore winds around it, and none of that polygon's lakes does. An outline that leaves no land is refused. A shore of a million points takes about a second, but thousands of long, slanting strips side by side are slow: 8,000 take about 10 s.
 
 **The survey** is a CSV file in UTF-8, with a row for each village and a column for each word:
 
@@ -35,6 +35,32 @@ It exits with 1 for bad input, 2 for a wrong option and 3 if it can't write its 
     Ostfeld,2.3,54.8,machen,
 
 Put `;` between two forms, and if nothing was recorded, leave the cell empty or put a mark such as `--`, `?` or `n.a.` in it. Write each form out, since a ditto mark is refused. For a map that's already flat, name the columns `x_km` and `y_km`, and give the outline in kilometers too, with y running north.
+
+## Mapping a sound change
+To keep small differences from making borders, group a word's forms into *classes*. example/classes.csv asks where *us* lost its n, and where *kartoffel* was shortened:
+
+    word,form,class
+    us,ūs,n lost
+    us,uns; üns,n kept
+    potato,kartoffel,full
+    potato,tüffel,shortened
+    potato,erdapfel; grumbeer,-
+
+Give it with `--classes`, and the report's second line is `By class: us; potato`:
+
+    tmp/isogloss example/land.geojson example/survey.csv --classes example/classes.csv --out tmp/classed
+
+Those words now divide two neighbors just where both have a class, and one has a class that the other lacks. So no border runs between *uns* and *üns*. Land is tinted by class, and each form keeps its own symbol. A mark for "not recorded" as the class *sets a form aside*, so *erdapfel* is shown, but makes no border. The other words are compared by form, as before.
+
+The table is written like the survey, and any further columns are ignored. So are empty classes, and forms that no village has. A word that the survey lacks gets a warning. Once any of a word's recorded forms is classed or set aside, they all must be, or the run is refused with a list of the rest. A form can have only one class.
+
+**To get a table to fill in,** give `--list-forms` in place of `--out`:
+
+    tmp/isogloss example/land.geojson example/survey.csv --list-forms tmp/forms.csv
+
+It has a row for each recorded form, with the columns `word,form,class,villages`. With `--classes`, the classes that are known so far are filled in. It never replaces a file, and exits with 3 if there is one.
+
+**In a spreadsheet,** `-en` would be taken for a formula. So both this table and `edges.csv` put a `'` before text that starts with `-`, `+`, `=` or `@`, as in `'-en`. The listed table also does so for text such as `007` or `3-4`, which would turn into a number or a date. Some spreadsheets show the `'`. Leave it there, since `--classes` drops it. An apostrophe that's part of a form, as in `'t`, is kept.
 
 ## The limits of a flat map
 "Nearest" is measured in a straight line on the flat map, also across water. So a village can hold land beyond a strait, and an empty island goes to the villages nearest to it.
@@ -56,16 +82,18 @@ For the same reason, a shore that's exactly halfway between two villages on the 
 | Each village's area is just the part of the flat map that's nearest to it, with its corners rounded to 10 cm. The areas cover all of the land. | Reading the outline, the projection, finding the coast, and clipping the areas to the shore. |
 | Two villages have an edge only if their areas share a side. | That the edge is the parts of that side that are on land, and that no edge is left out or listed twice. |
 | A word's cell in the survey is refused if a part of it is a ditto mark. Otherwise it gives a record with every form in it and no other. One spelling is never listed as two forms, and a mark for "no record" is never listed as one. | Splitting the table into cells, evening out spaces, accents and unseen characters, which marks mean "no record" or "ditto", and filing the record under the right village and word. |
-| A word divides two neighbors exactly when both have a record, and one has a form that the other lacks. So a missing record never divides them. | |
+| A word without classes divides two neighbors exactly when both have a record, and one has a form that the other lacks. A word with classes does so exactly when both have a class, and one has a class that the other lacks. A missing record never divides them. | |
+| Whatever the classes are, two neighbors are divided only if one has a form that the other lacks, and that form isn't set aside. A village whose forms are all set aside has no border. | |
+| Giving a word its classes leaves its forms and records as they were. No sheet is saved if a word with classes has a form that's neither classed nor set aside. | Reading the class table, its other refusals, and their messages. |
 | Each edge lists exactly the words that divide there, and its count is their number. | Writing them on the summary and in `edges.csv`, and the strokes' widths. |
-| A word's borders are made of all the pieces of the edges where it divides, and no others. They're sorted into those whose sides share a form and those whose sides don't. | Drawing them, dashed or solid. |
+| A word's borders are made of all the pieces of the edges where it divides, and no others. They're sorted into those whose sides share a form (or a class, if it has classes) and those whose sides don't. | Drawing them, dashed or solid. |
 | Joining pieces into lines puts each piece in exactly one line, and adds none. | That a line goes on until it ends, closes or forks. |
-| Each village is assigned a place in the legend for each of its forms, and for no other. | Drawing the symbols, the tints and the legend. |
-| A file is saved only after a check has found that it's neither of the inputs. | Choosing its name, and what's written in it. |
+| Each village is assigned a place in the legend for each of its forms, and for no other. | Drawing the symbols, the tints and the legend, and which classes' tints a village gets. |
+| A sheet or `edges.csv` is saved only after a check has found that it's none of the inputs. `--list-forms` saves only under a name that's free. | Choosing its name, and what's written in it. |
 
-**Only tested,** besides the right-hand column: the bundles, the scale bar, the villages' names, the warnings and the memory that a run takes.
+**Only tested,** besides the right-hand column: the bundles, the scale bar, the villages' names, the warnings and the memory that a run takes. So is the rule that a listed table gives back the classes it was listed with, which is tried on generated spellings full of apostrophes, signs and unseen characters. No test opens a table in a real spreadsheet.
 
-The tests generate small countries with lakes, bays and islands, and work out their edges with a slow, separate model (src/model.tests). They then read each SVG back by its scale bar and its legend (src/svg.tests), and compare its borders, dashes, tints, symbols, counts and stroke widths with the model's. Those countries are in kilometers. Generated maps in degrees are checked for which places are on land, and against the nearest village on the globe. Their borders have only examples, including a script that maps 10,000 villages. No test renders a sheet in a browser.
+The tests generate small countries with lakes, bays and islands, and work out their edges with a slow, separate model (src/model.tests). They then read each SVG back by its scale bar and its legend (src/svg.tests), and compare its borders, dashes, tints, symbols, counts and stroke widths with the model's, with classes and without. Those countries are in kilometers. Generated maps in degrees are checked for which places are on land, and against the nearest village on the globe. Their borders have only examples, including a script that maps 10,000 villages. No test renders a sheet in a browser.
 
 Other tests generate outlines whose rings cross, touch and overlap, and decide what's land by a second model (src/tracing.tests). They compare that with the coastline, the edges, the villages that count as outside, and the land on each sheet.
 
