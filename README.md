@@ -60,7 +60,7 @@ The table is written like the survey, and any further columns are ignored. So ar
 
 It has a row for each recorded form, with the columns `word,form,class,villages`. With `--classes`, the classes that are known so far are filled in. It never replaces a file, and exits with 3 if there is one.
 
-**In a spreadsheet,** `-en` would be taken for a formula. So both this table and `edges.csv` put a `'` before text that starts with `-`, `+`, `=` or `@`, as in `'-en`. The listed table also does so for text such as `007` or `3-4`, which would turn into a number or a date. Some spreadsheets show the `'`. Leave it there, since `--classes` drops it. An apostrophe that's part of a form, as in `'t`, is kept.
+**In a spreadsheet,** `-en` would be taken for a formula. So both this table and `edges.csv` put a `'` before text that could run as one by starting with `-`, `+`, `=` or `@`, as in `'-en`. The listed table also does so for text such as `007` or `3-4`, which would turn into a number or a date. Some spreadsheets show the `'`. Leave it there, since `--classes` drops it. An apostrophe that's part of a form, as in `'t`, is kept.
 
 ## The limits of a flat map
 "Nearest" is measured in a straight line on the flat map, also across water. So a village can hold land beyond a strait, and an empty island goes to the villages nearest to it.
