@@ -1,13 +1,13 @@
 # Notes
 
 ## Open questions
-- **Is a word compared by class if the table classes only forms that no village has?** Here those are ignored, so it's compared by form, as it would be with its listed table.
-- **Is a mistake in the class table refused if it's about a form or a word that the survey lacks?** Here it is, even two classes for a form that no village has.
+- **Should a border run between two gaps that are filled with different forms?** A filled village is "mapped with those forms", but a missing record never makes a border (rule 3). Here that rule wins, so the tint changes with no line, and filling never changes the summary, the bundles or `edges.csv`.
+- **May the borders be made independent of the order of the survey's rows too?** Where two villages' land meets for only about a meter, that order can decide whether they have an edge. Changing that would change maps without `--fill-gaps`, so here only filling uses a fixed order: its neighbors are those that the survey would have if it ran from west to east.
 
 ## Rules that must always hold
 1. Every piece of land belongs to the village nearest to it on the flat map, and two villages are neighbors only where their land meets.
 2. A word's border runs between two neighbors if their recorded forms differ, and nowhere else. If the word is compared by class, it runs just where both have a class, and one has a class that the other lacks.
-3. A missing record never makes a border. A mark for one never adds to a count, or appears in a legend as a form.
+3. A missing record never makes a border, even if it's filled. A mark for one never adds to a count, or appears in a legend as a form.
 4. The count on a summary edge is the number of words that divide there, and a higher count has a thicker stroke.
 5. Every village shows all of its recorded forms, even those that are set aside.
 6. Joining edges into lines neither loses an edge nor adds one.
@@ -16,6 +16,9 @@
 9. The land that a sheet shows is the land that its borders were worked out on.
 10. Classes never add a border that the recorded forms wouldn't make, and a form that's set aside never makes one.
 11. A listed table, given back unchanged, gives the same borders as the classes it was listed with.
+12. With `--fill-gaps`, a missing record is filled just if at least two neighbors have a record, and all that do have the same forms. If the word is compared by class, that goes for the neighbors that have a class, and their classes. A filled gap never helps to fill another.
+13. A village that has a record is never filled, and a reader can always tell a filled village from a recorded one.
+14. The order of the survey's rows doesn't change which gaps are filled, or with what.
 
 ## Other rules
 - Two records agree only if they list the same forms, in any order. So a village with two forms differs from a neighbor with just one of them, and that dashed border counts once.
@@ -43,7 +46,7 @@
 - A bundle ends at a fork or at water. Bundles are ranked by the summed length of their words' borders, and the first 12 get a letter on the map. A word that follows half of one, to within a meter, is named with it.
 - Each sheet gives its first symbol to its commonest form, and its first tint to its commonest form or class. A tie goes to the first recorded. After 12 forms, the symbols are numbers.
 - A legend of classes also shows each pair of classes that a village has, and "no record", before "Set aside". A village whose forms are all set aside counts as recorded.
-- On a crowded map, marks and strokes shrink, so zoom in. A name is left out if there's no room for it, and the symbols of two villages that nearly coincide may overlap.
+- On a crowded map, marks and strokes shrink, so zoom in. A name is left out if there's no room for it, and the symbols of two villages that nearly coincide may overlap. A filled village's cross is drawn over any symbols, so that they can't hide it.
 - The summary writes the count on an edge if it's 2 or more and the edge is long enough.
 - A word's file is named by its letters and digits in lower case, with a number added if two would clash.
 - A run replaces its own files in the folder, and leaves any others, including the sheet of a word that has left the survey. It never replaces an input.
