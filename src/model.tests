@@ -187,6 +187,15 @@ pub fn Country.meetings(self) -> List<Meeting> {
   found
 }
 
+// For each village, those that it meets, in order.
+pub fn Country.neighbors(self) -> List<List<Size>> {
+  meetings = @meetings()
+  List.filled_by(@villages.size, village => {
+    meetings.filter(meeting => meeting.second == village).map(meeting => meeting.first)
+      + meetings.filter(meeting => meeting.first == village).map(meeting => meeting.second)
+  })
+}
+
 // A cell of the survey, and the forms that it means, as one letter each in alphabetical order.
 pub table Answer | cell: Str | forms: Str {
   blank          | ""        | ""

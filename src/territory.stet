@@ -76,3 +76,19 @@ pub fn share_out(land: Land, villages: [Point]) -> Territory {
   edges.sort_by(edge => (edge.neighbors.first, edge.neighbors.second))
   Territory { cells: all_cells, edges }
 }
+
+// Each village's neighbors. Where land meets for about a meter, the rounding in `share_out` depends
+// on the villages' order, so this always gives them to it from west to east.
+pub fn neighbors_by_village(land: Land, villages: [Point]) -> List<List<Size>> {
+  var order: List<Size> = List.filled_by(villages.size, at => at)
+  order.sort_by(at => (villages[at].x, villages[at].y))
+
+  var neighbors = List.filled(villages.size, List<Size>())
+  for edge in share_out(land, order.map(at => villages[at])).edges {
+    (one, other) = (order[edge.neighbors.first], order[edge.neighbors.second])
+    neighbors[one].push(other)
+    neighbors[other].push(one)
+  }
+
+  neighbors
+}
