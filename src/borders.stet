@@ -94,10 +94,32 @@ fn Word.compare(self, one: [Size], other: [Size]) -> Border? {
   border_between(@classes_in(one), @classes_in(other))
 }
 
+pub spec fn has_a_say(word: Word, village: Size) -> Bool {
+  village < word.records.size and any form in word.records[village] { counts(word, form) }
+}
+
+// Whether a village has a record or, if the word is compared by class, a class.
+pub fn Word.has_a_say(self, village: Size) -> Bool {
+  claim result == has_a_say(self, village)
+
+  @records[village].any(form => not @is_by_class() or @classes.get(form) is some(:named(_)))
+}
+
 pub spec fn divides(word: Word, pair: Neighbors) -> Bool {
   pair.first < word.records.size
     and pair.second < word.records.size
     and records_differ(word, word.records[pair.first], word.records[pair.second])
+}
+
+// Two villages that agree with a third agree with each other, so long as the third has a say.
+pub proof fn agree_through(word: Word, third: Size) {
+  require has_a_say(word, third)
+  claim every pair: Neighbors {
+    if divides(word, pair) {
+      divides(word, Neighbors { first: third, second: pair.first })
+        or divides(word, Neighbors { first: third, second: pair.second })
+    }
+  }
 }
 
 pub spec fn partly_agree(word: Word, pair: Neighbors) -> Bool {

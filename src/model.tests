@@ -245,6 +245,18 @@ pub fn Study.divides(self, word: Size, meeting: Meeting) -> Bool {
   not one.is_empty() and not other.is_empty() and one != other
 }
 
+// The forms or classes that each village's gap is filled with, which are none if it isn't filled.
+pub fn Study.guesses(self, word: Size) -> List<List<u8>> {
+  var guesses = List<List<u8>>()
+  for village, neighbors in @country.neighbors() {
+    votes = neighbors.map(other => @compared(word, other)).filter(vote => not vote.is_empty())
+    is_filled = @words[word][village].forms == "" and votes.size >= 2 and Set.of(votes).size == 1
+    guesses.push(if is_filled { votes[0] } else { [] })
+  }
+
+  guesses
+}
+
 fn Study.words_at(self, meeting: Meeting) -> List<Int> {
   List.filled_by(@words.size, word => word).filter(word => @divides(word, meeting))
 }
@@ -274,6 +286,22 @@ pub fn Study.classed(seed: u64, word_count: Size) -> Study {
   var study = Study.random(seed, word_count), rng = random.new(~seed)
   for word in 0..word_count by 2 {
     study.keys[word] = List.filled_by(4, _ => "{Char("XXYZ-"[rng.below(5)])}").join("")
+  }
+
+  study
+}
+
+// One word, with many gaps and one answer that's common, so that a gap's neighbors often agree.
+pub fn Study.patchy(seed: u64, is_classed: Bool) -> Study {
+  var study = if is_classed { Study.classed(seed, 1) } else { Study.random(seed, 1) }
+  var rng = random.new(seed +% 1)
+  common = Answer.all[rng.below(Answer.all.size)]
+  for edit answer in study.words[0] {
+    match rng.below(4) {
+      0 => answer = :blank
+      1 | 2 => answer = common
+      else => {}
+    }
   }
 
   study
