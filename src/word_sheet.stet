@@ -3,6 +3,7 @@
 import markup
 import ./atlas { Atlas, CountedEdge, Place }
 import ./borders { Border, Record, Word }
+import ./gaps { Fills }
 import ./lines
 import ./plane { Segment }
 import ./ranking { Ranking, Tally }
@@ -23,6 +24,26 @@ fn recoded(word: Word) -> Word {
   }
 
   Word { name: word.name, forms: positions.keys(), records }
+}
+
+// `names` has the form or class that each rank stands for, and `recorded` has each village's ranks.
+data Tints { names: List<Text>, recorded: List<List<Size>> }
+
+fn Tints.of(word: Word, ranking: Ranking) -> Tints {
+  Tints {
+    names: ranking.tallies.map(tally => word.forms[tally.form]),
+    recorded: ranking.by_village,
+  }
+}
+
+fn Tints.with_fills(self, fills: Fills) -> List<List<Size>> {
+  var ranks = copy @recorded
+  for village, source in fills { ranks[village] = @recorded[source] }
+  ranks
+}
+
+fn Tints.names_in(self, village: Size) -> Text {
+  @recorded[village].map(rank => @names[rank]).join("; ")
 }
 
 fn tinted_land(atlas: Atlas, layout: Layout, ranks: [List<Size>]) -> Html {
@@ -81,19 +102,30 @@ fn mark_scale(atlas: Atlas, layout: Layout, place: Place, forms: Size) -> F64 {
   layout.sized((nearest * layout.scale / width).clamp(0.35, 1.0).round_to(2))
 }
 
-fn village_marks(atlas: Atlas, layout: Layout, word: Word, ranks: [List<Size>]) -> List<Html> {
-  var marks = List<Html>()
+fn village_marks(
+  atlas: Atlas,
+  layout: Layout,
+  word: Word,
+  ranks: [List<Size>],
+  tints: Tints,
+  fills: Fills,
+) -> List<Html> {
+  var marks = List<Html>(), filled_marks = List<Html>()
   for at, place in atlas.places {
     forms = word.records[at].map(form => word.forms[form])
-    said: Text = if forms.is_empty() { "no record" } else { forms.join("; ") }
+    var said: Text = if forms.is_empty() { "no record" } else { forms.join("; ") }
+    if fills.get(at) is some(source) { said.add(", filled with {tints.names_in(source)}") }
+
     scale = mark_scale(atlas, layout, place, forms.size)
-    marks.push("""
+    edit layer = if fills.has(at) { filled_marks } else { marks }
+    layer.push("""
       <g transform="translate({layout.pixel(place.spot).pair()}) scale({scale})"><title>{place.name}: {said}</title>{symbols.row(ranks[at])}</g>
 
       """)
   }
 
-  marks
+  // Only its cross shows that a village is filled, so a close neighbor's symbol mustn't cover it.
+  marks + filled_marks
 }
 
 fn swatch(tints: [Size], marks: Html) -> Html {
@@ -111,10 +143,11 @@ fn pair_legend(word: Word, ranking: Ranking, sample: fn([Size]) -> Html) -> List
   })
 }
 
-fn missing_legend(word: Word) -> List<LegendRow> {
+fn missing_legend(word: Word, fills: Fills) -> List<LegendRow> {
   missing = word.records.count(record => record.is_empty())
   if missing == 0 { return [] }
-  [:entry(swatch([], symbols.row([])), "no record ({missing})")]
+  filled: Text = if fills.is_empty() { "" } else { ", {fills.size} filled" }
+  [:entry(swatch([], symbols.row([])), "no record ({missing}{filled})")]
 }
 
 fn border_legend(singular: Str, plural: Str) -> List<LegendRow> {
@@ -127,19 +160,25 @@ fn border_legend(singular: Str, plural: Str) -> List<LegendRow> {
 
 fn label(word: Word, tally: Tally) -> Text { "{word.forms[tally.form]} ({tally.villages})" }
 
-fn form_legend(word: Word, forms: Ranking) -> List<LegendRow> {
+fn form_legend(word: Word, forms: Ranking, fills: Fills) -> List<LegendRow> {
   var rows: List<LegendRow> = [:heading("Forms (villages)")]
   for rank, tally in forms.tallies {
     rows.push(:entry(swatch([rank], symbols.row([rank])), label(word, tally)))
   }
 
   rows += pair_legend(word, forms, pair => swatch(pair, symbols.row(pair)))
-  rows + missing_legend(word) + border_legend("form", "forms")
+  rows + missing_legend(word, fills) + border_legend("form", "forms")
 }
 
 // `by_class` is the recoded word, and `classes` is its ranking. Every form has to be classed or set
 // aside.
-fn class_legend(word: Word, forms: Ranking, by_class: Word, classes: Ranking) -> List<LegendRow> {
+fn class_legend(
+  word: Word,
+  forms: Ranking,
+  by_class: Word,
+  classes: Ranking,
+  fills: Fills,
+) -> List<LegendRow> {
   var members = Map<Text, List<LegendRow>>(), set_aside = List<LegendRow>()
   for rank, tally in forms.tallies {
     row = LegendRow.subentry(symbols.row([rank]), label(word, tally))
@@ -155,7 +194,7 @@ fn class_legend(word: Word, forms: Ranking, by_class: Word, classes: Ranking) ->
     rows += members[by_class.forms[tally.form]]
   }
 
-  rows += pair_legend(by_class, classes, pair => swatch(pair, "")) + missing_legend(word)
+  rows += pair_legend(by_class, classes, pair => swatch(pair, "")) + missing_legend(word, fills)
   if not set_aside.is_empty() {
     villages = word.records.count(record => record.any(form => word.classes[form] is :set_aside))
     rows.push(:entry(swatch([], ""), "Set aside ({villages})"))
@@ -166,23 +205,25 @@ fn class_legend(word: Word, forms: Ranking, by_class: Word, classes: Ranking) ->
 }
 
 // Each village's tints, and the legend. Symbols always stand for forms, but tints may not.
-fn tints_and_legend(word: Word, forms: Ranking) -> (List<List<Size>>, List<LegendRow>) {
-  if not word.is_by_class() { return (forms.by_village, form_legend(word, forms)) }
+fn tints_and_legend(word: Word, forms: Ranking, fills: Fills) -> (Tints, List<LegendRow>) {
+  if not word.is_by_class() {
+    return (Tints.of(word, forms), form_legend(word, forms, fills))
+  }
 
   by_class = recoded(word)
   classes = Ranking.of(by_class)
-  (classes.by_village, class_legend(word, forms, by_class, classes))
+  (Tints.of(by_class, classes), class_legend(word, forms, by_class, classes, fills))
 }
 
-pub fn draw(atlas: Atlas, layout: Layout, names: Html, word: Word) -> Text {
+pub fn draw(atlas: Atlas, layout: Layout, names: Html, word: Word, fills: Fills = Fills()) -> Text {
   forms = Ranking.of(word)
-  (tints, legend) = tints_and_legend(word, forms)
+  (tints, legend) = tints_and_legend(word, forms, fills)
   map: Html = """
-    {tinted_land(atlas, layout, tints)}
+    {tinted_land(atlas, layout, tints.with_fills(fills))}
     <g id="borders">
     {Border.all.flat_map(kind => border_lines(atlas, layout, word, kind))}</g>
     {names}
-    {village_marks(atlas, layout, word, forms.by_village)}
+    {village_marks(atlas, layout, word, forms.by_village, tints, fills)}
     """
 
   recorded = word.records.count(record => not record.is_empty())

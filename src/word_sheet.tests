@@ -1,6 +1,7 @@
 import ./fixtures { atlas_of, each_between, number }
 import ./model { Answer, Study }
 import ./svg { Element, Ruler, tolerance_km }
+import ./territory
 
 // Draws a word for villages that stand in a row from west to east.
 fn sheet_for(cells: [Str]) -> Text {
@@ -324,4 +325,79 @@ test "the legend has each class over its forms, commonest first, and counts a vi
   )
   page = page_of(Study { country, words, keys: Map.of_pairs([(0, copy key)]) })
   expect legend_outline(page).join("|") == "{expected}|no class in common|some classes in common"
+}
+
+fn filled_page(atlas: Atlas) -> Element {
+  neighbors = territory.neighbors_by_village(atlas.land, atlas.places.map(place => place.spot))
+  word = atlas.words[0]
+  svg.parse(draw(atlas, Layout.of(atlas), "", word, gaps.fill(word, neighbors)))
+}
+
+fn mark_of(page: Element, village: Size) -> Element {
+  [mark] = page.children.filter(child => {
+    child.title() is some(title) and title.starts_with("V{village}: ")
+  }) else panic("a village has one mark")
+
+  mark
+}
+
+test "a filled village has its guess's tints and keeps its cross, and no other changes" (
+  seed: u64,
+) {
+  study = Study.patchy(seed, is_classed: each(false, true))
+  (plain, page) = (page_of(study), filled_page(study.atlas()))
+  plain_patches = plain.find("clip-path", "url(#on-land)").children
+  patches = page.find("clip-path", "url(#on-land)").children
+  recorded = List.filled_by(patches.size, village => study.compared(0, village))
+  for at, guess in study.guesses(0) {
+    (before, mark) = (mark_of(plain, at), mark_of(page, at))
+    if guess.is_empty() {
+      expect mark == before and patches[at] == plain_patches[at]
+      continue
+    }
+
+    tints = guess.map(letter => sample_of(page, recorded, letter).children[0].get("fill"))
+    expect tints_of(page, patches[at]).sorted() == tints.sorted()
+    expect mark.attributes == before.attributes and symbols_in(mark) == symbols_in(before)
+
+    names = page.legend().map(entry => copy entry.0.cut(' ').0)
+    in_order = names.filter(name => name.size == 1 and guess.has(name[0]))
+    expect mark.title() == "V{at}: no record, filled with {in_order.join("; ")}"
+  }
+}
+
+fn texts_on(page: Element) -> List<Text> {
+  page.descendants().filter(each => each.name == "text").map(each => each.text)
+}
+
+test "filling changes no border, and no text but the legend's for no record" (seed: u64) {
+  study = Study.patchy(seed, is_classed: each(false, true))
+  (plain, page) = (page_of(study), filled_page(study.atlas()))
+  expect page.find("id", "borders") == plain.find("id", "borders")
+
+  missing = study.words[0].count(answer => answer.forms == "")
+  filled = study.guesses(0).count(guess => not guess.is_empty())
+  if filled == 0 {
+    expect page == plain
+  } else {
+    expect texts_on(page) == texts_on(plain).map(text => {
+      text.replace("no record ({missing})", "no record ({missing}, {filled} filled)")
+    })
+  }
+}
+
+test "a filled village's cross is painted over a close neighbor's symbols" {
+  page = filled_page(atlas_of("""
+    village,x_km,y_km,make
+    Altau,5,5,machen; maken
+    Birkau,10,5,
+    Dornau,10.001,5,maken; machen
+    Erlau,15,5,maken
+    """))
+  expect page.children.filter_map(child => child.title()) == [
+    "Altau: machen; maken",
+    "Dornau: machen; maken",
+    "Erlau: maken",
+    "Birkau: no record, filled with maken; machen",
+  ]
 }
