@@ -22,6 +22,8 @@ pub type Border = full | partial
 
 pub fn Word.is_by_class(self) -> Bool { not @classes.is_empty() }
 
+pub fn Word.gap_count(self) -> Int { @records.count(record => record.is_empty()) }
+
 pub fn Word.class_name(self, form: Size) -> Text? {
   if @classes.get(form) is some(:named(name)) { name } else { none }
 }

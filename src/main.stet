@@ -1,4 +1,4 @@
-// isogloss LAND SURVEY --out FOLDER [--classes FILE] [--bundle N]
+// isogloss LAND SURVEY --out FOLDER [--classes FILE] [--bundle N] [--fill-gaps]
 // isogloss LAND SURVEY --list-forms FILE [--classes FILE]
 //
 // This is the only module that reads or writes files.
@@ -10,12 +10,14 @@ import ./borders { Word }
 import ./bundles { Bundles, Threshold }
 import ./classes
 import ./file_names
+import ./gaps { Fills }
 import ./labels
 import ./outline { OutlineError }
 import ./sheet { Layout }
 import ./summary_sheet
 import ./survey
 import ./tables { TableError }
+import ./territory
 import ./word_sheet
 
 // Draws the borders between word forms, and finds where many run together.
@@ -26,6 +28,7 @@ data Options {
   list_forms: cli.File?,  // in place of --out, a new file to list the forms in, for classing
   classes: cli.File?,     // a CSV table of the forms that count as the same: word,form,class
   bundle: Threshold?,     // how many words make a bundle, in place of half the highest count
+  fill_gaps: Bool,        // tint a village that has no record like its neighbors, if they agree
 } where (out is none) != (list_forms is none), "give either --out or --list-forms"
 
 Options is cli.Cli {
@@ -34,7 +37,8 @@ Options is cli.Cli {
   out as "-o --out FOLDER",
   list_forms as "--list-forms FILE",
   classes as "--classes FILE",
-  bundle as "--bundle N"
+  bundle as "--bundle N",
+  fill_gaps as "--fill-gaps"
 }
 
 type Failure = bad_input(Text) | write_failed(Text)
@@ -100,7 +104,7 @@ fn save(options: Options, folder: Path, name: Str, contents: Str) {
   io.save(path, contents, durable: false)
 }
 
-fn save_all(options: Options, folder: Path, atlas: Atlas, bundled: Bundles) {
+fn save_all(options: Options, folder: Path, atlas: Atlas, bundled: Bundles, fills: [Fills]) {
   io.make_folders(folder)
   save(options, folder, "edges.csv", atlas.edge_table())
 
@@ -108,14 +112,29 @@ fn save_all(options: Options, folder: Path, atlas: Atlas, bundled: Bundles) {
   names = labels.draw(atlas, layout)
   save(options, folder, "summary.svg", summary_sheet.draw(atlas, layout, names, bundled))
   for at, file_name in file_names.for_words(atlas.words.map(word => word.name[..])) {
-    save(options, folder, file_name, word_sheet.draw(atlas, layout, names, atlas.words[at]))
+    drawn = word_sheet.draw(atlas, layout, names, atlas.words[at], fills[at])
+    save(options, folder, file_name, drawn)
   }
 }
 
-fn report(atlas: Atlas, bundled: Bundles) -> Text {
+fn fills_by_word(options: Options, atlas: Atlas) -> List<Fills> {
+  claim options.fill_gaps or every fills in result { fills.size == 0 }
+
+  if not options.fill_gaps { return atlas.words.map(_ => Fills()) }
+  neighbors = territory.neighbors_by_village(atlas.land, atlas.places.map(place => place.spot))
+  atlas.words.map(word => gaps.fill(word, neighbors))
+}
+
+fn filled_line(words: [Word], fills: [Fills]) -> Text {
+  missing = words.sum(word => word.gap_count()).with_noun("gap", "gaps")
+  "Filled {fills.sum(each => each.size).with_commas()} of {missing}.\n"
+}
+
+fn report(options: Options, atlas: Atlas, bundled: Bundles, fills: [Fills]) -> Text {
   names = atlas.words.filter(word => word.is_by_class()).map(word => word.name)
   by_class: Text = if names.is_empty() { "" } else { "By class: {names.join("; ")}\n" }
-  "Mapped {atlas.description()}.\n{by_class}{bundled.report(atlas)}"
+  filled: Text = if options.fill_gaps { filled_line(atlas.words, fills) } else { "" }
+  "Mapped {atlas.description()}.\n{by_class}{filled}{bundled.report(atlas)}"
 }
 
 fn make_maps(options: Options, folder: Path, atlas: Atlas) {
@@ -129,8 +148,9 @@ fn make_maps(options: Options, folder: Path, atlas: Atlas) {
   }
 
   bundled = bundles.find(atlas, options.bundle)
-  save_all(options, folder, atlas, bundled)
-  io.write_stdout(report(atlas, bundled))
+  fills = fills_by_word(options, atlas)
+  save_all(options, folder, atlas, bundled, fills)
+  io.write_stdout(report(options, atlas, bundled, fills))
 }
 
 // An earlier list may have been filled in since, so it's never replaced.

@@ -144,7 +144,7 @@ fn pair_legend(word: Word, ranking: Ranking, sample: fn([Size]) -> Html) -> List
 }
 
 fn missing_legend(word: Word, fills: Fills) -> List<LegendRow> {
-  missing = word.records.count(record => record.is_empty())
+  missing = word.gap_count()
   if missing == 0 { return [] }
   filled: Text = if fills.is_empty() { "" } else { ", {fills.size} filled" }
   [:entry(swatch([], symbols.row([])), "no record ({missing}{filled})")]
