@@ -62,6 +62,17 @@ It has a row for each recorded form, with the columns `word,form,class,villages`
 
 **In a spreadsheet,** `-en` would be taken for a formula. So both this table and `edges.csv` put a `'` before text that could run as one by starting with `-`, `+`, `=` or `@`, as in `'-en`. The listed table also does so for text such as `007` or `3-4`, which would turn into a number or a date. Some spreadsheets show the `'`. Leave it there, since `--classes` drops it. An apostrophe that's part of a form, as in `'t`, is kept.
 
+## Filling gaps
+A *gap* is one village's missing record of one word, and it leaves a hole in that word's sheet. `--fill-gaps` colors it in if at least two neighbors have a record, and all that do have the same forms:
+
+    tmp/isogloss example/land.geojson example/survey.csv --fill-gaps --out tmp/filled
+
+The report then says `Filled 9 of 18 gaps.` On `word-time.svg`, Lindbach has its neighbors' tint, and pointing at its cross gives `Lindbach: no record, filled with tīd`. Grünrode's neighbors differ, so it stays blank. The legend says `no record (3, 2 filled)`.
+
+**A filled tint is a guess,** and not a record. So the village keeps its cross in place of symbols, and never helps to fill another gap. It makes no border either, even beside a gap that was filled with another form. The summary, the bundles and `edges.csv` stay as they are.
+
+A word that's compared by class is filled by class. A village whose forms are all set aside has no say, and isn't a gap. `--list-forms` ignores the option.
+
 ## The limits of a flat map
 "Nearest" is measured in a straight line on the flat map, also across water. So a village can hold land beyond a strait, and an empty island goes to the villages nearest to it.
 
@@ -87,13 +98,14 @@ For the same reason, a shore that's exactly halfway between two villages on the 
 | Giving a word its classes leaves its forms and records as they were. No sheet is saved if a word with classes has a form that's neither classed nor set aside. | Reading the class table, its other refusals, and their messages. |
 | Each edge lists exactly the words that divide there, and its count is their number. | Writing them on the summary and in `edges.csv`, and the strokes' widths. |
 | A word's borders are made of all the pieces of the edges where it divides, and no others. They're sorted into those whose sides share a form (or a class, if it has classes) and those whose sides don't. | Drawing them, dashed or solid. |
+| With `--fill-gaps`, a gap is filled exactly when at least two of its neighbors have a record (or a class, if the word has classes), and no two of those differ. It's filled from one of them. A village that has a record is never filled, and none is without the option. | Listing each village's neighbors, and that the order of the rows doesn't matter. Drawing the filled tints and their crosses, and the counts in the legend and the report. |
 | Joining pieces into lines puts each piece in exactly one line, and adds none. | That a line goes on until it ends, closes or forks. |
 | Each village is assigned a place in the legend for each of its forms, and for no other. | Drawing the symbols, the tints and the legend, and which classes' tints a village gets. |
 | A sheet or `edges.csv` is saved only after a check has found that it's none of the inputs. `--list-forms` saves only under a name that's free. | Choosing its name, and what's written in it. |
 
 **Only tested,** besides the right-hand column: the bundles, the scale bar, the villages' names, the warnings and the memory that a run takes. So is the rule that a listed table gives back the classes it was listed with, which is tried on generated spellings full of apostrophes, signs and unseen characters. No test opens a table in a real spreadsheet.
 
-The tests generate small countries with lakes, bays and islands, and work out their edges with a slow, separate model (src/model.tests). They then read each SVG back by its scale bar and its legend (src/svg.tests), and compare its borders, dashes, tints, symbols, counts and stroke widths with the model's, with classes and without. Those countries are in kilometers. Generated maps in degrees are checked for which places are on land, and against the nearest village on the globe. Their borders have only examples, including a script that maps 10,000 villages. No test renders a sheet in a browser.
+The tests generate small countries with lakes, bays and islands, and work out their edges with a slow, separate model (src/model.tests). They then read each SVG back by its scale bar and its legend (src/svg.tests), and compare its borders, dashes, tints, symbols, counts and stroke widths with the model's, with classes and without. They do the same for filled gaps. Those countries are in kilometers. Generated maps in degrees are checked for which places are on land, and against the nearest village on the globe. Their borders have only examples, including a script that maps 10,000 villages. No test renders a sheet in a browser.
 
 Other tests generate outlines whose rings cross, touch and overlap, and decide what's land by a second model (src/tracing.tests). They compare that with the coastline, the edges, the villages that count as outside, and the land on each sheet.
 

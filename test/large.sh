@@ -38,6 +38,15 @@ END
 # The border is one line, and the legend has one more as a sample.
 test "$(grep -c 'class="full"' maps/word-w1.svg)" -eq 2
 
+# Now every third village of every third row has no records. All are filled, but for the 33 in row 49,
+# whose neighbors differ in 19 of the words.
+awk -F, -v OFS=, 'NR > 1 && int((NR - 2) / 100) % 3 == 1 && (NR - 2) % 100 % 3 == 1 {
+  for (word = 4; word <= NF; word++) $word = ""
+} { print }' survey.csv > patchy.csv
+"$PROGRAM" land.geojson patchy.csv --fill-gaps --out filled > printed
+test "$(sed -n 2p printed)" = 'Filled 21,153 of 21,780 gaps.'
+grep -q '>no record (1089, 1056 filled)<' filled/word-w1.svg
+
 # Now each village has a form of its own for the first word. Its list is filled in by the forms' stems,
 # which brings back the same edges.
 awk -F, -v OFS=, 'NR > 1 { $4 = "-" $4 NR } { print }' survey.csv > endings.csv

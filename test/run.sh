@@ -29,11 +29,17 @@ test ! -s warnings
 "$PROGRAM" "$example/land.geojson" "$example/survey.csv" --classes listed.csv --out again > printed
 diff -r classed again
 
+"$PROGRAM" "$example/land.geojson" "$example/survey.csv" --fill-gaps --out filled > printed
+test "$(sed -n 2p printed)" = 'Filled 9 of 18 gaps.'
+grep -q '>Birkau: no record, filled with dat<' filled/word-that.svg
+cmp maps/summary.svg filled/summary.svg
+cmp maps/edges.csv filled/edges.csv
+
 # A real XML parser accepts every sheet, even if the survey's texts look like markup.
 printf 'village,longitude,latitude,<a & b>,../c\n]]>\001,3,55,<b>; &amp,\n"A ""B""",3.5,55,--,x\n' > odd.csv
 "$PROGRAM" "$example/land.geojson" odd.csv --out odd > printed
 python3 -c 'import sys, xml.dom.minidom as dom; [dom.parse(name) for name in sys.argv[1:]]' \
-  maps/*.svg classed/*.svg odd/summary.svg odd/word-a-b.svg odd/word-c.svg
+  maps/*.svg classed/*.svg filled/*.svg odd/summary.svg odd/word-a-b.svg odd/word-c.svg
 
 code=0
 "$PROGRAM" missing.geojson "$example/survey.csv" --out other 2> warnings || code=$?
