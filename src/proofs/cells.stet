@@ -42,6 +42,8 @@ proof fn crossing_turns_left(wall: Wall, next: Wall, inside: HalfPlane) {
 
   corner_is_on_both(wall.inside, next.inside, next.start)
   change_along(wall.inside, inside, next.inside, wall.start, next.start)
+
+  // Taking the two lines in the other order reverses the turn.
   prove turn(inside, wall.inside) == -turn(wall.inside, inside)
 }
 
@@ -69,9 +71,6 @@ proof fn crossing_is_between(
 
   measure_from_corner(before, after, corner, half, kept)
   measure_from_corner(before, after, corner, half, lost)
-  prove kept.scale * beyond(half, corner) <= 0 or lost.scale * beyond(half, corner) <= 0 by {
-    cases beyond(before, kept) == 0
-  }
 }
 
 // Any half-plane that had all of the old corners has all of the new ones.
@@ -129,7 +128,6 @@ proof fn cut_step(walls: [Wall], at: Int, inside: HalfPlane) {
     }
   }
 
-  prove (at + 1) % walls.size == if at + 1 == walls.size { 0 } else { at + 1 }
   crossing_turns_left(wall, next, inside)
   prove every corner: Corner {
     if starts_inside and not ends_inside and is_corner(corner, wall.inside, inside) {
