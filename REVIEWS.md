@@ -68,3 +68,51 @@ These follow README.md or NOTES.md, but could mislead a student. Each was tried,
 7. **Two villages a pixel or so apart can't be told apart by their symbols,** which shrink and overlap on the border line, as in bug 1.
 8. **A renamed word's old sheet stays in the folder,** and looks as current as the rest.
 9. **A box that's over 180° wide is turned inside out.** From -10 to 175, all of bug 2's villages get a warning that they're outside it, but it's still mapped.
+
+## 2027-01-08, a second look
+Two more bugs, both in what a reader takes from a sheet. The program hasn't changed since the review above, so its three bugs stand, and the numbers go on from there.
+
+### What was tried
+This looked where the first review didn't: the summary, the bundles, the scale bar, and borders in degrees.
+
+- 120 generated summaries, for marks that cover each other, and nine boxes in degrees, measured by their scale bars against the globe.
+- 2,000 generated maps, 1,500 of them in degrees, some across the equator or the 180th meridian. Cutting the land into provinces changed no edge by over 5 m, and split no bundle. The counts were right, and the bundles added up to their edges.
+- Legends in Chromium, with 17 forms, long forms, right-to-left scripts and markup. Private-use letters, as in dialect fonts, still tell forms apart.
+- GeoJSON with heights, empty polygons, a byte order mark and odd properties. Folders with odd names or links in them, and six runs into one folder at once.
+- Inputs that are large in two ways at once. With a shore of a million points, 40,000 villages took 40 s with `--fill-gaps`, and 100 words took 22 s and saved 1.4 GB. With 40,000 villages, 20 words of 3,000 forms took 34 s. 10,000 villages and 50,000 islands took 22 s. 11,000 provinces, or 5,000 villages in a line or a ring, took about 2 s.
+
+### Bug 4: a bundle's letter covers part of an edge's count, so 12 reads as 1
+The outline is `{"type":"Polygon","coordinates":[[[0,0],[20,0],[20,600],[0,600],[0,0]]]}`, and the survey is:
+
+    village,x_km,y_km,w1,w2,w3,w4,w5,w6,w7,w8,w9,w10,w11,w12
+    South,10,200,a,a,a,a,a,a,a,a,a,a,a,a
+    North,10,400,b,b,b,b,b,b,b,b,b,b,b,b
+
+**Right:** the edge on `summary.svg` reads 12, or has no number. SPEC.md and rule 4 say that the count on an edge is the number of words that divide there.
+
+**Seen:** in Chromium, the box of the letter A hides the 2, and leaves a whole, clear `1` on the edge. Zooming in doesn't help. The tooltip, the legend and `edges.csv` say 12.
+
+It's common, and it hits the bundles, which are the edges that matter most. With 30 words and villages placed at random, a letter covered one digit of a count in 5 of 40 maps of 64 villages, 17 of 40 with 300, and 31 of 40 with 1,000. It covered a whole count in 0, 3 and 30 of them. In 5 of the 40 at each larger size, a village's dot also stood on a count.
+
+### Bug 5: with a wide box for the land, the scale is 14% off just where the sheet says it's true
+The outline is `{"type":"Polygon","coordinates":[[[-10,0],[160,0],[160,60],[-10,60],[-10,0]]]}`, a box around Eurasia, and the survey is:
+
+    village,longitude,latitude,w
+    South,75,37,a
+    North,75,39,b
+
+**Right:** the villages are 222 km apart, and are drawn at the center of the sheet, which says "Scale is true at the center of the map". So they should measure about 222 km by its bar. NOTES.md also says that the scale is exact at the center of the shores, and only 0.6% too long 1,000 km away.
+
+**Seen:** they measure 253 km, with no warning. The scale is true at about 76° north, which is in the sea, some 1,800 km beyond the land. Adding the corner `[75,0]` to the south side leaves the land the same, but the villages then measure 225 km, and their edge in `edges.csv` goes from 21,534 km to 23,480 km.
+
+It takes a wide outline with few corners. At the sheet's center, a box from -20 to 150 and -35 to 70 is 30% off, one around Russia 2%, and one around Europe under 0.1%.
+
+### For the owner to decide
+None of these breaks a rule in README.md or NOTES.md, but each could mislead or stop a student. Each was tried.
+
+10. **The classes `+` and `-` give no borders.** That's a linguist's usual way to write "has the change" and "lacks it", but `-` sets its forms aside. The report says `By class:` as usual, with no warning that only one class is left.
+11. **A second `--classes` silently replaces the first.** With one table for *us* and another for *potato*, *us* is compared by form.
+12. **A crack that's far too thin to see splits a bundle.** With 3 m between two provinces, a straight border of 100 km is reported as bundles of 60 km and 40 km, which are ranked apart.
+13. **A small survey in a large outline makes the borders all but invisible.** With 30 villages in 20 km of a 600 km country, the summary's strokes are 0.1 to 0.5 pixels wide, even in the legend and where they cross empty land. Yet that empty land gives nearly all of each bundle's 300 km.
+14. **An outline is refused for a flaw that doesn't touch its shape,** and the message doesn't say where it is: a longitude of 180.00000000000006, or a repeated key or a Latin-1 letter in a feature's properties.
+15. **Past 12 forms, some tints look alike,** such as the 3rd and the 14th. Symbols tell recorded villages apart, but on paper a filled village has only its tint.
