@@ -2,6 +2,8 @@
 import csv
 import tasks
 import server/scenarios { CommandResult, read_file, read_file_bytes, run_command, write_file }
+import ./fixtures { pixels_in }
+import ./svg
 
 const square = `{"type":"Polygon","coordinates":[[[0,0],[20,0],[20,20],[0,20],[0,0]]]}`
 
@@ -632,5 +634,42 @@ test "two gaps that are filled with different forms have no border" with scenari
     expect page.contains(">Calw: no record, filled with maken<")
     expect page.contains(">Dorf: no record, filled with machen<")
     expect page.contains(`<g id="borders">` + "\n</g>")
+  })
+}
+
+// Runs `scene` on a rectangle of land, from its southwest corner to its northeast one.
+fn with_box(low: (F64, F64), high: (F64, F64), table: Str, scene: fn()) {
+  ((west, south), (east, north)) = (low, high)
+  ring = "[[{west},{south}],[{east},{south}],[{east},{north}],[{west},{north}],[{west},{south}]]"
+  with_survey(table, () => {
+    write_file("land.json", "\{\"type\":\"Polygon\",\"coordinates\":[{ring}]}")
+    scene()
+  })
+}
+
+test "two close villages' names stand on their own sides of the border" with scenarios {
+  answers = """
+    village,x_km,y_km,make
+    Westau,303,300,maken
+    Ostau,304,300,machen
+    Altau,100,300,maken
+    Erlau,500,300,machen
+    """
+  with_box((0.0, 0.0), (600.0, 600.0), answers, () => {
+    expect run_command("{command} --bundle 1") == printed([
+      "Mapped 1 word in 4 villages.",
+      "Bundles, where 1 or more words divide:",
+      "  A  600.0 km, 1 word, strongest at Westau | Ostau",
+      "     make",
+    ])
+
+    page = svg.parse(saved("word-make.svg"))
+    (border, _) = pixels_in(page.find("id", "borders").children[0].get("d"))[0]
+    sides = page.find("paint-order", "stroke").children.map(name => {
+      (x, _) = pixels_in(name.transform("translate"))[0]
+      "{name.text} {if x < border { "west" } else { "east" }}"
+    })
+
+    expect sides == ["Westau west", "Ostau east", "Altau west", "Erlau east"]
   })
 }
