@@ -87,3 +87,85 @@ test "a name of any length is on the sheet and clear of the legend" (seed: u64) 
   half_width = text_width(name, font_size) / 2.0
   expect x - half_width >= 0.0 and (x + half_width) * layout.detail <= legend_x
 }
+
+// Up to 60 villages, scattered or in tight groups. Some stand in a line along the south shore,
+// where a name may be nearest to a village that isn't a neighbor.
+fn uneven_atlas(seed: u64) -> Atlas {
+  var rng = random.new(seed), spots = Set<(Int, Int)>(), spot = (0, 0)
+  for _ in 0..rng.between(2, 60) {
+    step = [5, 40, 400][rng.below(3)]
+    spot = match rng.below(5) {
+      0 => (rng.below(20_000), rng.below(20_000))
+      1 => (spot.0 + rng.between(1, step), rng.below(5))
+      else => (spot.0 + rng.between(-step, step), spot.1 + rng.between(-step, step))
+    }
+
+    spots.add(spot)
+  }
+
+  var table = "village,x_km,y_km,make"
+  for at, (x, y) in spots.keys() {
+    form = ["a", "b", "a;b;c"][rng.below(3)]
+    table.add("\nV{at}{"n".repeat(rng.below(12))},{F64(x) / 1000.0},{F64(y) / 1000.0},{form}")
+  }
+
+  atlas_of(table)
+}
+
+// The box of each name that's written, in the pixels of a roomy map.
+fn written(atlas: Atlas, layout: Layout) -> Map<Text, Area> {
+  Map.of(svg.parse(draw(atlas, layout).text()).children, label => {
+    (x, baseline) = pixels_in(label.transform("translate"))[0]
+    center = Pixel { x, y: baseline - 0.3 * font_size }
+    half_width = text_width(label.text, font_size) / 2.0
+    (label.text, Area { center, half_width, half_height: 0.4 * font_size })
+  })
+}
+
+// How much nearer a pixel is to this village than to any other.
+fn lead(marks: [Area], village: Size, pixel: Pixel) -> F64 {
+  var distances = marks.map(mark => mark.center.distance(pixel))
+  own = distances.remove(village)
+  (distances.min() else F64.infinity()) - own
+}
+
+test "a name's middle is nearer to its own village than to any other" (seed: u64) {
+  atlas = uneven_atlas(seed)
+  layout = Layout { ..Layout.of(atlas), detail: each(1.0, 0.3, 0.02) }
+  marks = List.filled_by(atlas.places.size, village => mark_area(atlas, layout, village))
+  names = written(atlas, layout)
+  for village, place in atlas.places {
+    if names.get(place.name) is some(name) { expect lead(marks, village, name.center) > 0.0 }
+  }
+}
+
+fn gap_between(one: Area, other: Area) -> F64 {
+  max(
+    (one.center.x - other.center.x).abs() - one.half_width - other.half_width,
+    (one.center.y - other.center.y).abs() - one.half_height - other.half_height,
+  )
+}
+
+test "a name is left out only if it can stand at no side or corner of its village" (seed: u64) {
+  atlas = uneven_atlas(seed)
+  layout = Layout { ..Layout.of(atlas), detail: each(1.0, 0.3) }
+  marks = List.filled_by(atlas.places.size, village => mark_area(atlas, layout, village))
+  names = written(atlas, layout)
+  for village, place in atlas.places {
+    if names.has(place.name) { continue }
+    var others = marks + names.values()
+    mark = others.remove(village)
+    (half_width, half_height) = (text_width(place.name, font_size) / 2.0, 0.4 * font_size)
+    for direction in [0, 1, 2, 3, 5, 6, 7, 8] {
+      center = Pixel {
+        x: mark.center.x + F64(direction % 3 - 1) * (mark.half_width + 3.0 + half_width),
+        y: mark.center.y + F64(direction / 3 - 1) * (mark.half_height + 3.0 + half_height),
+      }
+
+      spot = Area { center, half_width, half_height }
+      expect lead(marks, village, center) < 0.02
+        or others.any(other => gap_between(spot, other) < 3.02)
+        or not spot.is_in_view(layout)
+    }
+  }
+}
