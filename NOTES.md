@@ -19,6 +19,7 @@
 12. With `--fill-gaps`, a missing record is filled just if at least two neighbors have a record, and all that do have the same forms. If the word is compared by class, that goes for the neighbors that have a class, and their classes. A filled gap never helps to fill another.
 13. A village that has a record is never filled, and a reader can always tell a filled village from a recorded one.
 14. The order of the survey's rows doesn't change which gaps are filled, or with what.
+15. A name's middle is nearer to its own village than to any other.
 
 ## Other rules
 - Two records agree only if they list the same forms, in any order. So a village with two forms differs from a neighbor with just one of them, and that dashed border counts once.
@@ -46,7 +47,8 @@
 - A bundle ends at a fork or at water. Bundles are ranked by the summed length of their words' borders, and the first 12 get a letter on the map. A word that follows half of one, to within a meter, is named with it.
 - Each sheet gives its first symbol to its commonest form, and its first tint to its commonest form or class. A tie goes to the first recorded. After 12 forms, the symbols are numbers.
 - A legend of classes also shows each pair of classes that a village has, and "no record", before "Set aside". A village whose forms are all set aside counts as recorded.
-- On a crowded map, marks and strokes shrink, so zoom in. A name is left out if there's no room for it, and the symbols of two villages that nearly coincide may overlap. A filled village's cross is drawn over any symbols, so that they can't hide it.
+- On a crowded map, marks and strokes shrink, so zoom in. The symbols of two villages that nearly coincide may overlap. A filled village's cross is drawn over any symbols, so that they can't hide it.
+- A name stands below, above, right or left of its village, or failing that, at a corner or halfway to one. It's left out only if each of those spots is taken, or is no nearer to its village than to another.
 - The summary writes the count on an edge if it's 2 or more and the edge is long enough.
 - A word's file is named by its letters and digits in lower case, with a number added if two would clash.
 - A run replaces its own files in the folder, and leaves any others, including the sheet of a word that has left the survey. It never replaces an input.

@@ -82,37 +82,71 @@ fn border_squares(atlas: Atlas, layout: Layout, marks: [Area]) -> Map<Square, In
   counts
 }
 
+// Where a name can stand, from -1 at its mark's left or top to 1 at its right or bottom.
+type Direction = (F64, F64)
+
 // Below the mark, above it, to its right and to its left, in order of preference.
-fn choices(mark: Area, name: Str) -> List<Area> {
+const sides: List<Direction> = [(0.0, 1.0), (0.0, -1.0), (1.0, 0.0), (-1.0, 0.0)]
+
+// Halfway to each corner, and then at it.
+const slants: List<Direction> = [(0.5, 1.0), (1.0, 0.5), (1.0, 1.0)][..].flat_map(((x, y)) => [
+  (x, y),
+  (-x, y),
+  (x, -y),
+  (-x, -y),
+])
+
+fn choices(mark: Area, name: Str, directions: [Direction]) -> List<Area> {
   half_width = text_width(name, font_size) / 2.0
   half_height = font_size * 0.4
   across = mark.half_width + square_size + half_width
   down = mark.half_height + square_size + half_height
-  [(0.0, down), (0.0, -down), (across, 0.0), (-across, 0.0)][..].map(((x, y)) => {
-    Area { center: Pixel { x: mark.center.x + x, y: mark.center.y + y }, half_width, half_height }
+  directions.map(((x, y)) => {
+    center = Pixel { x: mark.center.x + x * across, y: mark.center.y + y * down }
+    Area { center, half_width, half_height }
   })
 }
 
-// A name is never cut off, and never covers a mark or another name. Of the spots that are free, it
-// takes the one that hides the least of the borders. If none is, it's left out.
+// Whether a pixel is nearer to this village than to any other.
+fn is_nearest(atlas: Atlas, marks: [Area], village: Size, pixel: Pixel) -> Bool {
+  own = pixel.distance(marks[village].center)
+  cell = atlas.places[village].cell
+  neighbors = cell.sides.filter_map(side => side.neighbor)
+  if neighbors.any(other => pixel.distance(marks[other].center) <= own) { return false }
+  if neighbors.size == cell.sides.size { return true }
+
+  // This cell is cut off at the map's rim, and beyond that any village may be nearer.
+  marks.count(mark => (mark.center.x - pixel.x).abs() <= own and pixel.distance(mark.center) <= own)
+    == 1
+}
+
+// A name is never cut off, never covers a mark or another name, and has its middle nearest to its
+// own village. Of the spots that allow that, it takes the one that hides the least of the borders.
+// If none does, it's left out.
 pub fn draw(atlas: Atlas, layout: Layout) -> Html {
   marks = List.filled_by(atlas.places.size, village => mark_area(atlas, layout, village))
   borders = border_squares(atlas, layout, marks)
-  var taken = Set.of(marks.flat_map(mark => mark.squares())), names = List<Html>()
-  for village, place in atlas.places {
-    free = choices(marks[village], place.name)
-      .filter(area => area.is_in_view(layout))
-      .filter(area => { not area.squares().any(square => taken.has(square)) })
-    best =
-      free.min_by(area => area.squares().sum(square => borders.get(square) else 0)) else continue
-    taken.extend(best.squares())
+  var taken = Set.of(marks.flat_map(mark => mark.squares())), names = Map<Size, Html>()
 
-    baseline = Pixel { x: best.center.x, y: best.center.y + font_size * 0.3 }
-    names.push("<text transform='translate({baseline.pair()})'>{place.name}</text>\n")
+  // The sides come first for all, so that a slanting name never takes one from another village.
+  for directions in [sides, slants] {
+    for village, place in atlas.places {
+      if names.has(village) { continue }
+      free = choices(marks[village], place.name, directions)
+        .filter(area => area.is_in_view(layout))
+        .filter(area => { not area.squares().any(square => taken.has(square)) })
+        .filter(area => is_nearest(atlas, marks, village, area.center.as_written()))
+      best =
+        free.min_by(area => area.squares().sum(square => borders.get(square) else 0)) else continue
+      taken.extend(best.squares())
+
+      baseline = Pixel { x: best.center.x, y: best.center.y + font_size * 0.3 }
+      names[village] = "<text transform='translate({baseline.pair()})'>{place.name}</text>\n"
+    }
   }
 
   """
     <g transform="scale({layout.detail})" font-size="{font_size}" text-anchor="middle" fill="#453f37" stroke="#fffefb" stroke-opacity="0.55" stroke-width="2" paint-order="stroke" pointer-events="none">
-    {names}</g>
+    {names.values()}</g>
     """
 }

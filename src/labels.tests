@@ -56,7 +56,7 @@ test "a border is noticed wherever a name could cover it" {
   name = "n".repeat(each(1, 8, 50))
   atlas = atlas_of("village,x_km,y_km,make\nA,1,1,a\n{name},10,10,{each("a", "a;b;c;d;e;f")}")
   marks = List.filled_by(2, village => mark_area(atlas, Layout.of(atlas), village))
-  for (x, y) in choices(marks[1], name).flat_map(area => area.squares()) {
+  for (x, y) in choices(marks[1], name, sides + slants).flat_map(area => area.squares()) {
     middle = Pixel { x: (F64(x) + 0.5) * square_size, y: (F64(y) + 0.5) * square_size }
     expect middle.distance(marks[1].center) + square_size < name_reach(atlas, marks)
   }

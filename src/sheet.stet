@@ -81,6 +81,9 @@ pub fn Layout.sized(self, size: F64) -> F64 { (size * @detail).round_to(6) }
 
 pub fn Pixel.distance(self, other: Pixel) -> F64 { (@x - other.x).hypot(@y - other.y) }
 
+// Where a sheet puts it, once its numbers are rounded.
+pub fn Pixel.as_written(self) -> Pixel { Pixel { x: rounded(@x), y: rounded(@y) } }
+
 pub fn Pixel.pair(self) -> Text { "{rounded(@x)},{rounded(@y)}" }
 
 // The `d` of an SVG path through the points.

@@ -12,6 +12,7 @@ Bundles, where 6 or more words divide:
 END
 test ! -s warnings
 test "$(ls maps | wc -l)" -eq 13
+test "$(grep -c '^<text transform=' maps/word-make.svg)" -eq 64
 
 # A second run replaces the sheets with the same ones.
 cp -R maps first
