@@ -673,3 +673,32 @@ test "two close villages' names stand on their own sides of the border" with sce
     expect sides == ["Westau west", "Ostau east", "Altau west", "Erlau east"]
   })
 }
+
+test "a bundle's letter leaves the count on a short edge in view" with scenarios {
+  words = List.filled_by(12, at => "w{at + 1}")
+  answers = """
+    village,x_km,y_km,{words.join(",")}
+    South,10,200{",a".repeat(12)}
+    North,10,400{",b".repeat(12)}
+    """
+  with_box((0.0, 0.0), (20.0, 600.0), answers, () => {
+    expect run_command(command) == printed([
+      "Mapped 12 words in 2 villages.",
+      "Bundles, where 6 or more words divide:",
+      "  A  20.0 km, 12 words, strongest at South | North",
+      "     {words.join("; ")}",
+    ])
+
+    page = svg.parse(saved("summary.svg"))
+    [count] = page.find("font-size", "10").children else panic("there's one count")
+    [letter] = page.children.filter(child => child.layers(each => each.text == "A") == [1])
+      else panic("there's one letter")
+    expect count.children[1].text == "12"
+
+    // The letter's box is 19 pixels square, and the digits take 12 by 10.
+    (count_x, count_y) = pixels_in(count.transform("translate"))[0]
+    (x, y) = pixels_in(letter.transform("translate"))[0]
+    expect (x - count_x).abs() >= 15.5 or (y - count_y).abs() >= 14.5
+    expect (x - count_x).hypot(y - count_y) < 25.0
+  })
+}
