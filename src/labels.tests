@@ -1,6 +1,6 @@
 import random
 import tasks
-import ./fixtures { atlas_of, each_between, number, pixels_in }
+import ./fixtures { atlas_of, each_between, number, pixels_in, uneven_atlas }
 import ./svg
 import ./word_sheet
 
@@ -86,30 +86,6 @@ test "a name of any length is on the sheet and clear of the legend" (seed: u64) 
   (x, _) = pixels_in(label.transform("translate"))[0]
   half_width = text_width(name, font_size) / 2.0
   expect x - half_width >= 0.0 and (x + half_width) * layout.detail <= legend_x
-}
-
-// Up to 60 villages, scattered or in tight groups. Some stand in a line along the south shore,
-// where a name may be nearest to a village that isn't a neighbor.
-fn uneven_atlas(seed: u64) -> Atlas {
-  var rng = random.new(seed), spots = Set<(Int, Int)>(), spot = (0, 0)
-  for _ in 0..rng.between(2, 60) {
-    step = [5, 40, 400][rng.below(3)]
-    spot = match rng.below(5) {
-      0 => (rng.below(20_000), rng.below(20_000))
-      1 => (spot.0 + rng.between(1, step), rng.below(5))
-      else => (spot.0 + rng.between(-step, step), spot.1 + rng.between(-step, step))
-    }
-
-    spots.add(spot)
-  }
-
-  var table = "village,x_km,y_km,make"
-  for at, (x, y) in spots.keys() {
-    form = ["a", "b", "a;b;c"][rng.below(3)]
-    table.add("\nV{at}{"n".repeat(rng.below(12))},{F64(x) / 1000.0},{F64(y) / 1000.0},{form}")
-  }
-
-  atlas_of(table)
 }
 
 // The box of each name that's written, in the pixels of a roomy map.

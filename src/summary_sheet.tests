@@ -1,6 +1,7 @@
-import ./fixtures { atlas_of, each_between, number, pixels_in }
-import ./model { Answer, Study, differ }
+import ./fixtures { atlas_of, each_between, number, pixels_in, uneven_atlas }
+import ./model { Answer, Spot, Study, differ }
 import ./svg { Element, Ruler, tolerance_km }
+import ./tracing
 import ./word_sheet
 
 test "a higher count always has a thicker stroke" {
@@ -245,4 +246,107 @@ test "a legend of many counts runs from the highest to the lowest" {
 test "an edge that's too short for its count goes without" {
   atlas = atlas_of("village,x_km,y_km,a,b\nA,1,0.1,p,p\nB,9,0.1,q,q", 20.0, 0.2)
   expect count_badge(Layout.of(atlas), atlas.edges[0], 2) is none
+}
+
+// The tests below measure the marks on a crowded summary, in pixels.
+const in_pixels = Ruler { left: 0.0, bottom: 0.0, pixels_per_km: 1.0 }
+
+// The counts have one digit, two or three.
+fn crowded_page(seed: u64) -> Element {
+  atlas = uneven_atlas(seed, [4, 20, 160][seed % 3])
+  layout = Layout { ..Layout.of(atlas), detail: each(1.0, 0.4, 0.02) }
+  svg.parse(draw(atlas, layout, "", bundles.find(atlas, none)))
+}
+
+fn counts_on(page: Element) -> List<Element> { page.find("pointer-events", "none").children }
+
+fn letters_on(page: Element) -> List<Element> {
+  page.children.filter(child => child.get("transform").contains("scale"))
+}
+
+fn scale_of(group: Element) -> F64 { number(group.transform("scale")) }
+
+// A square with round corners, or a circle if `half_side` is 0.
+data Paint { center: Spot, half_side: F64 = 0.0, radius: F64 }
+
+// What each count, dot and letter paints over, in that order.
+fn paints_on(page: Element) -> List<Paint> {
+  discs = counts_on(page).map(count => {
+    radius = (count.children[0].number("r") + 0.5) * scale_of(count)
+    Paint { center: in_pixels.position(count), radius }
+  })
+
+  dots = page.children.filter(child => child.name == "circle").map(dot => {
+    Paint { center: in_pixels.spot((dot.number("cx"), dot.number("cy"))), radius: dot.number("r") }
+  })
+
+  discs + dots + letters_on(page).map(letter => {
+    (box, scale) = (letter.children[0], scale_of(letter))
+    Paint {
+      center: in_pixels.position(letter),
+      half_side: (box.number("width") / 2.0 - box.number("rx")) * scale,
+      radius: (box.number("rx") + 0.5) * scale,
+    }
+  })
+}
+
+fn Paint.covers(self, center: Spot, half_width: F64, half_height: F64) -> Bool {
+  across = max((@center.x - center.x).abs() - @half_side - half_width, 0.0)
+  down = max((@center.y - center.y).abs() - @half_side - half_height, 0.0)
+  across.hypot(down) < @radius
+}
+
+test "no letter, dot or other count covers a count's digits" (seed: u64) {
+  page = crowded_page(seed)
+  paints = paints_on(page)
+  for at, count in counts_on(page) {
+    size = 10.0 * scale_of(count)
+    half_width = sheet.text_width(count.children[1].text, size) / 2.0
+    for other, paint in paints {
+      expect other == at or not paint.covers(paints[at].center, half_width, size / 2.0)
+    }
+  }
+}
+
+fn distance_to(path: Element, spot: Spot) -> F64 {
+  in_pixels.strokes(path).map(step => tracing.distance(step, spot)).min() else panic("it's a line")
+}
+
+test "a count is on its own edge, unless that's short or has another mark at its middle" (
+  seed: u64,
+) {
+  page = crowded_page(seed)
+  paints = paints_on(page)
+  detail = page.children.first_where(child => child.name == "circle")?.get("r") else ""
+  room = 12.0 * number(detail) / 2.4
+  var counts = counts_on(page)
+  for edge in page.children.filter(child => child.get("class") == "edge") {
+    text = each_between(edge.children[0].text, ": ", " (")[0]
+    path = edge.children[1]
+    if counts.first() is some(count)
+        and count.children[1].text == text
+        and distance_to(path, in_pixels.position(count)) < 0.02 {
+      counts.remove(0)
+      continue
+    }
+
+    [step] = in_pixels.strokes(path) else panic("no water breaks it")
+    expect text == "1"
+      or step.length() < 2.0 * room
+      or paints.any(paint => paint.covers(step.at(0.5), room, room))
+  }
+
+  expect counts.is_empty()
+}
+
+test "each letter is on its bundle's line, or beside it and nearer than to any other" (seed: u64) {
+  page = crowded_page(seed)
+  lines = page.children.filter(child => child.get("class") == "bundle")
+  letters = letters_on(page)
+  expect letters.size == min(lines.size, 12)
+  for rank, letter in letters {
+    distances = lines.map(line => distance_to(line, in_pixels.position(letter)))
+    expect letter.children[1].text == bundles.letter(rank) and distances[rank] < 24.0
+    expect distances.all(distance => distances[rank] < distance + 0.05)
+  }
 }
