@@ -20,6 +20,7 @@
 13. A village that has a record is never filled, and a reader can always tell a filled village from a recorded one.
 14. The order of the survey's rows doesn't change which gaps are filled, or with what.
 15. A name's middle is nearer to its own village than to any other.
+16. A count that's shown can be read whole: no letter, dot or other count covers its digits. Every lettered bundle keeps its letter.
 
 ## Other rules
 - Two records agree only if they list the same forms, in any order. So a village with two forms differs from a neighbor with just one of them, and that dashed border counts once.
@@ -49,7 +50,8 @@
 - A legend of classes also shows each pair of classes that a village has, and "no record", before "Set aside". A village whose forms are all set aside counts as recorded.
 - On a crowded map, marks and strokes shrink, so zoom in. The symbols of two villages that nearly coincide may overlap. A filled village's cross is drawn over any symbols, so that they can't hide it.
 - A name stands below, above, right or left of its village, or failing that, at a corner or halfway to one. It's left out only if each of those spots is taken, or is no nearer to its village than to another.
-- The summary writes the count on an edge if it's 2 or more and the edge is long enough.
+- The summary writes the count on an edge if it's 2 or more and the edge is long enough. It stands at the middle, or moves along the edge if a mark is in the way, and is left out if there's no room. Higher counts choose first.
+- A bundle's letter stands on its line, or if it would cover a mark there, up to 21 pixels beside it and never nearer to another bundle. If there's no room for both, the letter stays and the count goes. Letters overlap only where bundles are too short and close for anything else.
 - A word's file is named by its letters and digits in lower case, with a number added if two would clash.
 - A run replaces its own files in the folder, and leaves any others, including the sheet of a word that has left the survey. It never replaces an input.
 - A failed write may leave the files that were saved before it.

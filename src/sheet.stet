@@ -81,6 +81,14 @@ pub fn Layout.sized(self, size: F64) -> F64 { (size * @detail).round_to(6) }
 
 pub fn Pixel.distance(self, other: Pixel) -> F64 { (@x - other.x).hypot(@y - other.y) }
 
+// The distance to the nearest part of a straight line, whose ends have to differ.
+pub fn Pixel.distance_to_step(self, from: Pixel, to: Pixel) -> F64 {
+  (across, down) = (to.x - from.x, to.y - from.y)
+  along = ((@x - from.x) * across + (@y - from.y) * down) / (across * across + down * down)
+  fraction = along.clamp(0.0, 1.0)
+  @distance(Pixel { x: from.x + across * fraction, y: from.y + down * fraction })
+}
+
 // Where a sheet puts it, once its numbers are rounded.
 pub fn Pixel.as_written(self) -> Pixel { Pixel { x: rounded(@x), y: rounded(@y) } }
 

@@ -19,7 +19,7 @@ test "a survey without borders still has a summary" {
 
 test "the letters of bundles that meet at a fork stand apart" {
   atlas = atlas_of("village,x_km,y_km,a,b\nA,1,0.5,p,p\nB,2,0.5,q,q\nC,1.5,1,r,r", 60.0, 3.0)
-  pixels = tag_pixels(Layout.of(atlas), bundles.find(atlas, none).found)
+  (_, pixels) = place_badges_and_tags(atlas, Layout.of(atlas), [], bundles.find(atlas, none).found)
   expect pixels.size == 3
   for at, one in pixels {
     expect pixels[..at].all(other => (one.x - other.x).hypot(one.y - other.y) >= 18.0)
@@ -159,25 +159,35 @@ test "each count of two or more is written on its own edge, if there's room" (se
   study = Study.random(seed, 4)
   page = page_of(study)
   ruler = Ruler.of(page, study.country)
-  var badges = page.find("pointer-events", "none").children
+  paints = paints_on(page)
+  var badges = counts_on(page)
   for meeting in study.country.meetings() {
     found = badges.find_where(badge => {
-      meeting.strokes.any(stroke => stroke.at(0.5).distance(ruler.position(badge)) <= tolerance_km)
+      meeting.strokes.any(stroke => tracing.distance(stroke, ruler.position(badge)) <= tolerance_km)
     })
 
     count = study.count(meeting)
+    middles = meeting.strokes
+      .filter(stroke => stroke.length() * ruler.pixels_per_km >= 23.0)
+      .map(stroke => stroke.at(0.5))
     if found is some(at) {
       expect count >= 2 and badges.remove(at).children[1].text == "{count}"
     } else {
-      expect count < 2
-        or meeting.strokes.all(stroke => stroke.length() * ruler.pixels_per_km < 23.0)
+      expect count < 2 or middles.all(middle => {
+        pixel = Spot {
+          x: ruler.left + middle.x * ruler.pixels_per_km,
+          y: middle.y * ruler.pixels_per_km - ruler.bottom,
+        }
+
+        paints.any(paint => paint.covers(pixel, 8.0, 8.0))
+      })
     }
   }
 
   expect badges.is_empty()
 }
 
-test "the bundles are highlighted, and each letter stands on its own bundle" (seed: u64) {
+test "the bundles are highlighted, and each letter stands by its own bundle" (seed: u64) {
   study = Study.random(seed, 4)
   found = bundles.find(study.atlas(), 1).found
   page = page_of(study, 1)
@@ -192,9 +202,14 @@ test "the bundles are highlighted, and each letter stands on its own bundle" (se
     tag = tags.get(rank) else continue
     spot = ruler.position(tag)
     expect tag.children[1].text == bundles.letter(rank)
-    expect steps.any(step => {
+    is_on_line = steps.any(step => {
       step.from.distance(spot) + spot.distance(step.to) <= step.length() + 2.0 * tolerance_km
     })
+
+    // It steps aside only from a line whose segments are all too short to leave it room.
+    expect is_on_line
+      or (steps.all(step => step.length() * ruler.pixels_per_km < 100.0)
+        and steps.any(step => tracing.distance(step, spot) * ruler.pixels_per_km < 21.1))
 
     expect page.legend().any(((text, sample)) => {
       text == bundle.description() and sample.children[1].text == bundles.letter(rank)
@@ -245,7 +260,7 @@ test "a legend of many counts runs from the highest to the lowest" {
 
 test "an edge that's too short for its count goes without" {
   atlas = atlas_of("village,x_km,y_km,a,b\nA,1,0.1,p,p\nB,9,0.1,q,q", 20.0, 0.2)
-  expect count_badge(Layout.of(atlas), atlas.edges[0], 2) is none
+  expect badge_spots(Layout.of(atlas), atlas.edges[0]).is_empty()
 }
 
 // The tests below measure the marks on a crowded summary, in pixels.
@@ -349,4 +364,17 @@ test "each letter is on its bundle's line, or beside it and nearer than to any o
     expect letter.children[1].text == bundles.letter(rank) and distances[rank] < 24.0
     expect distances.all(distance => distances[rank] < distance + 0.05)
   }
+}
+
+test "a bundle that's too short for a letter keeps it, though two counts have to go" {
+  page = page_of(Study.random(6420957355297930728, 4))
+  expect letters_on(page).size == 11 and counts_on(page).size == 8
+}
+
+test "a count moves along its edge, away from two close villages' dots" {
+  atlas = atlas_of("village,x_km,y_km,a,b\nA,9.99,10,p,p\nB,10.01,10,q,q")
+  layout = Layout { ..Layout.of(atlas), detail: 1.0 }
+  [count] = counts_on(svg.parse(draw(atlas, layout, "", bundles.find(atlas, 3))))
+    else panic("there's one count")
+  expect count.transform("translate") == "530,684"
 }
