@@ -702,3 +702,18 @@ test "a bundle's letter leaves the count on a short edge in view" with scenarios
     expect (x - count_x).hypot(y - count_y) < 25.0
   })
 }
+
+test "a wide box is true to scale in its middle, with four corners or five" with scenarios {
+  answers = """
+    village,longitude,latitude,make
+    South,75,37.99,maken
+    North,75,38.01,machen
+    West,74.9715,38,
+    East,75.0285,38,
+    """
+  ring = "[[-10,0],{each("", "[75,0],")}[160,0],[160,60],[-10,60],[-10,0]]"
+  check_bundles("[[{ring}]]", answers, [
+    "  A  2.0 km, 1 word, strongest at South | North",
+    "     make",
+  ])
+}
