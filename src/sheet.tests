@@ -4,6 +4,7 @@ import ./fixtures { atlas_of, each_between, number, pixels_in }
 import ./labels
 import ./model { Spot, Study }
 import ./outline
+import ./projection { Position, Projection }
 import ./summary_sheet
 import ./survey
 import ./svg { Ruler }
@@ -180,5 +181,104 @@ test "each sheet of an untidy outline paints its land, and draws the border on j
 
     if not traced.is_clear(halfway, 0.02) { continue }
     expect borders.any(part => tracing.distance(part, halfway) < 0.01) == traced.is_land(halfway)
+  }
+}
+
+// Three or four corners in degrees, up to 179° apart, anywhere around the globe.
+fn wide_shore(edit rng: random.Rng) -> List<Position> {
+  (west, south) = (F64(rng.between(-180, 180)), F64(rng.between(-80, 60)))
+  (east, north) =
+    (west + F64(rng.between(1, 179)), south + (80.0 - south) * (0.1 + 0.9 * rng.float()))
+  var corners = [(west, south), (east, south), (east, north), (west, north)][..].map(
+    ((x, y)) => Position { east: x, north: y }
+  )
+  if rng.below(2) == 0 { corners.remove(rng.below(4)) }
+  corners
+}
+
+fn longitude(position: Position) -> F64 { (position.east + 180.0).floor_mod(360.0) - 180.0 }
+
+fn outline_of(shore: [Position]) -> outline.Outline {
+  ring = shore.map(corner => "[{longitude(corner)},{corner.north}]").join(",")
+  outline.read("\{\"type\":\"Polygon\",\"coordinates\":[[{ring}]]}", :degrees)
+}
+
+// How long a step of a tenth of a degree to the north is on the map, as a share of its true length.
+fn measured_scale(projection: Projection, at: Position) -> F64 {
+  from = projection.place(Position { ..at, north: at.north - 0.05 }) else panic("it's on the map")
+  to = projection.place(Position { ..at, north: at.north + 0.05 }) else panic("it's on the map")
+  Segment { from, to }.length() / units_per_km / 11.1195
+}
+
+test "a corner that's added along a straight side changes no length" (seed: u64) {
+  var rng = random.new(seed)
+  shore = wide_shore(edit rng)
+  (at, along) = (rng.below(shore.size), rng.float())
+  (from, to) = (shore[at], shore[(at + 1) % shore.size])
+  var longer = copy shore
+  longer.insert(at + 1, Position {
+    east: from.east + (to.east - from.east) * along,
+    north: from.north + (to.north - from.north) * along,
+  })
+
+  (before, after) = (outline_of(shore).projection, outline_of(longer).projection)
+  for corner in longer {
+    expect (measured_scale(after, corner) / measured_scale(before, corner)).is_near(1.0, 0.001)
+  }
+}
+
+// Searches the globe for the place that's drawn at a pixel.
+fn place_at(projection: Projection, layout: Layout, target: Pixel, start: Position) -> Position {
+  var best = start, step = 16.0
+  while step > 0.001 {
+    tried = [(0.0, 0.0), (step, 0.0), (-step, 0.0), (0.0, step), (0.0, -step)][..].map(
+      ((x, y)) => Position { east: best.east + x, north: best.north + y }
+    )
+    next = tried.min_by(position => {
+      layout.pixel(projection.place(position) else return F64.infinity()).distance(target)
+    }) else panic("there are five")
+
+    if next == best { step /= 2.0 }
+    best = next
+  }
+
+  best
+}
+
+// Reads "12°S" or "40°E".
+fn degrees_in(text: Str, positive: Str, negative: Str) -> F64 {
+  (digits, some(side)) = text.cut_text("°") else panic("it isn't in degrees")
+  expect side == positive or side == negative
+  F64(digits.parse_digits(10) else panic("it isn't whole"))
+    * if side == negative { -1.0 } else { 1.0 }
+}
+
+test "the scale is true where the note says, which is the center unless that's 1% off" (seed: u64) {
+  var rng = random.new(seed)
+  shore = wide_shore(edit rng)
+  land = outline_of(shore)
+
+  // A village that's far out at sea moves the center of the sheet.
+  village = Position { ..shore[0], north: if rng.below(4) == 0 { 0.0 } else { shore[0].north } }
+  row = "Aue,{longitude(village)},{village.north},a"
+  atlas = Atlas.of(survey.read("village,longitude,latitude,make\n{row}"), land)
+  layout = Layout.of(atlas)
+  page = svg.parse(Sheet { title: "", subtitle: "", map: "", legend: [] }.render(atlas, layout))
+  [place] = page.descendants().filter_map(each => each.text.strip_prefix("Scale is true at "))
+    else panic("there's one note")
+
+  sea = page.children[page.layers(child => child.name == "rect")[1]]
+  center = Pixel {
+    x: sea.number("x") + sea.number("width") / 2.0,
+    y: sea.number("y") + sea.number("height") / 2.0,
+  }
+
+  scale = measured_scale(land.projection, place_at(land.projection, layout, center, shore[0]))
+  if place == "the center of the map" {
+    expect 0.9999 < scale < 1.0101
+  } else {
+    (north, some(east)) = place.cut(' ') else panic("it has two parts")
+    named = Position { east: degrees_in(east, "E", "W"), north: degrees_in(north, "N", "S") }
+    expect scale > 1.0099 and measured_scale(land.projection, named).is_near(1.0, 0.0001)
   }
 }
