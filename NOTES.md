@@ -11,7 +11,7 @@
 4. The count on a summary edge is the number of words that divide there, and a higher count has a thicker stroke.
 5. Every village shows all of its recorded forms, even those that are set aside.
 6. Joining edges into lines neither loses an edge nor adds one.
-7. The flat map on every sheet is drawn to the scale that its bar shows.
+7. The flat map on every sheet is drawn to the scale that its bar shows. In degrees, that scale is true to 1% where the sheet's note says, and a corner added along a straight side changes no length by over 0.1%, rounding aside.
 8. A place is land if some polygon's shore encloses it, and none of that same polygon's lakes does. A ring encloses every place that it winds around, in either direction, once or more. So a lake never adds land, and one polygon never takes land from another.
 9. The land that a sheet shows is the land that its borders were worked out on.
 10. Classes never add a border that the recorded forms wouldn't make, and a form that's set aside never makes one.
@@ -35,7 +35,8 @@
 - The class table follows the survey's rules above, so each row needs a cell for each column, and a row whose only form is a mark for "not recorded" has no form. Its word may be a ditto mark only if that's the name of a word in the survey.
 - In the class table, a `'` that guards a word, a form or a class from a spreadsheet is dropped. It stays if the survey has that word or form only with the `'`.
 - `--list-forms` checks the outline and the survey as a map would, but doesn't warn of villages outside the outline, and ignores `--bundle`. It writes "set aside" as `-`, and makes no folder. Its count of words includes any that have no recorded form.
-- Degrees are drawn in a stereographic projection about the center of the shores, where the scale is exact and north is straight up. Lengths are 0.6% too long at 1,000 km from there, and 6% at 3,000 km. A place on the far side of the globe is refused.
+- Degrees are drawn in a stereographic projection about the center of the land, lakes aside, where the scale is exact and north is straight up. That goes by all of each side, and not just its corners. Lengths are 0.6% too long at 1,000 km from there, and 6% at 3,000 km. A place on the far side of the globe is refused, and so is a shore that winds around that side. That can happen to land that's over about 230° wide.
+- The center of a sheet is the middle of the map's frame, which holds the land and any villages outside it.
 - Positions are rounded to 10 cm. Villages whose land meets only at a corner, or for less than a meter, aren't neighbors. On a grid of degrees whose cells are over ten times as long as they're wide, rounding can stretch a corner into an edge of a few meters.
 - Rings that cross or overlap get no warning. An outline whose shores enclose nothing, or whose lakes leave no land, is refused. In degrees, so is one whose shores are all under a meter wide on average.
 - A ring that goes around a place once each way doesn't enclose it.

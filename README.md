@@ -76,7 +76,7 @@ A word that's compared by class is filled by class. A village whose forms are al
 ## The limits of a flat map
 "Nearest" is measured in a straight line on the flat map, also across water. So a village can hold land beyond a strait, and an empty island goes to the villages nearest to it.
 
-A map made from degrees is true to scale only at its center, as each of its sheets says by the scale bar. So a strip beside a border can go to a village that's a little farther away on the globe. The fewer the villages, the more so. These are the worst figures from trials with villages placed at random:
+A map made from degrees is true to scale at only one place, which each of its sheets names by the scale bar. That's the center of the map, unless the scale is over 1% off there, as it can be on very wide land. Then the note gives the place, as in `Scale is true at 12°S 40°E`. Lengths grow with the distance from it, so a strip beside a border can go to a village that's a little farther away on the globe. The fewer the villages, the more so. These are the worst figures from trials with villages placed at random:
 
 | Land | Share that goes to a farther village | How much farther, with 50 villages | With 2 to 5 villages |
 |-|-|-|-|

@@ -5,7 +5,7 @@ import ./cells { Cell }
 import ./land { Land }
 import ./outline { Outline }
 import ./plane { Point, kilometers }
-import ./projection { Units }
+import ./projection { Projection }
 import ./survey { Survey }
 import ./tables { TableError }
 import ./territory { Edge }
@@ -16,7 +16,7 @@ pub data Place { name: Text, spot: Point, cell: Cell }
 pub data CountedEdge { edge: Edge, words: List<Size> }
 
 pub type Atlas {
-  pub readonly units: Units,
+  pub readonly projection: Projection,
   pub readonly land: Land,
   pub readonly places: List<Place>,
   pub readonly words: List<Word>,
@@ -87,7 +87,7 @@ pub fn Atlas.of(survey: Survey, outline: Outline) -> Atlas {
     CountedEdge { edge, words: borders.dividing_words(survey.words, edge.neighbors) }
   })
 
-  Atlas { units: survey.units, land: outline.land, places, words: survey.words, edges }
+  Atlas { projection: outline.projection, land: outline.land, places, words: survey.words, edges }
 }
 
 pub fn Atlas.word_names(self, words: [Size]) -> Text { words.map(at => @words[at].name).join("; ") }

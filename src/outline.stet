@@ -43,16 +43,21 @@ fn add_polygons(edit polygons: List<Rings>, node: json.Node, units: Units) {
   }
 }
 
-fn project(ring: [Position], projection: Projection) -> Ring {
-  var points = Ring()
+fn trace_ring(ring: [Position], units: Units) -> List<Position> {
+  var positions = List<Position>()
   for at, from in ring {
-    for position in projection.trace_step(from, ring[(at + 1) % ring.size]) {
-      points.push(projection.place(position)
-        else fail OutlineError { message: "the land covers too much of the globe for one map" })
-    }
+    positions.append(units.trace_step(from, ring[(at + 1) % ring.size]))
   }
 
-  points
+  positions
+}
+
+fn too_wide() -> OutlineError {
+  OutlineError { message: "the land covers too much of the globe for one map" }
+}
+
+fn project(ring: [Position], projection: Projection) -> Ring {
+  ring.map(position => projection.place(position) else fail too_wide())
 }
 
 pub fn read(source: [u8], units: Units) -> Outline {
@@ -63,13 +68,17 @@ pub fn read(source: [u8], units: Units) -> Outline {
 
   no_land = OutlineError { message: "there's no polygon with any area" }
 
-  // Only the shores decide the map's center, since a lake may reach far beyond the land.
-  positions = written.flat_map(rings => rings.first() else [])
-  if positions.is_empty() { fail no_land }
+  traced = written.map(rings => rings.map(ring => trace_ring(ring, units)))
 
-  projection = Projection.around(units, positions)
+  // Only the shores decide the map's center, since a lake may reach far beyond the land.
+  shores: List<List<Position>> = traced.filter_map(rings => rings.first())
+  if shores.all(shore => shore.is_empty()) { fail no_land }
+
+  projection = Projection.around(units, shores)
+  if shores.any(shore => projection.turns_inside_out(shore)) { fail too_wide() }
+
   var polygons = List<Polygon>()
-  for rings in written {
+  for rings in traced {
     shore = project(rings.first() else continue, projection)
     var polygon = Polygon { shore, lakes: rings[1..].map(lake => project(lake, projection)) }
     slivers.flood(edit polygon, projection.slack())

@@ -175,3 +175,21 @@ test "a damaged outline never causes a panic" (at: u8, byte: u8?, units: Units) 
   if byte is some(new) { input[index] = new } else { input.truncate(index) }
   _ = read(input, units) catch _ { return }
 }
+
+test "a box of any width keeps its land inside, and is refused only if it's most of the globe" (
+  seed: u64,
+) {
+  var rng = random.new(seed)
+  (west, width) = (rng.between(-180, 180), 4 * rng.between(1, 89))
+  north = rng.between(5, 85)
+  south = each(-north, rng.between(-85, north - 2))
+  longitudes = List.filled_by(5, at => (west + at * width / 4 + 180).floor_mod(360) - 180)
+  ring = longitudes.map(x => "[{x},{south}]") + longitudes.reversed().map(x => "[{x},{north}]")
+  outline = read(shape("Polygon", "[[{ring.join(",")}]]"), :degrees) catch e {
+    expect width > 230 and e.message == "the land covers too much of the globe for one map"
+    return
+  }
+
+  expect is_land(outline, F64(longitudes[2]), F64(south + north) / 2.0)
+  expect not is_land(outline, F64(longitudes[2]), F64(north + 1))
+}

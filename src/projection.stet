@@ -12,6 +12,13 @@ pub table Units | east_column: Str | north_column: Str | max_east: F64 | max_nor
 
 pub data Position { east: F64, north: F64 }
 
+// Such as 12°S 40°E.
+pub fn Position.in_whole_degrees(self) -> Text {
+  (north, east) = (@north.round(), @east.round())
+  latitude = "{north.abs()}°{if north < 0.0 { "S" } else { "N" }}"
+  "{latitude} {east.abs()}°{if east < 0.0 { "W" } else { "E" }}"
+}
+
 pub fn Units.allows(self, position: Position) -> Bool {
   position.east.abs() <= @max_east and position.north.abs() <= @max_north
 }
@@ -35,12 +42,34 @@ fn middle(values: [F64]) -> F64 {
   (low + high) / 2.0
 }
 
-// The center is found in three dimensions, so that the land may cross the 180th meridian.
-pub fn Projection.around(units: Units, positions: [Position]) -> Projection {
-  require not positions.is_empty()
+// Whether a traced shore winds around a place, passing both north and south of it.
+fn surrounds(shore: [Position], place: Position) -> Bool {
+  offsets = shore.map(each => (each.east - place.east + 180.0).floor_mod(360.0) - 180.0)
+  var to_north = 0, to_south = 0
+  for at, from in offsets {
+    to = offsets[(at + 1) % offsets.size]
+    if (from < 0.0) == (to < 0.0) or (to - from).abs() > 180.0 { continue }
+    edit crossings = if shore[at].north > place.north { to_north } else { to_south }
+    crossings += if from < 0.0 { 1 } else { -1 }
+  }
+
+  to_north != 0 and to_south != 0
+}
+
+// The center is the middle of a box around the land in three dimensions, so that the land may cross
+// the 180th meridian. The shores have to be traced, since a long side bulges beyond its corners.
+pub fn Projection.around(units: Units, shores: [List<Position>]) -> Projection {
+  require shores.any(shore => not shore.is_empty())
 
   if units == :kilometers { return :flat }
-  directions = positions.map(position => direction(position))
+  var directions = shores.flat_map(shore => shore.map(position => direction(position)))
+
+  // Where an axis comes out on land, that bulges beyond the shores too.
+  for east in [0.0, 90.0, 180.0, -90.0] {
+    axis = Position { east, north: 0.0 }
+    if shores.any(shore => surrounds(shore, axis)) { directions.push(direction(axis)) }
+  }
+
   x = middle(directions.map(each => each.x))
   y = middle(directions.map(each => each.y))
   z = middle(directions.map(each => each.z))
@@ -48,6 +77,12 @@ pub fn Projection.around(units: Units, positions: [Position]) -> Projection {
     east: y.atan2(x).to_degrees(),
     north: z.atan2(x.hypot(y)).to_degrees(),
   })
+}
+
+// A shore around the far side of the globe would be drawn with its land and water swapped.
+pub fn Projection.turns_inside_out(self, shore: [Position]) -> Bool {
+  self is :stereographic(center)
+    and surrounds(shore, Position { east: center.east + 180.0, north: -center.north })
 }
 
 fn coordinate(km: F64) -> Coordinate? { Coordinate.of(try (km * units_per_km).round().to_int()) }
@@ -67,6 +102,11 @@ pub fn Projection.place(self, position: Position) -> Point? {
   point(try coordinate(stretch * spot.dot(east)), try coordinate(stretch * spot.dot(north)))
 }
 
+// How many times too long a length is, this far from the origin of the flat map.
+pub fn Projection.scale_at(self, km: F64) -> F64 {
+  if self is :flat { 1.0 } else { 1.0 + (km / (2.0 * earth_radius_km)).powi(2) }
+}
+
 // A step of this many degrees strays less than a meter from its curve.
 const longest_step = 0.05
 
@@ -77,8 +117,8 @@ pub fn Projection.slack(self) -> Size {
 
 // The positions to draw for a step of an outline, without its end. A line that's straight in
 // degrees, such as a parallel, is curved on the map, so a long one is broken up.
-pub fn Projection.trace_step(self, from: Position, to: Position) -> List<Position> {
-  if self is :flat { return [from] }
+pub fn Units.trace_step(self, from: Position, to: Position) -> List<Position> {
+  if self == :kilometers { return [from] }
 
   east = (to.east - from.east + 180.0).floor_mod(360.0) - 180.0  // This is the short way around.
   north = to.north - from.north

@@ -5,12 +5,12 @@ fn placed(projection: Projection, position: Position) -> Point {
 }
 
 fn km_between(one: Position, other: Position) -> F64 {
-  projection = Projection.around(:degrees, [one, other])
+  projection = Projection.around(:degrees, [[one], [other]])
   F64(placed(projection, one).distance_squared(placed(projection, other))).sqrt() / units_per_km
 }
 
 test "kilometers are used as they are" {
-  projection = Projection.around(:kilometers, [at(7.0, 7.0)])
+  projection = Projection.around(:kilometers, [[at(7.0, 7.0)]])
   expect projection.place(at(1.1, -50_000.0)) == point(11_000, -500_000_000)
 }
 
@@ -43,4 +43,10 @@ test "north is up and east is to the right" {
 
 test "the far side of the globe has no place" {
   expect Projection.stereographic(at(7.0, 51.0)).place(at(-173.0, each(-51.0, -40.0))) is none
+}
+
+test "a place is named in whole degrees, with no sign" {
+  expect at(40.4, -11.5).in_whole_degrees() == "12°S 40°E"
+  expect at(-179.7, 89.6).in_whole_degrees() == "90°N 180°W"
+  expect at(-0.4, -0.4).in_whole_degrees() == "0°N 0°E"
 }

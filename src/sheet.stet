@@ -4,7 +4,7 @@ import unicode
 import ./atlas { Atlas }
 import ./cells { Cell }
 import ./plane { Bounds, Point, Segment, units_per_km }
-import ./projection { Units }
+import ./projection { Projection }
 
 pub const ink = "#26221d"
 
@@ -111,14 +111,15 @@ fn round_length(limit: F64) -> F64 {
 }
 
 // This has a line of its own, below the scale bar's labels.
-fn scale_note(units: Units) -> Html {
-  match units {
-    :degrees => "<text y='42'>Scale is true at the center of the map</text>\n"
-    :kilometers => ""
-  }
+fn Layout.scale_note(self, projection: Projection) -> Html {
+  :stereographic(exact) = projection else return ""
+  center = Pixel { x: margin + @width / 2.0, y: header_height + @height / 2.0 }
+  is_off = projection.scale_at(center.distance(@origin) / @scale / units_per_km) > 1.01
+  place: Text = if is_off { exact.in_whole_degrees() } else { "the center of the map" }
+  "<text y='42'>Scale is true at {place}</text>\n"
 }
 
-fn Layout.scale_bar(self, units: Units) -> Html {
+fn Layout.scale_bar(self, projection: Projection) -> Html {
   pixels_per_km = @scale * units_per_km
   km = round_length(260.0 / pixels_per_km)
   width = km * pixels_per_km
@@ -128,7 +129,7 @@ fn Layout.scale_bar(self, units: Units) -> Html {
     <rect width="{rounded(width / 2.0)}" height="6"/>
     <text y="23">0</text>
     <text x="{rounded(width)}" y="23" text-anchor="middle">{km.without_exponent()} km</text>
-    {scale_note(units)}</g>
+    {@scale_note(projection)}</g>
     """
 }
 
@@ -189,7 +190,7 @@ pub fn Sheet.render(self, atlas: Atlas, layout: Layout) -> Text {
     <text x="{margin}" y="82" font-size="15" fill="#5f584e">{@subtitle}</text>
     {layout.base_map(atlas)}
     {@map}
-    {layout.scale_bar(atlas.units)}
+    {layout.scale_bar(atlas.projection)}
     <g transform="translate({legend_x},{header_height + 6.0})">
     {rows}</g>
     </svg>

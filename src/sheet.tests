@@ -4,7 +4,7 @@ import ./fixtures { atlas_of, each_between, number, pixels_in }
 import ./labels
 import ./model { Spot, Study }
 import ./outline
-import ./projection { Position, Projection }
+import ./projection { Position, Projection, Units }
 import ./summary_sheet
 import ./survey
 import ./svg { Ruler }
