@@ -717,3 +717,19 @@ test "a wide box is true to scale in its middle, with four corners or five" with
     "     make",
   ])
 }
+
+test "a box from 0° to 180° holds the villages in it" with scenarios {
+  answers = """
+    village,longitude,latitude,make
+    Berlin,13,52,maken
+    Moscow,37,55,
+    Omsk,73,55,
+    Yakutsk,129,62,machen
+    """
+  with_box((0.0, 35.0), (180.0, 75.0), answers, () => {
+    expect run_command("{command} --bundle 1")
+      == printed(["Mapped 1 word in 4 villages.", "No edge divides 1 or more words."])
+    expect csv.rows(saved("edges.csv"), ',')[1..].map(row => row[..2].join(" | "))
+      == ["Berlin | Moscow", "Moscow | Omsk", "Omsk | Yakutsk"]
+  })
+}
