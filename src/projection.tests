@@ -1,3 +1,5 @@
+import random
+
 fn at(east: F64, north: F64) -> Position { Position { east, north } }
 
 fn placed(projection: Projection, position: Position) -> Point {
@@ -49,4 +51,21 @@ test "a place is named in whole degrees, with no sign" {
   expect at(40.4, -11.5).in_whole_degrees() == "12°S 40°E"
   expect at(-179.7, 89.6).in_whole_degrees() == "90°N 180°W"
   expect at(-0.4, -0.4).in_whole_degrees() == "0°N 0°E"
+}
+
+// In thousandths of a degree, so that the test's own sums are exact.
+type Longitude = Int where -180_000 <= it <= 180_000
+
+test "a step of up to 180° goes as it's written, and a longer one the short way" (seed: u64) {
+  var rng = random.new(seed)
+  from: Longitude = each(-180_000, 0, 180_000, rng.between(-180_000, 180_000))
+  written = each(-1, 1) * each(179_999, 180_000, 180_001, rng.between(1, 360_000))
+  to = Longitude.of(from + written) else return
+  expected = if written.abs() <= 180_000 { written } else { written - written.sign() * 360_000 }
+
+  // It climbs steadily, so each position's latitude says how far along it is.
+  steps = Units.degrees.trace_step(at(F64(from) / 1000.0, 0.0), at(F64(to) / 1000.0, 1.0))
+  halfway = steps[steps.size / 2]
+  east = (F64(from) + F64(expected) * halfway.north) / 1000.0
+  expect direction(halfway).dot(direction(at(east, halfway.north))) > 0.999_999
 }
