@@ -45,7 +45,7 @@
 - An edge is left out where it runs within a meter of a shore that keeps to its line for over 100 m. One that meets the shore at under 2° stops when it comes that close.
 - Two villages in the same spot are refused, and two with the same name are allowed.
 - A village that's outside the outline by about a meter or more gets a warning. It's still drawn, and still gets any land that's nearest to it.
-- Points and lines in the outline are ignored. A step of over 180° of longitude goes the short way around.
+- Points and lines in the outline are ignored.
 - A bundle ends at a fork or at water. Bundles are ranked by the summed length of their words' borders, and the first 12 get a letter on the map. A word that follows half of one, to within a meter, is named with it.
 - Each sheet gives its first symbol to its commonest form, and its first tint to its commonest form or class. A tie goes to the first recorded. After 12 forms, the symbols are numbers.
 - A legend of classes also shows each pair of classes that a village has, and "no record", before "Set aside". A village whose forms are all set aside counts as recorded.

@@ -26,7 +26,7 @@ By default a bundle takes half the highest count on the map, and at least 2 word
 It exits with 1 for bad input, 2 for a wrong option and 3 if it can't write its output.
 
 ## What to supply
-**The land** is a GeoJSON file of polygons, which may have islands, lakes and several provinces. They may overlap, and a ring may cross itself. A place is land if some polygon's shore winds around it, and none of that polygon's lakes does. An outline that leaves no land is refused. A shore of a million points takes about a second, but thousands of long, slanting strips side by side are slow: 8,000 take about 10 s.
+**The land** is a GeoJSON file of polygons, which may have islands, lakes and several provinces. They may overlap, and a ring may cross itself. A place is land if some polygon's shore winds around it, and none of that polygon's lakes does. An outline that leaves no land is refused. A side that spans up to 180° of longitude goes as it's written, east to a higher longitude and west to a lower. A longer one goes the short way around the globe, so a box that's wider than 180° needs more corners along its north and south sides. A shore of a million points takes about a second, but thousands of long, slanting strips side by side are slow: 8,000 take about 10 s.
 
 **The survey** is a CSV file in UTF-8, with a row for each village and a column for each word:
 

@@ -42,9 +42,14 @@ fn middle(values: [F64]) -> F64 {
   (low + high) / 2.0
 }
 
+// A change of longitude, taken the short way around. One of just 180° goes as it's written.
+fn short_way(east: F64) -> F64 {
+  if east.abs() <= 180.0 { east } else { (east + 180.0).floor_mod(360.0) - 180.0 }
+}
+
 // Whether a traced shore winds around a place, passing both north and south of it.
 fn surrounds(shore: [Position], place: Position) -> Bool {
-  offsets = shore.map(each => (each.east - place.east + 180.0).floor_mod(360.0) - 180.0)
+  offsets = shore.map(each => short_way(each.east - place.east))
   var to_north = 0, to_south = 0
   for at, from in offsets {
     to = offsets[(at + 1) % offsets.size]
@@ -120,7 +125,7 @@ pub fn Projection.slack(self) -> Size {
 pub fn Units.trace_step(self, from: Position, to: Position) -> List<Position> {
   if self == :kilometers { return [from] }
 
-  east = (to.east - from.east + 180.0).floor_mod(360.0) - 180.0  // This is the short way around.
+  east = short_way(to.east - from.east)
   north = to.north - from.north
   count = (east.hypot(north) / longest_step).ceil().to_int() else panic("degrees are in range")
   List.filled_by(count, step => {
