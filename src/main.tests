@@ -733,3 +733,55 @@ test "a box from 0° to 180° holds the villages in it" with scenarios {
       == ["Berlin | Moscow", "Moscow | Omsk", "Omsk | Yakutsk"]
   })
 }
+
+test "a line break among a class table's forms is a space" with scenarios {
+  answers = "village,x_km,y_km,us\nAltau,5,5,uns\nBirkau,15,5,üns\nDornau,25,5,uus\nErlau,35,5,ūs\n"
+  with_tables(answers, "word;form;class\nus;\"uns; üns;\nuus\";n kept\nus;ūs;n lost\n", () => {
+    expect run_command("{by_class} --bundle 1") == printed([
+      "Mapped 1 word in 4 villages.",
+      "By class: us",
+      "Bundles, where 1 or more words divide:",
+      "  A  13.0 km, 1 word, strongest at Dornau | Erlau",
+      "     us",
+    ])
+  })
+}
+
+test "a line break in a survey's cell or in a note is a space" with scenarios {
+  answers = """
+    village;x_km;y_km;make;us
+    Altau;5;5;"maken; make;
+    machen";"uns; üns; us"
+    Birkau;15;5;"machen; make; maken";uns
+    Dornau;25;5;maken;ūs
+    """
+  class_table = """
+    word,form,class,note
+    us,uns; üns,n kept,"Wenker, map 3, sheet 2, north
+    check again"
+    us,us; ūs,n lost,
+    """
+  with_tables(answers, class_table, () => {
+    expect run_command(by_class) == printed([
+      "Mapped 2 words in 3 villages.",
+      "By class: us",
+      "Bundles, where 2 or more words divide:",
+      "  A  12.0 km, 2 words, strongest at Birkau | Dornau",
+      "     make; us",
+    ])
+  })
+}
+
+test "a line break between two ditto marks is refused" with scenarios {
+  answers = """
+    village;x_km;y_km;make;us
+    Altau;5;5;maken;uns
+    Birkau;15;5;";uns
+    Dornau;25;5;";ūs
+    Erlau;35;5;machen;ūs
+    """
+  with_tables(answers, "", () => {
+    message = "a quote here takes in the rows below it, so write out any ditto marks"
+    expect run_command(command) == refusal(1, "survey, line 3: {message}")
+  })
+}
