@@ -204,6 +204,56 @@ test "a line break in a cell is a space" {
   expect word_from(["\"ja,\r\nik\"", "\"ja, ik\n\""]).forms == ["ja, ik"]
 }
 
+// The rows as they're read from a table with this separator.
+fn rows_in(text: Str, separator: Str) -> List<List<Text>> {
+  mark = csv.Separator.of(separator[0]) else panic("it's a separator")
+  var reader = csv.reader(text, mark), rows = List<List<Text>>()
+  while next_row(edit reader, mark) is some(row) { rows.push(row) }
+  rows
+}
+
+test "a line break between words is a space, however many separators its row has" (seed: u64) {
+  var rng = random.new(seed)
+  (separator, line_end) = (each(",", ";", "\t", "|"), each("\n", "\r\n"))
+  between = [separator, "{separator} ", "; ", " ", line_end, "{separator}{line_end}"]
+  cells = List.filled_by(rng.between(3, 6), _ => {
+    words = List.filled_by(rng.below(8), _ => "{between[rng.below(6)]}b")
+    quoted("{["a", " a", "„a“"][rng.below(3)]}{words.join("")}{["", " ", "\""][rng.below(3)]}")
+  })
+
+  row = cells.join(separator)
+  expect rows_in(row, separator) == rows_in(row.replace(line_end, " "), separator)
+}
+
+test "a row with a line break is refused only if that cell's end looks like a ditto mark's" {
+  (separator, other) = each((",", "|"), (";", ","), ("\t", ","), ("|", "\t"))
+  (edge, is_suspect) = each((separator, true), (";", true), ("\r\n", true), (other, false))
+  (space, words) = (each("", " ", "\u{a0} "), "a{separator}b\nc{separator}d")
+  cell = quoted(each("{space}{edge}{words}", "{words}{edge}{space}"))
+  rows = rows_in("x{separator}{cell}{separator}y", separator) catch _ { [] }
+  expect rows.is_empty() == is_suspect
+
+  // It takes a whole row's worth of separators, and the break has to be in that same cell.
+  expect rows_in("{"x{separator}".repeat(4)}{cell}", separator).size == 1
+  expect rows_in("{quoted("{separator}a;")}{separator}{quoted(words)}", separator).size == 1
+}
+
+test "however two ditto marks are typed, a survey is refused or keeps every village" (seed: u64) {
+  var rng = random.new(seed)
+  (separator, line_end) = (each(",", ";", "\t", "|"), each("\n", "\r\n"))
+  var rows: List<List<Text>> = List.filled_by(4, at => ["V{at}", "{at}", "5", "a", "b"])
+  column = rng.below(5)
+  for _ in 0..2 {
+    mark = ["\"", "\"\"\"", mix_of(dittos, edit rng)][rng.below(3)]
+    (before, after) = (["", "", "\u{200e}", "a; "][rng.below(4)], ["", " ", "; a"][rng.below(3)])
+    rows[rng.below(4)][column] = "{before}{mark}{after}"
+  }
+
+  lines = ["village,x_km,y_km,u,v"] + rows.map(row => row.join(","))
+  survey = read(lines.join(line_end).replace(",", separator)) catch _ { return }
+  expect survey.villages.size == 4
+}
+
 test "wherever its stray quotes are, a survey is refused or keeps every village" {
   separator = each(",", ";")
   rows = ["Aue,1,5,a,b,c", "Berg,2,5,a,b,c", "Calw,3,5,a,b,c"]
