@@ -21,6 +21,7 @@
 14. The order of the survey's rows doesn't change which gaps are filled, or with what.
 15. A name's middle is nearer to its own village than to any other.
 16. A count that's shown can be read whole: no letter, dot or other count covers its digits. Every lettered bundle keeps its letter.
+17. Ditto marks never make a village vanish unnoticed.
 
 ## Other rules
 - Two records agree only if they list the same forms, in any order. So a village with two forms differs from a neighbor with just one of them, and that dashed border counts once.
@@ -31,7 +32,7 @@
 - Characters that can't be seen, such as soft hyphens, direction marks and controls, are dropped from names and forms. A joiner or a variation selector stays if it follows a letter, and a non-joiner if it's between two.
 - The survey may be separated by semicolons, tabs or bars, and may have decimal commas. Every row needs a cell for each column, and empty rows are skipped.
 - A survey that isn't UTF-8, or whose lines end in a bare CR, is refused.
-- A line break in a quoted cell is a space. Quotes that take in a whole row, as two ditto marks would, are refused.
+- A cell with a line break that begins with ditto marks and then a separator counts as beginning with the separator, since a mark typed as `"""` could otherwise hide a village (rule 17).
 - The class table follows the survey's rules above, so each row needs a cell for each column, and a row whose only form is a mark for "not recorded" has no form. Its word may be a ditto mark only if that's the name of a word in the survey.
 - In the class table, a `'` that guards a word, a form or a class from a spreadsheet is dropped. It stays if the survey has that word or form only with the `'`.
 - `--list-forms` checks the outline and the survey as a map would, but doesn't warn of villages outside the outline, and ignores `--bundle`. It writes "set aside" as `-`, and makes no folder. Its count of words includes any that have no recorded form.

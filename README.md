@@ -36,6 +36,8 @@ It exits with 1 for bad input, 2 for a wrong option and 3 if it can't write its 
 
 Put `;` between two forms, and if nothing was recorded, leave the cell empty or put a mark such as `--`, `?` or `n.a.` in it. Write each form out, since a ditto mark is refused. For a map that's already flat, name the columns `x_km` and `y_km`, and give the outline in kilometers too, with y running north.
 
+**A line break** in a quoted cell is a space. But two ditto marks typed as `"` also make one quoted cell, of all the rows between them, and a table can't always show which was meant. So a row is refused if its cells have a whole row's worth of separators in them, and the cell with the break begins or ends, spaces aside, with the table's separator, a semicolon or a line break. If that cell is what you meant, take that character off. Stray quotes that are attached to forms, as in `"maken` and a later row's `machen"`, can't be told from a real cell, and the rows between them are read as part of it. So check the report's count of villages.
+
 ## Mapping a sound change
 To keep small differences from making borders, group a word's forms into *classes*. example/classes.csv asks where *us* lost its n, and where *kartoffel* was shortened:
 

@@ -200,6 +200,11 @@ test "two ditto marks don't swallow a village" {
     == "3: a quote here takes in the rows below it, so write out any ditto marks"
 }
 
+test "nor do two that are each typed as three quotes" {
+  expect complaint(header + "Aue,7,51,maken\nBerg,8,51,\"\"\"\nCalw,9,51,\"\"\"\n")
+    == "3: a quote here takes in the rows below it, so write out any ditto marks"
+}
+
 test "a line break in a cell is a space" {
   expect word_from(["\"ja,\r\nik\"", "\"ja, ik\n\""]).forms == ["ja, ik"]
 }

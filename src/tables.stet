@@ -66,11 +66,19 @@ pub fn tidy(text: Str) -> Text {
   }
 }
 
+// Whether a cell's opening or closing quote could be a ditto mark, with a cell or a part of one to
+// itself. The first may be one of several marks, as in """.
+fn may_be_between_dittos(cell: Str, separator: csv.Separator) -> Bool {
+  parts = cell.split_in(ascii_set_where(byte => byte == separator or byte is ';' | '\n'))
+  (first, last) = (tidy(parts[0]), tidy(parts[parts.size - 1]))
+  first.is_empty() or is_ditto(first) or last.is_empty()
+}
+
 // CSV takes all that's between two ditto marks for one cell, and the row may still have the right
 // number of cells. But then they have a line break in them, and a whole row's worth of separators.
 fn hides_a_row(row: [Text], separator: csv.Separator) -> Bool {
-  contents = row.join("")
-  contents.has('\n') and contents.bytes.count(byte => byte == separator) >= row.size - 1
+  row.any(cell => cell.has('\n') and may_be_between_dittos(cell, separator))
+    and row.sum(cell => cell.bytes.count(byte => byte == separator)) >= row.size - 1
 }
 
 // Returns the next row that has anything in it.
