@@ -785,3 +785,21 @@ test "a line break between two ditto marks is refused" with scenarios {
     expect run_command(command) == refusal(1, "survey, line 3: {message}")
   })
 }
+
+test "the rows' order changes no edge, and a gap is filled from the edges in the table"
+    with scenarios {
+  (a, b, c, d) = ("A,2,2,a", "B,8,2,b", "C,2,8,", "D,8.0008,8,a")
+  with_box((0.0, 4.999), (10.0, 10.0), "", () => {
+    var tables = Set<List<Text>>()
+    for rows in [[a, b, c, d], [a, c, b, d], [d, c, b, a]] {
+      write_file("survey.csv", "village,x_km,y_km,make\n{rows.join("\n")}")
+      report = run_command("{command} --fill-gaps").stdout
+      pairs = csv.rows(saved("edges.csv"), ',')[1..].map(row => row[..2].sorted().join(""))
+      is_filled = pairs.has("AC") and pairs.has("CD") and not pairs.has("BC")
+      expect report.lines()[1] == "Filled {Int(is_filled)} of 1 gap."
+      tables.add(pairs.sorted())
+    }
+
+    expect tables.size == 1
+  })
+}
