@@ -151,3 +151,33 @@ test "neighbors don't depend on the villages' order, even at a corner a meter fr
   shuffled.swap(2, each(2..4))
   expect neighboring_spots(land, shuffled) == neighboring_spots(land, villages)
 }
+
+// Each village's edges, by its own spot and its neighbor's, with itself on their left.
+fn edges_by_spot(land: Land, villages: [Point]) -> Map<(Point, Point), List<Segment>> {
+  var found = Map<(Point, Point), List<Segment>>()
+  for Edge { neighbors, segments } in share_out(land, villages).edges {
+    (one, other) = (villages[neighbors.first], villages[neighbors.second])
+    found[(one, other)] = segments
+    found[(other, one)] = segments.reversed().map(part => segment(part.to, part.from))
+  }
+
+  found
+}
+
+test "no edge depends on the villages' order, though every corner and shore is a near tie" (
+  seed: u64,
+) {
+  // A grid of villages and the corners of the land and its lake are each moved by up to 1.5 m.
+  var rng = random.new(seed)
+  reach = rng.between(1, 15)
+  spots = [(2, 2), (10, 2), (10, 10), (2, 10), (4, 4), (8, 4), (6, 8)]
+    + List.filled_by(36, at => (1 + at % 6 * 2, 1 + at / 6 * 2))
+  moved = spots.map(((x, y)) => {
+    point(x * 10_000 + rng.between(-reach, reach), y * 10_000 + rng.between(-reach, reach))
+  })
+
+  land = Land.of([Polygon { shore: moved[..4], lakes: [moved[4..7]] }]) else panic("it has an area")
+  var shuffled = copy moved[7..]
+  rng.shuffle(edit shuffled)
+  expect edges_by_spot(land, shuffled) == edges_by_spot(land, moved[7..])
+}
