@@ -1,8 +1,7 @@
 # Notes
 
 ## Open questions
-- **Should a border run between two gaps that are filled with different forms?** A filled village is "mapped with those forms", but a missing record never makes a border (rule 3). Here that rule wins, so the tint changes with no line, and filling never changes the summary, the bundles or `edges.csv`.
-- **May the borders be made independent of the order of the survey's rows too?** Where two villages' land meets for only about a meter, that order can decide whether they have an edge. Changing that would change maps without `--fill-gaps`, so here only filling uses a fixed order: its neighbors are those that the survey would have if it ran from west to east.
+None.
 
 ## Rules that must always hold
 1. Every piece of land belongs to the village nearest to it on the flat map, and two villages are neighbors only where their land meets.
@@ -18,7 +17,7 @@
 11. A listed table, given back unchanged, gives the same borders as the classes it was listed with.
 12. With `--fill-gaps`, a missing record is filled just if at least two neighbors have a record, and all that do have the same forms. If the word is compared by class, that goes for the neighbors that have a class, and their classes. A filled gap never helps to fill another.
 13. A village that has a record is never filled, and a reader can always tell a filled village from a recorded one.
-14. The order of the survey's rows doesn't change which gaps are filled, or with what.
+14. The order of the survey's rows never changes which villages are neighbors, which gaps are filled, or with what. A gap is filled from the neighbors that `edges.csv` gives it.
 15. A name's middle is nearer to its own village than to any other.
 16. A count that's shown can be read whole: no letter, dot or other count covers its digits. Every lettered bundle keeps its letter.
 17. Ditto marks never make a village vanish unnoticed.

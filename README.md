@@ -93,14 +93,15 @@ For the same reason, a shore that's exactly halfway between two villages on the 
 | What's proved | Where the proof stops, and tests take over |
 |-|-|
 | Each village's area is just the part of the flat map that's nearest to it, with its corners rounded to 10 cm. The areas cover all of the land. | Reading the outline, the projection, finding the coast, and clipping the areas to the shore. |
-| Two villages have an edge only if their areas touch. | That touching at just a corner isn't enough, that the edge runs where they meet on land, and that no edge is left out or listed twice. |
+| Two villages have an edge only if their areas touch. | That touching at just a corner isn't enough, that the edge runs where they meet on land, that no edge is left out or listed twice, and that the order of the rows changes no edge. |
+| Each village's list of neighbors has just the villages that it has an edge with. | That gaps are filled from those lists. |
 | A word's cell in the survey is refused if a part of it is a ditto mark. Otherwise its record has all of the cell's forms, and no others. One spelling never counts as two forms, and a mark for "no record" never counts as a form. | Splitting the table into cells, evening out spaces, accents and unseen characters, which marks mean "no record" or "ditto", and filing the record under the right village and word. |
 | A word without classes divides two neighbors exactly when both have a record, and one has a form that the other lacks. A word with classes does so exactly when both have a class, and one has a class that the other lacks. A missing record never divides them. | |
 | Whatever the classes are, two neighbors are divided only if one has a form that the other lacks, and that form isn't set aside. A village whose forms are all set aside has no border. | |
 | Giving a word its classes leaves its forms and records as they were. No sheet is saved if a word with classes has a form that's neither classed nor set aside. | Reading the class table, its other refusals, and their messages. |
 | Each edge lists exactly the words that divide there, and its count is their number. | Writing them on the summary and in `edges.csv`, and the strokes' widths. |
 | A word's borders are made of all the pieces of the edges where it divides, and no others. A border is marked for dashes exactly when its two villages share a form (or a class, if the word has classes). | Drawing the lines and their dashes. |
-| With filling on, a gap is filled exactly when at least two of its neighbors have a record (or a class, if the word has classes), and no two of those differ. It's filled from one of them. A village that has a record is never filled. Without `--fill-gaps`, nothing is filled. | That `--fill-gaps` turns filling on, listing each village's neighbors, and that the order of the rows doesn't matter. Drawing the filled tints and their crosses, and the counts in the legend and the report. |
+| With filling on, a gap is filled exactly when at least two of its neighbors have a record (or a class, if the word has classes), and no two of those differ. It's filled from one of them. A village that has a record is never filled. Without `--fill-gaps`, nothing is filled. | That `--fill-gaps` turns filling on, and that the order of the rows doesn't matter. Drawing the filled tints and their crosses, and the counts in the legend and the report. |
 | Joining pieces into lines puts each piece in exactly one line, and adds none. | That a line goes on until it ends, closes or forks. |
 | Each village is matched with the legend's entries for all of its forms, and for no others. | Drawing the symbols, the tints and the legend, the legend's order and counts, and which classes' tints a village gets. |
 | A sheet or `edges.csv` is saved only after a check has found that it's none of the inputs. `--list-forms` saves only under a name that's free. | Choosing each file's name, and what's written in it. |

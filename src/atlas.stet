@@ -90,6 +90,30 @@ pub fn Atlas.of(survey: Survey, outline: Outline) -> Atlas {
   Atlas { projection: outline.projection, land: outline.land, places, words: survey.words, edges }
 }
 
+spec fn joins(counted: CountedEdge, one: Int, other: Int) -> Bool {
+  Neighbors { first, second } = counted.edge.neighbors
+  (first == one and second == other) or (first == other and second == one)
+}
+
+pub fn Atlas.neighbors_by_village(self) -> List<List<Size>> {
+  // A village's neighbors are just those that it has an edge with.
+  claim result.size == @places.size
+  claim every village, around in result {
+    every other: Size {
+      around.has(other) == any counted in @edges { joins(counted, village, other) }
+    }
+  }
+
+  var neighbors = List.filled(@places.size, List<Size>())
+  for counted in @edges {
+    Neighbors { first, second } = counted.edge.neighbors
+    neighbors[first].push(second)
+    neighbors[second].push(first)
+  }
+
+  neighbors
+}
+
 pub fn Atlas.word_names(self, words: [Size]) -> Text { words.map(at => @words[at].name).join("; ") }
 
 pub fn Atlas.pair_name(self, pair: Neighbors) -> Text {

@@ -1,7 +1,6 @@
 import random
 import ./borders { Class, Record }
 import ./model { Country, Study }
-import ./territory
 
 // The villages that are filled, if they stand in a row.
 fn filled_in_row(take records: List<Record>, take classes: Map<Size, Class> = Map()) -> List<Size> {
@@ -35,9 +34,8 @@ test "by class, a village whose forms are all set aside has no say, and isn't a 
 // The forms or classes that the program fills each village with, for the study's first word.
 fn guesses(study: Study) -> List<List<u8>> {
   atlas = study.atlas()
-  spots = atlas.places.map(place => place.spot)
-  fills = fill(atlas.words[0], territory.neighbors_by_village(atlas.land, spots))
-  List.filled_by(spots.size, village => {
+  fills = fill(atlas.words[0], atlas.neighbors_by_village())
+  List.filled_by(atlas.places.size, village => {
     if fills.get(village) is some(source) { study.compared(0, source) } else { [] }
   })
 }

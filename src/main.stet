@@ -17,7 +17,6 @@ import ./sheet { Layout }
 import ./summary_sheet
 import ./survey
 import ./tables { TableError }
-import ./territory
 import ./word_sheet
 
 // Draws the borders between word forms, and finds where many run together.
@@ -121,7 +120,7 @@ fn fills_by_word(options: Options, atlas: Atlas) -> List<Fills> {
   claim options.fill_gaps or every fills in result { fills.size == 0 }
 
   if not options.fill_gaps { return atlas.words.map(_ => Fills()) }
-  neighbors = territory.neighbors_by_village(atlas.land, atlas.places.map(place => place.spot))
+  neighbors = atlas.neighbors_by_village()
   atlas.words.map(word => gaps.fill(word, neighbors))
 }
 

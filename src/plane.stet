@@ -63,6 +63,8 @@ pub fn Bounds.meets(self, other: Bounds) -> Bool {
 
 pub fn Segment.bounds(self) -> Bounds { Bounds.around([@from, @to]) }
 
+pub fn Segment.reversed(self) -> Segment { Segment { from: @to, to: @from } }
+
 pub fn Segment.length(self) -> F64 { F64(@from.distance_squared(@to)).sqrt() }
 
 // The point that's this fraction of the way along.

@@ -14,12 +14,17 @@ pub data Territory { cells: List<Cell>, edges: List<Edge> }
 
 pub fn Edge.length(self) -> F64 { @segments.sum(segment => segment.length()) }
 
+// Where land meets for about a meter, rounding decides whether there's an edge. So whatever rounds
+// takes the villages in this order, and never in the survey's.
+fn west_to_east(village: Point) -> (Int, Int) { (village.x, village.y) }
+
 // Four villages on a grid of degrees should meet at one corner, but rounding can pull it apart into
 // a tiny side between two opposite ones. This maps both ends of each such side to one point.
-fn merged_corners(all_cells: [Cell]) -> Map<Point, Point> {
+fn merged_corners(villages: [Point], all_cells: [Cell]) -> Map<Point, Point> {
+  order = List.filled_by(villages.size, at => at).sorted_by(at => west_to_east(villages[at]))
   var ids = Map<Point, Size>(), groups = graph.UnionFind.new()
-  for cell in all_cells {
-    for side in cell.sides {
+  for at in order {
+    for side in all_cells[at].sides {
       if side.segment.length() >= shortest_length { continue }
       for end in [side.segment.from, side.segment.to] {
         if not ids.has(end) { ids[end] = ids.size }
@@ -57,7 +62,7 @@ pub fn share_out(land: Land, villages: [Point]) -> Territory {
 
   frame = Bounds.around([land.bounds.low, land.bounds.high] + villages)
   all_cells = cells.divide(villages, frame)
-  merged = merged_corners(all_cells)
+  merged = merged_corners(villages, all_cells)
 
   var edges = List<Edge>()
   for first, cell in all_cells {
@@ -67,7 +72,12 @@ pub fn share_out(land: Land, villages: [Point]) -> Territory {
 
       Segment { from, to } = side.segment
       whole = Segment { from: merged.get(from) else from, to: merged.get(to) else to }
-      segments = land.parts_of(whole)
+      segments = if west_to_east(villages[first]) < west_to_east(villages[second]) {
+        land.parts_of(whole)
+      } else {
+        land.parts_of(whole.reversed()).reversed().map(part => part.reversed())
+      }
+
       if segments.is_empty() { continue }
       edges.push(Edge { neighbors: Neighbors { first, second }, segments })
     }
@@ -75,20 +85,4 @@ pub fn share_out(land: Land, villages: [Point]) -> Territory {
 
   edges.sort_by(edge => (edge.neighbors.first, edge.neighbors.second))
   Territory { cells: all_cells, edges }
-}
-
-// Each village's neighbors. Where land meets for about a meter, the rounding in `share_out` depends
-// on the villages' order, so this always gives them to it from west to east.
-pub fn neighbors_by_village(land: Land, villages: [Point]) -> List<List<Size>> {
-  var order: List<Size> = List.filled_by(villages.size, at => at)
-  order.sort_by(at => (villages[at].x, villages[at].y))
-
-  var neighbors = List.filled(villages.size, List<Size>())
-  for edge in share_out(land, order.map(at => villages[at])).edges {
-    (one, other) = (order[edge.neighbors.first], order[edge.neighbors.second])
-    neighbors[one].push(other)
-    neighbors[other].push(one)
-  }
-
-  neighbors
 }

@@ -128,28 +128,8 @@ test "the edges are the model's, whichever way the shores run" (seed: u64) {
 
 test "a village's neighbors are those that it meets in the model, once each" (seed: u64) {
   study = Study.random(seed, 1)
-  atlas = study.atlas()
-  found = neighbors_by_village(atlas.land, atlas.places.map(place => place.spot))
+  found = study.atlas().neighbors_by_village()
   expect found.map(neighbors => neighbors.sorted()) == study.country.neighbors()
-}
-
-fn neighboring_spots(land: Land, villages: [Point]) -> Map<Point, List<Point>> {
-  var found = Map<Point, List<Point>>()
-  for at, neighbors in neighbors_by_village(land, villages) {
-    found[villages[at]] = neighbors.map(other => villages[other])
-  }
-
-  found
-}
-
-test "neighbors don't depend on the villages' order, even at a corner a meter from the shore" {
-  land = land_of([rectangle(point(0, each(49_986..49_996)), km(10, 10))])
-  villages = [km(2, 2), km(8, 2), km(2, 8), point(80_000 + each(-8, 8), 80_000)]
-  var shuffled = copy villages[..]
-  shuffled.swap(0, each(0..4))
-  shuffled.swap(1, each(1..4))
-  shuffled.swap(2, each(2..4))
-  expect neighboring_spots(land, shuffled) == neighboring_spots(land, villages)
 }
 
 // Each village's edges, by its own spot and its neighbor's, with itself on their left.
@@ -162,6 +142,16 @@ fn edges_by_spot(land: Land, villages: [Point]) -> Map<(Point, Point), List<Segm
   }
 
   found
+}
+
+test "neighbors don't depend on the villages' order, even at a corner a meter from the shore" {
+  land = land_of([rectangle(point(0, each(49_986..49_996)), km(10, 10))])
+  villages = [km(2, 2), km(8, 2), km(2, 8), point(80_000 + each(-8, 8), 80_000)]
+  var shuffled = copy villages[..]
+  shuffled.swap(0, each(0..4))
+  shuffled.swap(1, each(1..4))
+  shuffled.swap(2, each(2..4))
+  expect edges_by_spot(land, shuffled) == edges_by_spot(land, villages)
 }
 
 test "no edge depends on the villages' order, though every corner and shore is a near tie" (

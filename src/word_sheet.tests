@@ -1,7 +1,6 @@
 import ./fixtures { atlas_of, each_between, number }
 import ./model { Answer, Study }
 import ./svg { Element, Ruler, tolerance_km }
-import ./territory
 
 // Draws a word for villages that stand in a row from west to east.
 fn sheet_for(cells: [Str]) -> Text {
@@ -328,9 +327,8 @@ test "the legend has each class over its forms, commonest first, and counts a vi
 }
 
 fn filled_page(atlas: Atlas) -> Element {
-  neighbors = territory.neighbors_by_village(atlas.land, atlas.places.map(place => place.spot))
   word = atlas.words[0]
-  svg.parse(draw(atlas, Layout.of(atlas), "", word, gaps.fill(word, neighbors)))
+  svg.parse(draw(atlas, Layout.of(atlas), "", word, gaps.fill(word, atlas.neighbors_by_village())))
 }
 
 fn mark_of(page: Element, village: Size) -> Element {
