@@ -168,12 +168,14 @@ fn distance_to_line(layout: Layout, pixel: Pixel, bundle: Bundle) -> F64 {
     else panic("a line has a segment")
 }
 
-// Spots that are this far from a bundle's line, on both sides of each segment.
+// Spots that are this far from a bundle's line, on both sides of its middle segments. There are
+// only a few, since each may have to be measured against every bundle.
 fn spots_beside(layout: Layout, bundle: Bundle, distance: F64) -> List<Pixel> {
-  corners = bundle.line.points.map(corner => layout.pixel(corner))
+  points = bundle.line.points
+  middle = points.size / 2
   var spots = List<Pixel>()
-  for at in 1..corners.size {
-    (from, to) = (corners[at - 1], corners[at])
+  for at in max(middle - 3, 1)..min(middle + 4, points.size) {
+    (from, to) = (layout.pixel(points[at - 1]), layout.pixel(points[at]))
     (across, down) = (to.x - from.x, to.y - from.y)
     aside = distance / from.distance(to)
     for along in [0.5, 0.2, 0.8] {
