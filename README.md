@@ -20,7 +20,7 @@ By default a bundle takes half the highest count on the map, and at least 2 word
 | File | What it shows |
 |-|-|
 | `word-make.svg` and so on | One word's forms and borders. A village with two forms has both symbols and striped land. A border is dashed if its sides have a form in common. |
-| `summary.svg` | Every border, thicker where more words divide, with the bundles highlighted. In a browser, point at an edge to see its words. |
+| `summary.svg` | Every border, thicker where more words divide, with the bundles highlighted. A count is left out where there's no room for it. In a browser, point at an edge to see its words. |
 | `edges.csv` | Each pair of neighbors, with the length of their edge, and the count and names of the words that divide there. |
 
 It exits with 1 for bad input, 2 for a wrong option and 3 if it can't write its output.
@@ -106,9 +106,9 @@ For the same reason, a shore that's exactly halfway between two villages on the 
 | Each village is matched with the legend's entries for all of its forms, and for no others. | Drawing the symbols, the tints and the legend, the legend's order and counts, and which classes' tints a village gets. |
 | A sheet or `edges.csv` is saved only after a check has found that it's none of the inputs. `--list-forms` saves only under a name that's free. | Choosing each file's name, and what's written in it. |
 
-**Only tested,** besides the right-hand column: the bundles, the scale bar, where the villages' names are written, the warnings and the memory that a run takes. So is the rule that a listed table gives back the classes it was listed with, which is tried on generated spellings full of apostrophes, signs and unseen characters. No test opens a table in a real spreadsheet.
+**Only tested,** besides the right-hand column: the bundles, the scale bar and its note, where the villages' names are written, that nothing covers a count, that ditto marks hide no row, the warnings and the memory that a run takes. So is the rule that a listed table gives back the classes it was listed with, which is tried on generated spellings full of apostrophes, signs and unseen characters. No test opens a table in a real spreadsheet.
 
-The tests generate small countries with lakes, bays and islands, and work out their edges with a slow, separate model (src/model.tests). They then read each SVG back by its scale bar and its legend (src/svg.tests), and compare its borders, dashes, tints, symbols, counts and stroke widths with the model's, with classes and without. They do the same for filled gaps. Those countries are in kilometers. Generated maps in degrees are checked for which places are on land, and against the nearest village on the globe. Their borders have only examples, including a script that maps 10,000 villages. No test renders a sheet in a browser.
+The tests generate small countries with lakes, bays and islands, and work out their edges with a slow, separate model (src/model.tests). They then read each SVG back by its scale bar and its legend (src/svg.tests), and compare its borders, dashes, tints, symbols, counts and stroke widths with the model's, with classes and without. They do the same for filled gaps. Those countries are in kilometers. Generated maps in degrees are checked for which places are on land, for where their scale is true, and against the nearest village on the globe. Their borders have only examples, including a script that maps 10,000 villages. Crowded sheets are measured for names on another village's side and for covered counts, by an estimate of the text's width. No test renders a sheet in a browser.
 
 Other tests generate outlines whose rings cross, touch and overlap, and decide what's land by a second model (src/tracing.tests). They compare that with the coastline, the edges, the villages that count as outside, and the land on each sheet.
 

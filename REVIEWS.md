@@ -1,4 +1,5 @@
 # Reviews
+Each review describes the program as it was that day. Bugs 1 to 5 have since been fixed, and point 5 is settled as it's built.
 
 ## 2027-01-08, after `--fill-gaps`
 Three bugs, and none is in the filling of gaps.
