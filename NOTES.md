@@ -52,7 +52,7 @@ None.
 - On a crowded map, marks and strokes shrink, so zoom in. The symbols of two villages that nearly coincide may overlap. A filled village's cross is drawn over any symbols, so that they can't hide it.
 - A name stands below, above, right or left of its village, or failing that, at a corner or halfway to one. It's left out only if each of those spots is taken, or is no nearer to its village than to another.
 - The summary writes the count on an edge if it's 2 or more and the edge is long enough. It stands at the middle, or moves along the edge if a mark is in the way, and is left out if there's no room. Higher counts choose first.
-- A bundle's letter stands on its line, or if it would cover a mark there, up to 21 pixels beside its middle segments, and never nearer to another bundle. If there's no room for both, the letter stays and the count goes. Letters overlap only where bundles are too short and close for anything else.
+- A bundle's letter stands on its line, or if it would cover a mark there, up to 21 pixels beside it or beyond its end. If there's no room for both, the letter stays and the count goes. It stands nearer to another bundle only to keep off another letter, and letters overlap only where many tiny bundles crowd together.
 - A word's file is named by its letters and digits in lower case, with a number added if two would clash.
 - A run replaces its own files in the folder, and leaves any others, including the sheet of a word that has left the survey. It never replaces an input.
 - A failed write may leave the files that were saved before it.

@@ -168,8 +168,8 @@ fn distance_to_line(layout: Layout, pixel: Pixel, bundle: Bundle) -> F64 {
     else panic("a line has a segment")
 }
 
-// Spots that are this far from a bundle's line, on both sides of its middle segments. There are
-// only a few, since each may have to be measured against every bundle.
+// Spots that are this far from a bundle's line, on both sides of its middle segments and beyond its
+// ends. There are only a few, since each may have to be measured against every bundle.
 fn spots_beside(layout: Layout, bundle: Bundle, distance: F64) -> List<Pixel> {
   points = bundle.line.points
   middle = points.size / 2
@@ -186,6 +186,13 @@ fn spots_beside(layout: Layout, bundle: Bundle, distance: F64) -> List<Pixel> {
         })
       }
     }
+  }
+
+  last = points.size - 1
+  for (inner, outer) in [(1, 0), (last - 1, last)] {
+    (from, end) = (layout.pixel(points[inner]), layout.pixel(points[outer]))
+    beyond = distance / from.distance(end)
+    spots.push(Pixel { x: end.x + (end.x - from.x) * beyond, y: end.y + (end.y - from.y) * beyond })
   }
 
   spots
@@ -205,7 +212,7 @@ fn clear_spot(
   }
 
   for distance in [9.0, 12.0, 15.0, 18.0, 21.0] {
-    for spot in spots_beside(layout, found[rank], distance * tag_scale(layout)) {
+    for spot in spots_beside(layout, found[rank], distance) {
       if marks.has_room_for(tag_footprint(layout, spot))
           and found.find_min_by(bundle => distance_to_line(layout, spot, bundle)) == rank {
         return spot
@@ -218,7 +225,8 @@ fn clear_spot(
 
 // Each letter prefers the spots that are far from the earlier letters. It also keeps away from the
 // ends of the later bundles, since a short one has little else for its own. If it can't be clear of
-// all the marks, it's at least clear of the other letters, wherever that's possible.
+// all the marks, it's at least clear of the other letters, even if that takes it nearer to another
+// bundle.
 fn place_tags(layout: Layout, found: [Bundle], take marks: Clutter) -> List<Pixel> {
   strongest = found.first_items(most_lettered)
   var placed = List<Pixel>(), letters = Clutter(tag_room)
@@ -235,6 +243,7 @@ fn place_tags(layout: Layout, found: [Bundle], take marks: Clutter) -> List<Pixe
 
     best = clear_spot(layout, found, rank, spots, marks)
       else clear_spot(layout, found, rank, spots, letters)
+      else clear_spot(layout, found[rank..rank + 1], 0, spots, letters)
       else spots[0]
     marks.add(tag_footprint(layout, best))
     letters.add(tag_footprint(layout, best))

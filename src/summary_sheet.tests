@@ -354,7 +354,9 @@ test "a count is on its own edge, unless that's short or has another mark at its
   expect counts.is_empty()
 }
 
-test "each letter is on its bundle's line, or beside it and nearer than to any other" (seed: u64) {
+test "each letter is on its bundle's line, or beside it and nearest to it if it can be" (
+  seed: u64,
+) {
   page = crowded_page(seed)
   lines = page.children.filter(child => child.get("class") == "bundle")
   letters = letters_on(page)
@@ -362,13 +364,16 @@ test "each letter is on its bundle's line, or beside it and nearer than to any o
   for rank, letter in letters {
     distances = lines.map(line => distance_to(line, in_pixels.position(letter)))
     expect letter.children[1].text == bundles.letter(rank) and distances[rank] < 24.0
+
+    // It's nearer to another only if an earlier letter is in the way, on its own line.
     expect distances.all(distance => distances[rank] < distance + 0.05)
+      or letters[..rank].any(other => distance_to(lines[rank], in_pixels.position(other)) < 27.0)
   }
 }
 
-test "a bundle that's too short for a letter keeps it, though two counts have to go" {
+test "the letter of a tiny bundle between two short edges hides neither's count" {
   page = page_of(Study.random(6420957355297930728, 4))
-  expect letters_on(page).size == 11 and counts_on(page).size == 8
+  expect letters_on(page).size == 11 and counts_on(page).size == 10
 }
 
 test "a count moves along its edge, away from two close villages' dots" {
@@ -377,4 +382,15 @@ test "a count moves along its edge, away from two close villages' dots" {
   [count] = counts_on(svg.parse(draw(atlas, layout, "", bundles.find(atlas, 3))))
     else panic("there's one count")
   expect count.transform("translate") == "530,684"
+}
+
+test "the letters of short bundles side by side don't cover each other" {
+  rows = List.filled_by(5, at => "V,1,{300 + 2 * at},{at},{at}").join("\n")
+  atlas = atlas_of("village,x_km,y_km,a,b\n{rows}", 4.0, 600.0)
+  page = svg.parse(draw(atlas, Layout.of(atlas), "", bundles.find(atlas, none)))
+  letters = paints_on(page).last_items(letters_on(page).size)
+  expect letters.size == 4
+  for at, one in letters {
+    expect not letters[..at].any(other => other.covers(one.center, one.half_side, one.half_side))
+  }
 }
