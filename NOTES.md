@@ -1,26 +1,18 @@
 # Notes
 
-## Open questions
-None.
-
 ## Rules that must always hold
-1. Every piece of land belongs to the village nearest to it on the flat map, and two villages are neighbors only where their land meets.
-2. A word's border runs between two neighbors if their recorded forms differ, and nowhere else. If the word is compared by class, it runs just where both have a class, and one has a class that the other lacks.
-3. A missing record never makes a border, even if it's filled. A mark for one never adds to a count, or appears in a legend as a form.
-4. The count on a summary edge is the number of words that divide there, and a higher count has a thicker stroke.
-5. Every village shows all of its recorded forms, even those that are set aside.
-6. Joining edges into lines neither loses an edge nor adds one.
-7. The flat map on every sheet is drawn to the scale that its bar shows. In degrees, that scale is true to 1% where the sheet's note says, and a corner added along a straight side changes no length by over 0.1%, rounding aside.
-8. A place is land if some polygon's shore encloses it, and none of that same polygon's lakes does. A ring encloses every place that it winds around, in either direction, once or more. So a lake never adds land, and one polygon never takes land from another.
-9. The land that a sheet shows is the land that its borders were worked out on.
-10. Classes never add a border that the recorded forms wouldn't make, and a form that's set aside never makes one.
-11. A listed table, given back unchanged, gives the same borders as the classes it was listed with.
-12. With `--fill-gaps`, a missing record is filled just if at least two neighbors have a record, and all that do have the same forms. If the word is compared by class, that goes for the neighbors that have a class, and their classes. A filled gap never helps to fill another.
-13. A village that has a record is never filled, and a reader can always tell a filled village from a recorded one.
-14. The order of the survey's rows never changes which villages are neighbors, which gaps are filled, or with what. A gap is filled from the neighbors that `edges.csv` gives it.
-15. A name's middle is nearer to its own village than to any other.
-16. A count that's shown can be read whole: no letter, dot or other count covers its digits. Every lettered bundle keeps its letter.
-17. Ditto marks never make a village vanish unnoticed.
+1. Every piece of land belongs to the village nearest to it on the flat map, and two villages are neighbors only where their land meets. The order of the survey's rows never changes which villages are neighbors.
+2. A word's border runs between two neighbors if their recorded forms differ, and nowhere else. If the word is compared by class, it runs just where both have a class, and one has a class that the other lacks. So classes never add a border that the recorded forms wouldn't make. A form that's set aside never makes one, and nor does a missing record, even if it's filled.
+3. The count on a summary edge is the number of words that divide there, and a higher count has a thicker stroke.
+4. Every village shows all of its recorded forms, even those that are set aside. A mark for a missing record never adds to a count, or appears in a legend as a form.
+5. Joining edges into lines neither loses an edge nor adds one.
+6. The flat map on every sheet is drawn to the scale that its bar shows. In degrees, that scale is true to 1% where the sheet's note says, and a corner added along a straight side changes no length by over 0.1%, rounding aside.
+7. A place is land if some polygon's shore encloses it, and none of that same polygon's lakes does. A ring encloses every place that it winds around, in either direction, once or more, but not one that it goes around once each way. So a lake never adds land, and one polygon never takes land from another. The land that a sheet shows is the land that its borders were worked out on.
+8. A listed table, given back unchanged, gives the same borders as the classes it was listed with.
+9. With `--fill-gaps`, a missing record is filled just if at least two of its neighbors in `edges.csv` have a record, and all that do have the same forms. If the word is compared by class, that goes for the neighbors that have a class, and their classes. A village that has a record is never filled, a filled gap never helps to fill another, and the order of the rows never changes which gaps are filled, or with what. A reader can always tell a filled village from a recorded one.
+10. A name's middle is nearer to its own village than to any other.
+11. A count that's shown can be read whole: no letter, dot or other count covers its digits. Every lettered bundle keeps its letter.
+12. Ditto marks never make a village vanish unnoticed.
 
 ## Other rules
 - Two records agree only if they list the same forms, in any order. So a village with two forms differs from a neighbor with just one of them, and that dashed border counts once.
@@ -31,7 +23,7 @@ None.
 - Characters that can't be seen, such as soft hyphens, direction marks and controls, are dropped from names and forms. A joiner or a variation selector stays if it follows a letter, and a non-joiner if it's between two.
 - The survey may be separated by semicolons, tabs or bars, and may have decimal commas. Every row needs a cell for each column, and empty rows are skipped.
 - A survey that isn't UTF-8, or whose lines end in a bare CR, is refused.
-- A cell with a line break that begins with ditto marks and then a separator counts as beginning with the separator, since a mark typed as `"""` could otherwise hide a village (rule 17).
+- A cell with a line break that begins with ditto marks and then a separator counts as beginning with the separator, since a mark typed as `"""` could otherwise hide a village (rule 12).
 - The class table follows the survey's rules above, so each row needs a cell for each column, and a row whose only form is a mark for "not recorded" has no form. Its word may be a ditto mark only if that's the name of a word in the survey.
 - In the class table, a `'` that guards a word, a form or a class from a spreadsheet is dropped. It stays if the survey has that word or form only with the `'`.
 - `--list-forms` checks the outline and the survey as a map would, but doesn't warn of villages outside the outline, and ignores `--bundle`. It writes "set aside" as `-`, and makes no folder. Its count of words includes any that have no recorded form.
@@ -39,7 +31,6 @@ None.
 - The center of a sheet is the middle of the map's frame, which holds the land and any villages outside it.
 - Positions are rounded to 10 cm. Villages whose land meets only at a corner, or for less than a meter, aren't neighbors. On a grid of degrees whose cells are over ten times as long as they're wide, rounding can stretch a corner into an edge of a few meters.
 - Rings that cross or overlap get no warning. An outline whose shores enclose nothing, or whose lakes leave no land, is refused. In degrees, so is one whose shores are all under a meter wide on average.
-- A ring that goes around a place once each way doesn't enclose it.
 - A coastline is drawn only where land meets water. A sliver between a lake and its shore, or between two lakes of one polygon, is put down to rounding and is water. That's one under a meter wide in degrees, or under 20 cm in kilometers. The coast beside it may move inland by as much.
 - A crack of less than a meter between the outline's provinces counts as land. So does water that an edge runs along with land a meter away on both sides.
 - An edge is left out where it runs within a meter of a shore that keeps to its line for over 100 m. One that meets the shore at under 2° stops when it comes that close.

@@ -1,4 +1,4 @@
-// Generates untidy outlines, and says what's land by the words of rule 8 in NOTES.md. Like the
+// Generates untidy outlines, and says what's land by the words of rule 7 in NOTES.md. Like the
 // model, it shares no geometry with the program, and everything is in kilometers.
 import math { pi }
 import random
