@@ -1,4 +1,5 @@
 import random
+import ./geojson { multi_polygon, polygon }
 import ./model { Study }
 import ./projection { Position }
 import ./tables
@@ -20,7 +21,7 @@ test "the table has each pair of neighbors, with all of their edge and just thei
 }
 
 test "a village on the far side of the globe is refused" {
-  land = outline.read(`{"type":"Polygon","coordinates":[[[6,50],[8,50],[8,52]]]}`, :degrees)
+  land = outline.read(polygon(["[[6,50],[8,50],[8,52]]"]), :degrees)
   answers = survey.read("village,longitude,latitude,make\nAue,7,51,a\nOtago,-173,-51,b")
   expect Atlas.of(answers, land) fails tables.TableError {
     line: 3,
@@ -30,18 +31,18 @@ test "a village on the far side of the globe is refused" {
 
 test "an edge along the seam between two provinces isn't lost in its cracks" {
   // Only the western province has a point partway up the seam, so the two are rounded differently.
-  west = "[[[8,50],[10,50],[10,51.03],[10,52],[8,52]]]"
-  east = "[[[10,50],[13,50],[13,52],[10,52]]]"
-  land = outline.read("\{\"type\":\"MultiPolygon\",\"coordinates\":[{west},{east}]}", :degrees)
+  west = "[[8,50],[10,50],[10,51.03],[10,52],[8,52]]"
+  east = "[[10,50],[13,50],[13,52],[10,52]]"
+  land = outline.read(multi_polygon([[west], [east]]), :degrees)
   atlas = Atlas.of(survey.read("village,longitude,latitude,make\nA,9.9,51,a\nB,10.1,51,b"), land)
   [part] = atlas.edges[0].edge.segments else panic("the edge is broken")
   expect kilometers(part.length()).is_near(222.4, 0.05)
 }
 
 test "a shore on the meridian between two villages doesn't make them neighbors" {
-  west = "[[[8,50],[10,50],[10,52],[8,52]]]"
-  east = "[[[10.05,50],[12,50],[12,52],[10.05,52]]]"
-  land = outline.read("\{\"type\":\"MultiPolygon\",\"coordinates\":[{west},{east}]}", :degrees)
+  west = "[[8,50],[10,50],[10,52],[8,52]]"
+  east = "[[10.05,50],[12,50],[12,52],[10.05,52]]"
+  land = outline.read(multi_polygon([[west], [east]]), :degrees)
   atlas = Atlas.of(survey.read("village,longitude,latitude,make\nA,9.9,51,a\nB,10.1,51,b"), land)
   expect atlas.edges.size == 0
 }
@@ -62,10 +63,10 @@ test "on two degrees of land, a place goes to its nearest village on the globe, 
 ) {
   var rng = random.new(seed)
   corner = Position { east: each(179.0, 360.0 * rng.float()), north: F64(rng.between(-80, 78)) }
-  ring = [(0.0, 0.0), (2.0, 0.0), (2.0, 2.0), (0.0, 2.0)][..]
+  corners = [(0.0, 0.0), (2.0, 0.0), (2.0, 2.0), (0.0, 2.0)][..]
     .map(((east, north)) => moved(corner, east, north))
-    .map(position => "[{position.east},{position.north}]")
-  land = outline.read("\{\"type\":\"Polygon\",\"coordinates\":[[{ring.join(",")}]]}", :degrees)
+    .map(position => (position.east, position.north))
+  land = outline.read(polygon([geojson.ring(corners)]), :degrees)
 
   positions = List.filled_by(200, _ => moved(corner, 2.0 * rng.float(), 2.0 * rng.float()))
   villages = positions[..12]

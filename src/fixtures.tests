@@ -1,6 +1,7 @@
 // Shapes and surveys for the tests, with coordinates in kilometers.
 import random
 import ./atlas { Atlas }
+import ./geojson
 import ./land { Land }
 import ./outline
 import ./plane { Bounds, Point, Segment, point }
@@ -20,7 +21,7 @@ pub fn land_of(shores: [Ring]) -> Land {
 // A survey in kilometers, on a rectangle of land whose southwest corner is the origin.
 pub fn atlas_of(table: Str, width: F64 = 20.0, height: F64 = 20.0) -> Atlas {
   ring = "[[0,0],[{width},0],[{width},{height}],[0,{height}]]"
-  land = outline.read("\{\"type\":\"Polygon\",\"coordinates\":[{ring}]}", :kilometers)
+  land = outline.read(geojson.polygon([ring]), :kilometers)
   Atlas.of(survey.read(table), land)
 }
 

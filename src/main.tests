@@ -3,9 +3,11 @@ import csv
 import tasks
 import server/scenarios { CommandResult, read_file, read_file_bytes, run_command, write_file }
 import ./fixtures { pixels_in }
+import ./geojson { box, multi_polygon, polygon }
 import ./svg
 
-const square = `{"type":"Polygon","coordinates":[[[0,0],[20,0],[20,20],[0,20],[0,0]]]}`
+const shore = box(0, 0, 20, 20)
+const square = polygon([shore])
 
 // Aue and Berg are in the south, and Calw and Dorf in the north.
 const four_villages = """
@@ -96,12 +98,12 @@ test "characters that can't be seen make no border, and don't reach the terminal
   })
 }
 
-const oblong = "[[[[0,0],[20,0],[20,10],[0,10],[0,0]]]]"
+const oblong = multi_polygon([[box(0, 0, 20, 10)]])
 
-// Maps a MultiPolygon's coordinates, with every border as a bundle, and expects no warning.
-fn check_bundles(polygons: Str, table: Str, expected: [Str]) {
+// Maps the land, with every border as a bundle, and expects no warning.
+fn check_bundles(land: Str, table: Str, expected: [Str]) {
   with_survey(table, () => {
-    write_file("land.json", "\{\"type\":\"MultiPolygon\",\"coordinates\":{polygons}}")
+    write_file("land.json", land)
     result = run_command("{command} --bundle 1")
     expect result.exit_code == 0 and result.stderr == ""
     expect result.stdout.lines()[2..] == expected
@@ -138,7 +140,7 @@ test "a ditto mark that a spreadsheet saved is refused, and nothing is saved" wi
 }
 
 // Expects the border between two villages on the line y = 10 to have parts of these lengths.
-fn check_border(polygons: Str, lengths: [Int], west: Int = 2, east: Int = 18) {
+fn check_border(land: Str, lengths: [Int], west: Int = 2, east: Int = 18) {
   var expected = ""
   for rank, km in lengths {
     expected.add(
@@ -147,32 +149,30 @@ fn check_border(polygons: Str, lengths: [Int], west: Int = 2, east: Int = 18) {
   }
 
   table = "village,x_km,y_km,make\nWest,{west},10,maken\nEast,{east},10,machen\n"
-  check_bundles(polygons, table, expected.lines())
+  check_bundles(land, table, expected.lines())
 }
 
-const shore = "[[0,0],[20,0],[20,20],[0,20],[0,0]]"
-
 test "two lakes are water where they overlap" with scenarios {
-  lakes = "[[6,3],[12,3],[12,12],[6,12],[6,3]],[[8,10],[14,10],[14,16],[8,16],[8,10]]"
-  check_border("[[{shore},{lakes}]]", [4, 3])
+  check_border(polygon([shore, box(6, 3, 12, 12), box(8, 10, 14, 16)]), [4, 3])
 }
 
 test "a lake is water where it reaches beyond its shore" with scenarios {
-  check_border("[[{shore},[[6,15],[14,15],[14,30],[6,30],[6,15]]]]", [15])
+  check_border(polygon([shore, box(6, 15, 14, 30)]), [15])
 }
 
 test "an island is land where two lakes overlap" with scenarios {
-  lakes = "[[6,3],[14,3],[14,14],[6,14],[6,3]],[[7,5],[13,5],[13,16],[7,16],[7,5]]"
-  check_border("[[{shore},{lakes}],[[[8,7],[12,7],[12,12],[8,12],[8,7]]]]", [5, 4, 3])
+  mainland: List<Text> = [shore, box(6, 3, 14, 14), box(7, 5, 13, 16)]
+  check_border(multi_polygon([mainland, [box(8, 7, 12, 12)]]), [5, 4, 3])
 }
 
 test "a shore that crosses itself encloses both of its loops" with scenarios {
-  island = each("", ",[[[30,0],[35,0],[35,5],[30,0]]]")
-  check_border("[[[[0,0],[20,20],[20,0],[0,20],[0,0]]]{island}]", [12], west: 1, east: 7)
+  (loops, island) = ("[[0,0],[20,20],[20,0],[0,20],[0,0]]", "[[30,0],[35,0],[35,5],[30,0]]")
+  land = each(multi_polygon([[loops]]), multi_polygon([[loops], [island]]))
+  check_border(land, [12], west: 1, east: 7)
 }
 
 test "a shore that crosses itself takes no land from another province" with scenarios {
-  check_border("[[{shore}],[[[5,5],[45,25],[45,-5],[5,15],[5,5]]]]", [20])
+  check_border(multi_polygon([[shore], ["[[5,5],[45,25],[45,-5],[5,15],[5,5]]"]]), [20])
 }
 
 test "a village outside the outline gets a warning" with scenarios {
@@ -185,8 +185,7 @@ test "a village outside the outline gets a warning" with scenarios {
 
 test "a village in any lake gets a warning" with scenarios {
   with_survey("village,x_km,y_km,make\nAue,10,10,a\nBerg,20,10,b\nCalw,25,10,c", () => {
-    rings = "[{shore},[[0,1],[20,1],[20,20],[0,20]],[[5,5],[30,5],[30,15],[5,15]]]"
-    write_file("land.json", "\{\"type\":\"Polygon\",\"coordinates\":{rings}}")
+    write_file("land.json", polygon([shore, box(0, 1, 20, 20), box(5, 5, 30, 15)]))
     result = run_command(command)
     expect result.exit_code == 0 and result.stderr.count("is outside the land outline") == 3
   })
@@ -194,8 +193,7 @@ test "a village in any lake gets a warning" with scenarios {
 
 test "an outline whose lakes leave no land is refused, and nothing is saved" with scenarios {
   with_survey(four_villages, () => {
-    rings = "[{shore},{shore},[[5,5],[30,5],[30,15],[5,15]]]"
-    write_file("land.json", "\{\"type\":\"Polygon\",\"coordinates\":{rings}}")
+    write_file("land.json", polygon([shore, shore, box(5, 5, 30, 15)]))
     expect run_command(command) == refusal(1, "outline: the lakes leave no land")
     expect read_file("maps/edges.csv") is none
   })
@@ -203,7 +201,7 @@ test "an outline whose lakes leave no land is refused, and nothing is saved" wit
 
 test "a village on the outline's own parallel gets no warning" with scenarios {
   with_survey("village,longitude,latitude,make\nAue,8.03,50,maken", () => {
-    write_file("land.json", `{"type":"Polygon","coordinates":[[[8,50],[12,50],[12,52],[8,52]]]}`)
+    write_file("land.json", polygon([box(8, 50, 12, 52)]))
     result = run_command(command)
     expect result.exit_code == 0 and result.stderr == ""
   })
@@ -293,14 +291,13 @@ test "a small survey needs little memory, however its villages are spread" {
 
 test "an outline needs little memory, however often water breaks an edge" {
   strips = List.filled_by(2000, at => "[[1,{at}],[9,{at}],[9,{at}.5],[1,{at}.5]]")
-  islands = strips.map(strip => "[{strip}]").join(",")
-  lakes = "[[[0,-1],[10,-1],[10,2000],[0,2000]],{strips.join(",")}]"
-  land = "\{\"type\":\"MultiPolygon\",\"coordinates\":[{each(islands, lakes)}]}"
+  islands = multi_polygon(strips.map(strip => [strip]))
+  land = each(islands, polygon([box(0, -1, 10, 2000)] + strips))
   check_memory(land, ["V0,2,0,f0", "V1,8,0,f1"])
 }
 
 // Villages along y = 5 have longer edges the farther east they are.
-const wedge = `{"type":"Polygon","coordinates":[[[0,0],[60,0],[60,16],[0,10],[0,0]]]}`
+const wedge = polygon(["[[0,0],[60,0],[60,16],[0,10],[0,0]]"])
 const by_class = "land.json survey.csv --out maps --classes classes.csv"
 
 fn with_tables(answers: Str, class_table: Str, scene: fn()) {
@@ -582,15 +579,14 @@ test "a village whose forms are all set aside isn't a gap" with scenarios {
 }
 
 // Maps nine villages, in rows from south to north. `expected` is the middle of the report.
-fn check_grid(arguments: Str, cells: Str, expected: [Str], lakes: Str = "") {
+fn check_grid(arguments: Str, cells: Str, expected: [Str], lakes: [Text] = []) {
   var answers = "village,x_km,y_km,make"
   for y, row in cells.split('/').list() {
     for x, cell in row.split(',').list() { answers.add("\nV,{5 + 10 * x},{5 + 10 * y},{cell}") }
   }
 
   with_tables(answers, make_classes, () => {
-    rings = "[[[0,0],[30,0],[30,32],[0,32],[0,0]]{lakes}]"
-    write_file("land.json", "\{\"type\":\"Polygon\",\"coordinates\":{rings}}")
+    write_file("land.json", polygon([box(0, 0, 30, 32)] + lakes))
     expect run_command("{arguments} --fill-gaps")
       == printed(["Mapped 1 word in 9 villages."] + expected + [no_bundles])
   })
@@ -608,7 +604,7 @@ test "one filled gap never helps to fill another" with scenarios {
 test "a village across a lake has no say in a gap" with scenarios {
   cells = "maken,maken,maken / maken,,maken / machen,machen,machen"
   check_grid(command, cells, ["Filled 0 of 1 gap."])
-  check_grid(command, cells, ["Filled 1 of 1 gap."], ",[[9,19],[21,19],[21,21],[9,21],[9,19]]")
+  check_grid(command, cells, ["Filled 1 of 1 gap."], [box(9, 19, 21, 21)])
 }
 
 test "two gaps that are filled with different forms have no border" with scenarios {
@@ -642,7 +638,7 @@ fn with_box(low: (F64, F64), high: (F64, F64), table: Str, scene: fn()) {
   ((west, south), (east, north)) = (low, high)
   ring = "[[{west},{south}],[{east},{south}],[{east},{north}],[{west},{north}],[{west},{south}]]"
   with_survey(table, () => {
-    write_file("land.json", "\{\"type\":\"Polygon\",\"coordinates\":[{ring}]}")
+    write_file("land.json", polygon([ring]))
     scene()
   })
 }
@@ -712,7 +708,7 @@ test "a wide box is true to scale in its middle, with four corners or five" with
     East,75.0285,38,
     """
   ring = "[[-10,0],{each("", "[75,0],")}[160,0],[160,60],[-10,60],[-10,0]]"
-  check_bundles("[[{ring}]]", answers, [
+  check_bundles(polygon([ring]), answers, [
     "  A  2.0 km, 1 word, strongest at South | North",
     "     make",
   ])

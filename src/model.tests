@@ -3,6 +3,7 @@
 import random
 import ./atlas { Atlas }
 import ./classes
+import ./geojson
 import ./outline
 import ./plane { Point }
 import ./survey
@@ -84,8 +85,8 @@ pub fn Country.atlas(self, words: [List<Text>], class_rows: Str = "") -> Atlas {
     for word in words { table.add(",{word[at]}") }
   }
 
-  rings = @rings().map(ring => "[{ring.map(spot => "[{spot.x},{spot.y}]").join(",")}]").join(",")
-  land = outline.read("\{\"type\":\"Polygon\",\"coordinates\":[{rings}]}", :kilometers)
+  rings = @rings().map(ring => geojson.ring(ring.map(spot => (spot.x, spot.y))))
+  land = outline.read(geojson.polygon(rings), :kilometers)
   var answers = survey.read(table)
   found = classes.read("word,form,class{class_rows}", answers.words)
   answers.words = answers.words.map(word => found.classify(word))

@@ -1,6 +1,7 @@
 import random
 import ./bundles
 import ./fixtures { atlas_of, each_between, number, pixels_in }
+import ./geojson
 import ./labels
 import ./model { Spot, Study }
 import ./outline
@@ -88,7 +89,7 @@ test "just a sheet in degrees says where its scale is true, by the bar and clear
   units = each(Units.all)
   (east, north) = each((0.01, 0.01), (0.1, 9.0), (9.0, 0.1))
   ring = "[[0,0],[{east},0],[{east},{north}],[0,{north}]]"
-  land = outline.read("\{\"type\":\"Polygon\",\"coordinates\":[{ring}]}", units)
+  land = outline.read(geojson.polygon([ring]), units)
 
   // One village is in the corner above the bar, and many forms make the legend reach below it.
   forms = List.filled_by(each(1, 50), at => "f{at}").join(";")
@@ -199,8 +200,8 @@ fn wide_shore(edit rng: random.Rng) -> List<Position> {
 fn longitude(position: Position) -> F64 { (position.east + 180.0).floor_mod(360.0) - 180.0 }
 
 fn outline_of(shore: [Position]) -> outline.Outline {
-  ring = shore.map(corner => "[{longitude(corner)},{corner.north}]").join(",")
-  outline.read("\{\"type\":\"Polygon\",\"coordinates\":[[{ring}]]}", :degrees)
+  ring = geojson.ring(shore.map(corner => (longitude(corner), corner.north)))
+  outline.read(geojson.polygon([ring]), :degrees)
 }
 
 // How long a step of a tenth of a degree to the north is on the map, as a share of its true length.

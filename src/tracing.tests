@@ -2,6 +2,7 @@
 // model, it shares no geometry with the program, and everything is in kilometers.
 import math { pi }
 import random
+import ./geojson
 import ./model { Spot, Stroke }
 import ./outline { Outline }
 
@@ -48,14 +49,10 @@ pub fn corners_of(ring: [Stroke], steps: Int) -> List<Spot> {
 // What the program makes of it, if each side is written as this many steps.
 pub fn Tracing.outline(self, steps: Int = 1) -> Outline {
   polygons = @polygons.map(rings => {
-    written = rings.map(ring => {
-      corners_of(ring, steps).map(spot => "[{spot.x},{spot.y}]").join(",")
-    })
-
-    "[[{written.join("],[")}]]"
+    rings.map(ring => geojson.ring(corners_of(ring, steps).map(spot => (spot.x, spot.y))))
   })
 
-  outline.read("\{\"type\":\"MultiPolygon\",\"coordinates\":[{polygons.join(",")}]}", :kilometers)
+  outline.read(geojson.multi_polygon(polygons), :kilometers)
 }
 
 // Adds up how far someone at the spot would turn, to watch a walker go around the ring.
