@@ -20,12 +20,16 @@ const four_villages = """
 
 const command = "land.json survey.csv --out maps"
 
-fn with_survey(table: Str, scene: fn()) {
+// Runs `scene` on a machine that has land.json, survey.csv and, if it's given, classes.csv.
+fn with_inputs(land: Str, answers: Str, class_table: Str? = none, scene: fn()) {
   scenarios.run(
     main,
     autostart: false,
-    files: [("land.json", square), ("survey.csv", table)],
-    scene,
+    files: [("land.json", land), ("survey.csv", answers)],
+    () => {
+      if class_table is some(text) { write_file("classes.csv", text) }
+      scene()
+    },
   )
 }
 
@@ -36,7 +40,7 @@ fn refusal(exit_code: u8, message: Str) -> CommandResult {
 }
 
 test "the table counts the words that divide each pair of neighbors" with scenarios {
-  with_survey(four_villages, () => {
+  with_inputs(square, four_villages, () => {
     expect run_command(command).exit_code == 0
     expect csv.rows(saved("edges.csv"), ',').map(row => row.join("|")) == [
       "village|neighbor|km|count|words",
@@ -50,7 +54,7 @@ test "the table counts the words that divide each pair of neighbors" with scenar
 }
 
 test "each word gets a sheet, and there's a summary" with scenarios {
-  with_survey(four_villages, () => {
+  with_inputs(square, four_villages, () => {
     expect run_command(command).exit_code == 0
     expect saved("word-make.svg").contains("<title>Berg: machen</title>")
     expect saved("word-i.svg").contains("<title>Dorf: ik; ich</title>")
@@ -66,7 +70,7 @@ test "each word gets a sheet, and there's a summary" with scenarios {
 }
 
 test "the bundles are printed, and lettered on the summary" with scenarios {
-  with_survey(four_villages, () => {
+  with_inputs(square, four_villages, () => {
     expect run_command(command).stdout.lines() == [
       "Mapped 3 words in 4 villages.",
       "Bundles, where 2 or more words divide:",
@@ -92,22 +96,18 @@ test "characters that can't be seen make no border, and don't reach the terminal
     Aue\u{1b},5,5,maken,ik,appel
     Berg,15,5,\u{200e},ich,ap\u{ad}pel
     """
-  with_survey(table, () => {
-    expect run_command("{command} --bundle 1").stdout.lines()[2..]
-      == ["  A  20.0 km, 1 word, strongest at Aue | Berg", "     I"]
+  with_inputs(square, table, () => {
+    expect bundle_lines() == ["  A  20.0 km, 1 word, strongest at Aue | Berg", "     I"]
   })
 }
 
 const oblong = multi_polygon([[box(0, 0, 20, 10)]])
 
-// Maps the land, with every border as a bundle, and expects no warning.
-fn check_bundles(land: Str, table: Str, expected: [Str]) {
-  with_survey(table, () => {
-    write_file("land.json", land)
-    result = run_command("{command} --bundle 1")
-    expect result.exit_code == 0 and result.stderr == ""
-    expect result.stdout.lines()[2..] == expected
-  })
+// Maps the inputs with every border as a bundle, expects no warning, and gives the bundles' lines.
+fn bundle_lines() -> List<Text> {
+  result = run_command("{command} --bundle 1")
+  expect result.exit_code == 0 and result.stderr == ""
+  result.stdout.lines()[2..].map(line => copy line)
 }
 
 test "a mark for no record makes no border" with scenarios {
@@ -116,7 +116,9 @@ test "a mark for no record makes no border" with scenarios {
     West,5,5,maken,water,tid,dat,pund,us,ik,saal,appel
     East,15,5,--,??,n.a.,−,…,N/a,ik; ??,‐ ? .,apfel
     """
-  check_bundles(oblong, table, ["  A  10.0 km, 1 word, strongest at West | East", "     apple"])
+  with_inputs(oblong, table, () => {
+    expect bundle_lines() == ["  A  10.0 km, 1 word, strongest at West | East", "     apple"]
+  })
 }
 
 test "a form that's like a mark still makes a border" with scenarios {
@@ -125,14 +127,16 @@ test "a form that's like a mark still makes a border" with scenarios {
     West,5,5,an,t,e,-s,maken,dat
     East,15,5,na,ʔ,∅,-en,maken?,„das“
     """
-  check_bundles(oblong, table, [
-    "  A  10.0 km, 6 words, strongest at West | East",
-    "     on; final t; ending; plural; make; that",
-  ])
+  with_inputs(oblong, table, () => {
+    expect bundle_lines() == [
+      "  A  10.0 km, 6 words, strongest at West | East",
+      "     on; final t; ending; plural; make; that",
+    ]
+  })
 }
 
 test "a ditto mark that a spreadsheet saved is refused, and nothing is saved" with scenarios {
-  with_survey("village,x_km,y_km,make\nWest,5,5,maken\nEast,15,5,\"\"\"\"\n", () => {
+  with_inputs(square, "village,x_km,y_km,make\nWest,5,5,maken\nEast,15,5,\"\"\"\"\n", () => {
     expect run_command(command)
       == refusal(1, "survey, line 3: a cell has a ditto mark, so write the form out")
     expect read_file("maps/edges.csv") is none
@@ -141,15 +145,14 @@ test "a ditto mark that a spreadsheet saved is refused, and nothing is saved" wi
 
 // Expects the border between two villages on the line y = 10 to have parts of these lengths.
 fn check_border(land: Str, lengths: [Int], west: Int = 2, east: Int = 18) {
-  var expected = ""
+  var expected = List<Text>()
   for rank, km in lengths {
-    expected.add(
-      "  {bundles.letter(rank)}  {km}.0 km, 1 word, strongest at West | East\n     make\n"
-    )
+    expected.push("  {bundles.letter(rank)}  {km}.0 km, 1 word, strongest at West | East")
+    expected.push("     make")
   }
 
   table = "village,x_km,y_km,make\nWest,{west},10,maken\nEast,{east},10,machen\n"
-  check_bundles(land, table, expected.lines())
+  with_inputs(land, table, () => { expect bundle_lines() == expected })
 }
 
 test "two lakes are water where they overlap" with scenarios {
@@ -176,7 +179,7 @@ test "a shore that crosses itself takes no land from another province" with scen
 }
 
 test "a village outside the outline gets a warning" with scenarios {
-  with_survey(four_villages + "\nEms,21,5,,,", () => {
+  with_inputs(square, four_villages + "\nEms,21,5,,,", () => {
     result = run_command(command)
     expect result.exit_code == 0
     expect result.stderr == "isogloss: warning: Ems is outside the land outline\n"
@@ -184,31 +187,31 @@ test "a village outside the outline gets a warning" with scenarios {
 }
 
 test "a village in any lake gets a warning" with scenarios {
-  with_survey("village,x_km,y_km,make\nAue,10,10,a\nBerg,20,10,b\nCalw,25,10,c", () => {
-    write_file("land.json", polygon([shore, box(0, 1, 20, 20), box(5, 5, 30, 15)]))
+  land = polygon([shore, box(0, 1, 20, 20), box(5, 5, 30, 15)])
+  with_inputs(land, "village,x_km,y_km,make\nAue,10,10,a\nBerg,20,10,b\nCalw,25,10,c", () => {
     result = run_command(command)
     expect result.exit_code == 0 and result.stderr.count("is outside the land outline") == 3
   })
 }
 
 test "an outline whose lakes leave no land is refused, and nothing is saved" with scenarios {
-  with_survey(four_villages, () => {
-    write_file("land.json", polygon([shore, shore, box(5, 5, 30, 15)]))
+  land = polygon([shore, shore, box(5, 5, 30, 15)])
+  with_inputs(land, four_villages, () => {
     expect run_command(command) == refusal(1, "outline: the lakes leave no land")
     expect read_file("maps/edges.csv") is none
   })
 }
 
 test "a village on the outline's own parallel gets no warning" with scenarios {
-  with_survey("village,longitude,latitude,make\nAue,8.03,50,maken", () => {
-    write_file("land.json", polygon([box(8, 50, 12, 52)]))
+  land = polygon([box(8, 50, 12, 52)])
+  with_inputs(land, "village,longitude,latitude,make\nAue,8.03,50,maken", () => {
     result = run_command(command)
     expect result.exit_code == 0 and result.stderr == ""
   })
 }
 
 test "bad input is refused, and nothing is saved" with scenarios {
-  with_survey(four_villages + "\nEms,5.0,5,,,", () => {
+  with_inputs(square, four_villages + "\nEms,5.0,5,,,", () => {
     expect run_command(command)
       == refusal(1, "survey, line 6: Ems is in the same spot as Aue, on line 2")
     expect run_command("land.json x --out maps") == refusal(1, "\"x\": no such file or folder")
@@ -220,7 +223,7 @@ test "bad input is refused, and nothing is saved" with scenarios {
 }
 
 test "a survey that isn't UTF-8, or whose lines end in a bare CR, is refused" with scenarios {
-  with_survey(four_villages.replace("\n", "\r"), () => {
+  with_inputs(square, four_villages.replace("\n", "\r"), () => {
     expect run_command(command) == refusal(1, "survey, line 1: a CR isn't followed by an LF")
     write_file("survey.csv", concat([four_villages, [0xe4]]))
     expect run_command(command) == refusal(1, "\"survey.csv\": it isn't UTF-8 text")
@@ -228,7 +231,7 @@ test "a survey that isn't UTF-8, or whose lines end in a bare CR, is refused" wi
 }
 
 test "an input is never overwritten" with scenarios {
-  with_survey(four_villages, () => {
+  with_inputs(square, four_villages, () => {
     write_file("edges.csv", four_villages)
     expect run_command("land.json edges.csv --out .")
       == refusal(3, "saving edges.csv would replace an input, so choose another folder")
@@ -243,7 +246,7 @@ test "an input is never overwritten" with scenarios {
 }
 
 test "a second run replaces its own files, and leaves any others" with scenarios {
-  with_survey(four_villages, () => {
+  with_inputs(square, four_villages, () => {
     expect run_command(command).exit_code == 0
     apple = saved("word-apple.svg")
     write_file("survey.csv", "village,x_km,y_km,make\nAue,5,5,moken")
@@ -300,14 +303,6 @@ test "an outline needs little memory, however often water breaks an edge" {
 const wedge = polygon(["[[0,0],[60,0],[60,16],[0,10],[0,0]]"])
 const by_class = "land.json survey.csv --out maps --classes classes.csv"
 
-fn with_tables(answers: Str, class_table: Str, scene: fn()) {
-  with_survey(answers, () => {
-    write_file("land.json", wedge)
-    write_file("classes.csv", class_table)
-    scene()
-  })
-}
-
 fn printed(lines: [Str]) -> CommandResult { CommandResult { stdout: "{lines.join("\n")}\n" } }
 
 test "the report and the summary say which words are compared by class" with scenarios {
@@ -327,7 +322,7 @@ test "the report and the summary say which words are compared by class" with sce
     make,machen; mache; macha,ch
     potato,tüffel,
     """
-  with_tables(answers, class_table, () => {
+  with_inputs(wedge, answers, class_table, () => {
     expect run_command(by_class) == printed([
       "Mapped 3 words in 4 villages.",
       "By class: make; water",
@@ -352,17 +347,22 @@ test "a form that's set aside makes no border" with scenarios {
     Felsau,45,5,tun
     Grünau,55,5,maken
     """
-  with_tables(answers, "word,form,class\nmake,maken; make,k\nmake,machen,ch\nmake,tun,-\n", () => {
-    expect run_command("{by_class} --bundle 1") == printed([
-      "Mapped 1 word in 6 villages.",
-      "By class: make",
-      "Bundles, where 1 or more words divide:",
-      "  A  13.0 km, 1 word, strongest at Dornau | Erlau",
-      "     make",
-      "  B  12.0 km, 1 word, strongest at Birkau | Dornau",
-      "     make",
-    ])
-  })
+  with_inputs(
+    wedge,
+    answers,
+    "word,form,class\nmake,maken; make,k\nmake,machen,ch\nmake,tun,-\n",
+    () => {
+      expect run_command("{by_class} --bundle 1") == printed([
+        "Mapped 1 word in 6 villages.",
+        "By class: make",
+        "Bundles, where 1 or more words divide:",
+        "  A  13.0 km, 1 word, strongest at Dornau | Erlau",
+        "     make",
+        "  B  12.0 km, 1 word, strongest at Birkau | Dornau",
+        "     make",
+      ])
+    },
+  )
 }
 
 test "a spreadsheet's class table is read, and an unknown word gets a warning" with scenarios {
@@ -386,7 +386,7 @@ test "a spreadsheet's class table is read, and an unknown word gets a warning" w
     us;uns;short;
     apple;appel;p;
     """
-  with_tables(answers, class_table, () => {
+  with_inputs(wedge, answers, class_table, () => {
     result = run_command("{by_class} --bundle 1")
     expect result.exit_code == 0
       and result.stdout.lines() == [
@@ -412,7 +412,7 @@ test "a wrong or unfinished class table is refused, and nothing is saved" with s
     Erlau,35,5,machen; makə,ich,uns
     """
   start = "word,form,class\nmake,maken,k\nmake,machen,ch\n"
-  with_tables(answers, start + "make,moken,\nus,us,-", () => {
+  with_inputs(wedge, answers, start + "make,moken,\nus,us,-", () => {
     forms = `"make" has moken; makə, and "us" has uns`
     expect run_command(by_class)
       == refusal(1, "classes: some forms are neither classed nor set aside: {forms}")
@@ -429,7 +429,7 @@ test "a wrong or unfinished class table is refused, and nothing is saved" with s
 }
 
 test "the class table is never overwritten" with scenarios {
-  with_survey(four_villages, () => {
+  with_inputs(square, four_villages, () => {
     write_file("edges.csv", "word,form,class")
     expect run_command("land.json survey.csv --out . --classes edges.csv")
       == refusal(3, "saving edges.csv would replace an input, so choose another folder")
@@ -459,7 +459,7 @@ test "a list is safe in a spreadsheet, is never replaced, and can be given back"
     the,'t; het,t
     the,de,d
     """
-  with_tables(answers, class_table, () => {
+  with_inputs(wedge, answers, class_table, () => {
     expect run_command("{listing} --classes classes.csv") == printed(["Listed 7 forms of 2 words."])
     expect read_file("maps/edges.csv") is none
 
@@ -488,7 +488,7 @@ test "a list is safe in a spreadsheet, is never replaced, and can be given back"
 }
 
 test "a list leaves unknown classes empty, but a wrong class table is refused" with scenarios {
-  with_tables(four_villages, "word,form,class\nI,,k", () => {
+  with_inputs(wedge, four_villages, "word,form,class\nI,,k", () => {
     expect run_command("{listing} --classes classes.csv")
       == refusal(1, "classes, line 2: the row has no form")
     expect read_file("listed.csv") is none
@@ -500,7 +500,7 @@ test "a list leaves unknown classes empty, but a wrong class table is refused" w
 }
 
 test "a run either lists or draws" with scenarios {
-  with_survey("village,x_km,y_km,make\nAue,5,5,maken", () => {
+  with_inputs(square, "village,x_km,y_km,make\nAue,5,5,maken", () => {
     for wrong in ["{listing} --out maps", "land.json survey.csv"] {
       result = run_command(wrong)
       expect result.exit_code == 2 and result.stderr.contains("give either --out or --list-forms")
@@ -511,7 +511,7 @@ test "a run either lists or draws" with scenarios {
 }
 
 test "the table of edges is safe in a spreadsheet too" with scenarios {
-  with_survey("village,x_km,y_km,-en\n=A1,5,5,a\n@B,15,5,b", () => {
+  with_inputs(square, "village,x_km,y_km,-en\n=A1,5,5,a\n@B,15,5,b", () => {
     expect run_command(command).exit_code == 0
     expect csv.rows(saved("edges.csv"), ',')[1] == ["'=A1", "'@B", "20.000", "1", "'-en"]
   })
@@ -528,7 +528,7 @@ const make_classes = "word,form,class\nmake,maken; make,k\nmake,machen,ch\nmake,
 const no_bundles = "No edge divides 2 or more words."
 
 test "a gap is filled only with --fill-gaps, and a list ignores that" with scenarios {
-  with_tables(one_gap, "", () => {
+  with_inputs(wedge, one_gap, () => {
     expect run_command("{command} --bundle 1 --fill-gaps") == printed([
       "Mapped 1 word in 4 villages.",
       "Filled 1 of 1 gap.",
@@ -556,7 +556,7 @@ test "each sheet has its own word's fills, and the report adds them up" with sce
     Erlau,35,5,machen,,
     Felsau,45,5,machen,water,apfel
     """
-  with_tables(answers, "", () => {
+  with_inputs(wedge, answers, () => {
     expect run_command("{command} --fill-gaps")
       == printed(["Mapped 3 words in 5 villages.", "Filled 2 of 5 gaps.", no_bundles])
     expect saved("word-make.svg").contains(">no record (1)<")
@@ -568,7 +568,7 @@ test "each sheet has its own word's fills, and the report adds them up" with sce
 
 test "a village whose forms are all set aside isn't a gap" with scenarios {
   answers = "village,x_km,y_km,make\nAltau,5,5,maken\nBirkau,15,5,tun\nDornau,25,5,make\n"
-  with_tables(answers, make_classes, () => {
+  with_inputs(wedge, answers, make_classes, () => {
     expect run_command("{by_class} --fill-gaps") == printed([
       "Mapped 1 word in 3 villages.",
       "By class: make",
@@ -578,33 +578,44 @@ test "a village whose forms are all set aside isn't a gap" with scenarios {
   })
 }
 
-// Maps nine villages, in rows from south to north. `expected` is the middle of the report.
-fn check_grid(arguments: Str, cells: Str, expected: [Str], lakes: [Text] = []) {
+// Nine villages in a grid. The rows of `cells` run from south to north, with a / between them.
+fn grid_survey(cells: Str) -> Text {
   var answers = "village,x_km,y_km,make"
   for y, row in cells.split('/').list() {
     for x, cell in row.split(',').list() { answers.add("\nV,{5 + 10 * x},{5 + 10 * y},{cell}") }
   }
 
-  with_tables(answers, make_classes, () => {
-    write_file("land.json", polygon([box(0, 0, 30, 32)] + lakes))
-    expect run_command("{arguments} --fill-gaps")
-      == printed(["Mapped 1 word in 9 villages."] + expected + [no_bundles])
+  answers
+}
+
+const grid_shore = box(0, 0, 30, 32)
+const grid_mapped = "Mapped 1 word in 9 villages."
+
+test "a neighbor with no class has no say in a gap" with scenarios {
+  answers = grid_survey("maken,maken,maken / make; tun,,tun / make,make,")
+  with_inputs(polygon([grid_shore]), answers, make_classes, () => {
+    expect run_command("{by_class} --fill-gaps")
+      == printed([grid_mapped, "By class: make", "Filled 1 of 2 gaps.", no_bundles])
   })
 }
 
-test "a neighbor with no class has no say in a gap" with scenarios {
-  cells = "maken,maken,maken / make; tun,,tun / make,make,"
-  check_grid(by_class, cells, ["By class: make", "Filled 1 of 2 gaps."])
-}
-
 test "one filled gap never helps to fill another" with scenarios {
-  check_grid(command, ",maken,maken / maken,, / maken,,", ["Filled 2 of 5 gaps."])
+  with_inputs(polygon([grid_shore]), grid_survey(",maken,maken / maken,, / maken,,"), () => {
+    expect run_command("{command} --fill-gaps")
+      == printed([grid_mapped, "Filled 2 of 5 gaps.", no_bundles])
+  })
 }
 
 test "a village across a lake has no say in a gap" with scenarios {
-  cells = "maken,maken,maken / maken,,maken / machen,machen,machen"
-  check_grid(command, cells, ["Filled 0 of 1 gap."])
-  check_grid(command, cells, ["Filled 1 of 1 gap."], [box(9, 19, 21, 21)])
+  answers = grid_survey("maken,maken,maken / maken,,maken / machen,machen,machen")
+  with_inputs(polygon([grid_shore]), answers, () => {
+    expect run_command("{command} --fill-gaps")
+      == printed([grid_mapped, "Filled 0 of 1 gap.", no_bundles])
+
+    write_file("land.json", polygon([grid_shore, box(9, 19, 21, 21)]))
+    expect run_command("{command} --fill-gaps")
+      == printed([grid_mapped, "Filled 1 of 1 gap.", no_bundles])
+  })
 }
 
 test "two gaps that are filled with different forms have no border" with scenarios {
@@ -619,7 +630,7 @@ test "two gaps that are filled with different forms have no border" with scenari
     Gau,10,1,
     Hof,10,19,
     """
-  with_survey(answers, () => {
+  with_inputs(square, answers, () => {
     expect run_command(command).exit_code == 0
     (edges, summary) = (saved("edges.csv"), saved("summary.svg"))
     expect csv.rows(edges, ',').any(row => row[..2] == ["Calw", "Dorf"])
@@ -633,16 +644,6 @@ test "two gaps that are filled with different forms have no border" with scenari
   })
 }
 
-// Runs `scene` on a rectangle of land, from its southwest corner to its northeast one.
-fn with_box(low: (F64, F64), high: (F64, F64), table: Str, scene: fn()) {
-  ((west, south), (east, north)) = (low, high)
-  ring = "[[{west},{south}],[{east},{south}],[{east},{north}],[{west},{north}],[{west},{south}]]"
-  with_survey(table, () => {
-    write_file("land.json", polygon([ring]))
-    scene()
-  })
-}
-
 test "two close villages' names stand on their own sides of the border" with scenarios {
   answers = """
     village,x_km,y_km,make
@@ -651,7 +652,7 @@ test "two close villages' names stand on their own sides of the border" with sce
     Altau,100,300,maken
     Erlau,500,300,machen
     """
-  with_box((0.0, 0.0), (600.0, 600.0), answers, () => {
+  with_inputs(polygon([box(0, 0, 600, 600)]), answers, () => {
     expect run_command("{command} --bundle 1") == printed([
       "Mapped 1 word in 4 villages.",
       "Bundles, where 1 or more words divide:",
@@ -677,7 +678,7 @@ test "a bundle's letter leaves the count on a short edge in view" with scenarios
     South,10,200{",a".repeat(12)}
     North,10,400{",b".repeat(12)}
     """
-  with_box((0.0, 0.0), (20.0, 600.0), answers, () => {
+  with_inputs(polygon([box(0, 0, 20, 600)]), answers, () => {
     expect run_command(command) == printed([
       "Mapped 12 words in 2 villages.",
       "Bundles, where 6 or more words divide:",
@@ -708,10 +709,9 @@ test "a wide box is true to scale in its middle, with four corners or five" with
     East,75.0285,38,
     """
   ring = "[[-10,0],{each("", "[75,0],")}[160,0],[160,60],[-10,60],[-10,0]]"
-  check_bundles(polygon([ring]), answers, [
-    "  A  2.0 km, 1 word, strongest at South | North",
-    "     make",
-  ])
+  with_inputs(polygon([ring]), answers, () => {
+    expect bundle_lines() == ["  A  2.0 km, 1 word, strongest at South | North", "     make"]
+  })
 }
 
 test "a box from 0° to 180° holds the villages in it" with scenarios {
@@ -722,7 +722,7 @@ test "a box from 0° to 180° holds the villages in it" with scenarios {
     Omsk,73,55,
     Yakutsk,129,62,machen
     """
-  with_box((0.0, 35.0), (180.0, 75.0), answers, () => {
+  with_inputs(polygon([box(0, 35, 180, 75)]), answers, () => {
     expect run_command("{command} --bundle 1")
       == printed(["Mapped 1 word in 4 villages.", "No edge divides 1 or more words."])
     expect csv.rows(saved("edges.csv"), ',')[1..].map(row => row[..2].join(" | "))
@@ -732,15 +732,20 @@ test "a box from 0° to 180° holds the villages in it" with scenarios {
 
 test "a line break among a class table's forms is a space" with scenarios {
   answers = "village,x_km,y_km,us\nAltau,5,5,uns\nBirkau,15,5,üns\nDornau,25,5,uus\nErlau,35,5,ūs\n"
-  with_tables(answers, "word;form;class\nus;\"uns; üns;\nuus\";n kept\nus;ūs;n lost\n", () => {
-    expect run_command("{by_class} --bundle 1") == printed([
-      "Mapped 1 word in 4 villages.",
-      "By class: us",
-      "Bundles, where 1 or more words divide:",
-      "  A  13.0 km, 1 word, strongest at Dornau | Erlau",
-      "     us",
-    ])
-  })
+  with_inputs(
+    wedge,
+    answers,
+    "word;form;class\nus;\"uns; üns;\nuus\";n kept\nus;ūs;n lost\n",
+    () => {
+      expect run_command("{by_class} --bundle 1") == printed([
+        "Mapped 1 word in 4 villages.",
+        "By class: us",
+        "Bundles, where 1 or more words divide:",
+        "  A  13.0 km, 1 word, strongest at Dornau | Erlau",
+        "     us",
+      ])
+    },
+  )
 }
 
 test "a line break in a survey's cell or in a note is a space" with scenarios {
@@ -757,7 +762,7 @@ test "a line break in a survey's cell or in a note is a space" with scenarios {
     check again"
     us,us; ūs,n lost,
     """
-  with_tables(answers, class_table, () => {
+  with_inputs(wedge, answers, class_table, () => {
     expect run_command(by_class) == printed([
       "Mapped 2 words in 3 villages.",
       "By class: us",
@@ -776,7 +781,7 @@ test "a line break between two ditto marks is refused" with scenarios {
     Dornau;25;5;";ūs
     Erlau;35;5;machen;ūs
     """
-  with_tables(answers, "", () => {
+  with_inputs(wedge, answers, () => {
     message = "a quote here takes in the rows below it, so write out any ditto marks"
     expect run_command(command) == refusal(1, "survey, line 3: {message}")
   })
@@ -785,7 +790,7 @@ test "a line break between two ditto marks is refused" with scenarios {
 test "the rows' order changes no edge, and a gap is filled from the edges in the table"
     with scenarios {
   (a, b, c, d) = ("A,2,2,a", "B,8,2,b", "C,2,8,", "D,8.0008,8,a")
-  with_box((0.0, 4.999), (10.0, 10.0), "", () => {
+  with_inputs(polygon(["[[0,4.999],[10,4.999],[10,10],[0,10],[0,4.999]]"]), "", () => {
     var tables = Set<List<Text>>()
     for rows in [[a, b, c, d], [a, c, b, d], [d, c, b, a]] {
       write_file("survey.csv", "village,x_km,y_km,make\n{rows.join("\n")}")
