@@ -20,6 +20,12 @@ test "the table has each pair of neighbors, with all of their edge and just thei
   }
 }
 
+test "a village's neighbors are those that it meets in the model, once each" (seed: u64) {
+  study = Study.random(seed, 1)
+  found = study.atlas().neighbors_by_village()
+  expect found.map(neighbors => neighbors.sorted()) == study.country.neighbors()
+}
+
 test "a village on the far side of the globe is refused" {
   land = outline.read(polygon(["[[6,50],[8,50],[8,52]]"]), :degrees)
   answers = survey.read("village,longitude,latitude,make\nAue,7,51,a\nOtago,-173,-51,b")

@@ -18,6 +18,9 @@ pub fn land_of(shores: [Ring]) -> Land {
   Land.of(shores.map(shore => Polygon { shore })) else panic("the test's land has no area")
 }
 
+// A table's cell, as a spreadsheet saves it.
+pub fn quoted(cell: Str) -> Text { "\"{cell.replace("\"", "\"\"")}\"" }
+
 // A survey in kilometers, on a rectangle of land whose southwest corner is the origin.
 pub fn atlas_of(table: Str, width: F64 = 20.0, height: F64 = 20.0) -> Atlas {
   ring = "[[0,0],[{width},0],[{width},{height}],[0,{height}]]"

@@ -1,4 +1,5 @@
 import random
+import ./globe { measured_scale, outline_of, wide_shore }
 
 fn at(east: F64, north: F64) -> Position { Position { east, north } }
 
@@ -35,6 +36,23 @@ test "lengths are true at the center, 0.6% too long at 1,000 km and 6% at 3,000"
   to = each(at(7.0, north + step), at(7.0 + step / north.to_radians().cos(), north))
   length = F64(from.distance_squared(placed(projection, to))).sqrt() / units_per_km
   expect (length / 10.0).is_near(stretch, tolerance)
+}
+
+test "a corner that's added along a straight side changes no length" (seed: u64) {
+  var rng = random.new(seed)
+  shore = wide_shore(edit rng)
+  (side, along) = (rng.below(shore.size), rng.float())
+  (from, to) = (shore[side], shore[(side + 1) % shore.size])
+  var longer = copy shore
+  longer.insert(side + 1, Position {
+    east: from.east + (to.east - from.east) * along,
+    north: from.north + (to.north - from.north) * along,
+  })
+
+  (before, after) = (outline_of(shore).projection, outline_of(longer).projection)
+  for corner in longer {
+    expect (measured_scale(after, corner) / measured_scale(before, corner)).is_near(1.0, 0.001)
+  }
 }
 
 test "north is up and east is to the right" {

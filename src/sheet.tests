@@ -2,6 +2,7 @@ import random
 import ./bundles
 import ./fixtures { atlas_of, each_between, number, pixels_in }
 import ./geojson
+import ./globe { longitude, measured_scale, outline_of, wide_shore }
 import ./labels
 import ./model { Spot, Study }
 import ./outline
@@ -182,49 +183,6 @@ test "each sheet of an untidy outline paints its land, and draws the border on j
 
     if not traced.is_clear(halfway, 0.02) { continue }
     expect borders.any(part => tracing.distance(part, halfway) < 0.01) == traced.is_land(halfway)
-  }
-}
-
-// Three or four corners in degrees, up to 179° apart, anywhere around the globe.
-fn wide_shore(edit rng: random.Rng) -> List<Position> {
-  (west, south) = (F64(rng.between(-180, 180)), F64(rng.between(-80, 60)))
-  (east, north) =
-    (west + F64(rng.between(1, 179)), south + (80.0 - south) * (0.1 + 0.9 * rng.float()))
-  var corners = [(west, south), (east, south), (east, north), (west, north)][..].map(
-    ((x, y)) => Position { east: x, north: y }
-  )
-  if rng.below(2) == 0 { corners.remove(rng.below(4)) }
-  corners
-}
-
-fn longitude(position: Position) -> F64 { (position.east + 180.0).floor_mod(360.0) - 180.0 }
-
-fn outline_of(shore: [Position]) -> outline.Outline {
-  ring = geojson.ring(shore.map(corner => (longitude(corner), corner.north)))
-  outline.read(geojson.polygon([ring]), :degrees)
-}
-
-// How long a step of a tenth of a degree to the north is on the map, as a share of its true length.
-fn measured_scale(projection: Projection, at: Position) -> F64 {
-  from = projection.place(Position { ..at, north: at.north - 0.05 }) else panic("it's on the map")
-  to = projection.place(Position { ..at, north: at.north + 0.05 }) else panic("it's on the map")
-  Segment { from, to }.length() / units_per_km / 11.1195
-}
-
-test "a corner that's added along a straight side changes no length" (seed: u64) {
-  var rng = random.new(seed)
-  shore = wide_shore(edit rng)
-  (at, along) = (rng.below(shore.size), rng.float())
-  (from, to) = (shore[at], shore[(at + 1) % shore.size])
-  var longer = copy shore
-  longer.insert(at + 1, Position {
-    east: from.east + (to.east - from.east) * along,
-    north: from.north + (to.north - from.north) * along,
-  })
-
-  (before, after) = (outline_of(shore).projection, outline_of(longer).projection)
-  for corner in longer {
-    expect (measured_scale(after, corner) / measured_scale(before, corner)).is_near(1.0, 0.001)
   }
 }
 

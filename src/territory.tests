@@ -126,12 +126,6 @@ test "the edges are the model's, whichever way the shores run" (seed: u64) {
   }
 }
 
-test "a village's neighbors are those that it meets in the model, once each" (seed: u64) {
-  study = Study.random(seed, 1)
-  found = study.atlas().neighbors_by_village()
-  expect found.map(neighbors => neighbors.sorted()) == study.country.neighbors()
-}
-
 // Each village's edges, by its own spot and its neighbor's, with itself on their left.
 fn edges_by_spot(land: Land, villages: [Point]) -> Map<(Point, Point), List<Segment>> {
   var found = Map<(Point, Point), List<Segment>>()
