@@ -1,6 +1,7 @@
 // What the command refuses, and which files it may replace. The other tests that run it are in
 // runs/, by subject.
 import server/scenarios { read_file, run_command, write_file }
+import ./geojson { box, polygon }
 import ./runs/harness {
   command, four_villages, listing, printed, refusal, saved, square, with_inputs,
 }
@@ -28,6 +29,14 @@ test "bad input is refused, and nothing is saved" with scenarios {
   })
 }
 
+test "two villages in one spot are refused, however it's written" with scenarios {
+  answers = "village,x_km,y_km,make\nAltau,5,5,maken\nBirkau,5.0,5,machen\n"
+  with_inputs(polygon([box(0, 0, 20, 10)]), answers, () => {
+    expect run_command(command)
+      == refusal(1, "survey, line 3: Birkau is in the same spot as Altau, on line 2")
+  })
+}
+
 test "a survey that isn't UTF-8, or whose lines end in a bare CR, is refused" with scenarios {
   with_inputs(square, four_villages.replace("\n", "\r"), () => {
     expect run_command(command) == refusal(1, "survey, line 1: a CR isn't followed by an LF")
@@ -48,6 +57,16 @@ test "an input is never overwritten" with scenarios {
       == refusal(3, "saving word-i.svg would replace an input, so choose another folder")
     expect read_file("word-i.svg") == square
     expect run_command("land.json survey.csv --out land.json").exit_code == 3
+  })
+}
+
+test "a survey named edges.csv stops the run before anything is saved" with scenarios {
+  answers = "village,x_km,y_km,make\nAltau,5,5,maken\nBirkau,15,5,machen\n"
+  with_inputs(polygon([box(0, 0, 20, 10)]), "", () => {
+    write_file("edges.csv", answers)
+    expect run_command("land.json edges.csv --out .")
+      == refusal(3, "saving edges.csv would replace an input, so choose another folder")
+    expect read_file("edges.csv") == answers and read_file("summary.svg") is none
   })
 }
 

@@ -1,5 +1,6 @@
 // Runs with --classes and --list-forms.
 import server/scenarios { read_file, read_file_bytes, run_command, write_file }
+import ../geojson { box, polygon }
 import ./harness {
   by_class, command, four_villages, listed_rows, listing, printed, refusal, saved, wedge,
   with_inputs,
@@ -63,6 +64,21 @@ test "a form that's set aside makes no border" with scenarios {
       ])
     },
   )
+}
+
+test "only the last --classes counts, and - sets a form aside even beside +" with scenarios {
+  answers = "village,x_km,y_km,make,us\nAltau,5,5,maken,uns\nBirkau,15,5,machen,üns\n"
+  with_inputs(polygon([box(0, 0, 20, 10)]), answers, () => {
+    write_file("first.csv", "word,form,class\nus,uns; üns,n kept\n")
+    write_file("second.csv", "word,form,class\nmake,machen,+\nmake,maken,-\n")
+    expect run_command("{command} --classes first.csv --classes second.csv --bundle 1") == printed([
+      "Mapped 2 words in 2 villages.",
+      "By class: make",
+      "Bundles, where 1 or more words divide:",
+      "  A  10.0 km, 1 word, strongest at Altau | Birkau",
+      "     us",
+    ])
+  })
 }
 
 test "a spreadsheet's class table is read, and an unknown word gets a warning" with scenarios {

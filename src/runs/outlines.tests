@@ -2,7 +2,7 @@
 import csv
 import server/scenarios { read_file, run_command }
 import ../bundles
-import ../geojson { box, multi_polygon, polygon }
+import ../geojson { box, feature_collection, multi_polygon, polygon, shape }
 import ./harness {
   bundle_lines, command, four_villages, printed, refusal, saved, square, with_inputs,
 }
@@ -52,11 +52,33 @@ test "an outline whose lakes leave no land is refused, and nothing is saved" wit
   })
 }
 
+test "two lakes that cover the land between them are refused" with scenarios {
+  land = polygon([box(0, 0, 20, 10), box(-1, -1, 12, 11), box(10, -1, 21, 11)])
+  with_inputs(land, "village,x_km,y_km,make\nAltau,5,5,maken\nBirkau,15,5,machen\n", () => {
+    expect run_command(command) == refusal(1, "outline: the lakes leave no land")
+  })
+}
+
 test "a village outside the outline gets a warning" with scenarios {
   with_inputs(square, four_villages + "\nEms,21,5,,,", () => {
     result = run_command(command)
     expect result.exit_code == 0
     expect result.stderr == "isogloss: warning: Ems is outside the land outline\n"
+  })
+}
+
+test "a village outside the outline still gets the land that's nearest to it" with scenarios {
+  answers = "village,x_km,y_km,make\nAltau,5,5,maken\nSeeau,25,5,machen\n"
+  with_inputs(polygon([box(0, 0, 20, 10)]), answers, () => {
+    result = run_command("{command} --bundle 1")
+    expect result.exit_code == 0
+    expect result.stderr == "isogloss: warning: Seeau is outside the land outline\n"
+    expect result.stdout.lines() == [
+      "Mapped 1 word in 2 villages.",
+      "Bundles, where 1 or more words divide:",
+      "  A  10.0 km, 1 word, strongest at Altau | Seeau",
+      "     make",
+    ]
   })
 }
 
@@ -103,5 +125,18 @@ test "a box from 0° to 180° holds the villages in it" with scenarios {
       == printed(["Mapped 1 word in 4 villages.", "No edge divides 1 or more words."])
     expect csv.rows(saved("edges.csv"), ',')[1..].map(row => row[..2].join(" | "))
       == ["Berlin | Moscow", "Moscow | Omsk", "Omsk | Yakutsk"]
+  })
+}
+
+test "a border may run along the 180th meridian, and a distant point is ignored" with scenarios {
+  land = feature_collection([shape("Point", "[10,50]"), polygon([box(179, -17, -179, -16)])])
+  answers = "village,longitude,latitude,house\nWest,179.5,-16.5,vale\nEast,-179.5,-16.5,fale\n"
+  with_inputs(land, answers, () => {
+    expect run_command("{command} --bundle 1") == printed([
+      "Mapped 1 word in 2 villages.",
+      "Bundles, where 1 or more words divide:",
+      "  A  111.2 km, 1 word, strongest at West | East",
+      "     house",
+    ])
   })
 }

@@ -64,6 +64,47 @@ test "the bundles are printed, and lettered on the summary" with scenarios {
   })
 }
 
+test "a bundle ends at a fork, and the weightiest comes first" with scenarios {
+  answers = """
+    village,x_km,y_km,make,water,apple
+    Altau,5,5,maken,water,appel
+    Birkau,15,5,machen,wasser,appel
+    Dornau,5,15,maken,water,appel
+    Erlau,15,15,machen,wasser,apfel
+    """
+  with_inputs(polygon([box(0, 0, 20, 24)]), answers, () => {
+    expect run_command("{command} --bundle 1") == printed([
+      "Mapped 3 words in 4 villages.",
+      "Bundles, where 1 or more words divide:",
+      "  A  14.0 km, 3 words, strongest at Dornau | Erlau",
+      "     make; water; apple",
+      "  B  10.0 km, 2 words, strongest at Altau | Birkau",
+      "     make; water",
+      "  C  10.0 km, 1 word, strongest at Birkau | Erlau",
+      "     apple",
+    ])
+  })
+}
+
+test "a ring around a village is one bundle, named by the words that follow half" with scenarios {
+  answers = """
+    village;x_km;y_km;make;water;apple
+    Mitte;15;15;machen;wasser;appel
+    Nord;15;25,5;maken;water;apfel
+    Ost;25,5;15;maken;water;appel
+    Süd;15;4,5;maken;water;appel
+    West;4,5;15;maken;water;appel
+    """
+  with_inputs(polygon([box(0, 0, 30, 30)]), answers, () => {
+    expect run_command(command) == printed([
+      "Mapped 3 words in 5 villages.",
+      "Bundles, where 2 or more words divide:",
+      "  A  42.0 km, 2 to 3 words, strongest at Mitte | Nord",
+      "     make; water",
+    ])
+  })
+}
+
 test "two close villages' names stand on their own sides of the border" with scenarios {
   answers = """
     village,x_km,y_km,make
