@@ -50,18 +50,3 @@ pub fn uneven_atlas(seed: u64, word_count: Size = 1) -> Atlas {
 
   atlas_of(table)
 }
-
-// The text between each `before` and the `after` that follows it.
-pub fn each_between(text: Str, before: Str, after: Str) -> List<Text> {
-  text.split_text(before).list()[1..].map(rest => copy rest.cut_text(after).0)
-}
-
-pub fn number(text: Str) -> F64 { text.to_float() else panic("it isn't a number") }
-
-// Reads the points of an SVG path that has one line.
-pub fn pixels_in(path: Str) -> List<(F64, F64)> {
-  path.trim_chars(ascii_set("MZ")).split(' ').map(pair => {
-    (x, some(y)) = pair.cut(',') else panic("it isn't a pair")
-    (number(x), number(y))
-  })
-}

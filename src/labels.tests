@@ -1,20 +1,18 @@
 import random
 import tasks
-import ./fixtures { atlas_of, each_between, number, pixels_in, uneven_atlas }
-import ./svg
+import ./fixtures { atlas_of, uneven_atlas }
+import ./svg { Element, number }
 import ./word_sheet
 
-fn labels_for(rows: Str) -> Text {
+fn labels_for(rows: Str) -> Element {
   atlas = atlas_of("village,x_km,y_km,make\n{rows}")
-  draw(atlas, Layout.of(atlas)).into_text()
+  svg.parse(draw(atlas, Layout.of(atlas)).text())
 }
 
-fn heights(labels: Str) -> List<F64> {
-  each_between(labels, "translate(", ")").map(pair => pixels_in(pair)[0].1)
-}
+fn heights(labels: Element) -> List<F64> { labels.children.map(label => label.offset().1) }
 
 test "villages with room are all named" {
-  expect each_between(labels_for("Aue,5,5,a\nB & C,15,5,b"), ")'>", "<") == ["Aue", "B &amp; C"]
+  expect labels_for("Aue,5,5,a\nB & C,15,5,b").texts() == ["Aue", "B &amp; C"]
 }
 
 test "a name moves out of the way of another, or of a border" {
@@ -40,7 +38,7 @@ test "on a crowded map, a name is beside its own village, and covers no village"
   expect scale < 1.0 and not group.children.is_empty()
 
   for label in group.children {
-    (x, baseline) = pixels_in(label.transform("translate"))[0]
+    (x, baseline) = label.offset()
     half_width = text_width(label.text, font_size) / 2.0
     for place in atlas.places {
       pixel = layout.pixel(place.spot)
@@ -70,7 +68,7 @@ test "naming 300 villages along one road needs little memory" {
 
 test "a long name on the west coast isn't cut off" {
   name = "Sankt Margarethen an der Sierning im Walde"
-  (x, _) = pixels_in(each_between(labels_for("{name},0,10,a"), "translate(", ")")[0])[0]
+  (x, _) = labels_for("{name},0,10,a").children[0].offset()
   expect x >= text_width(name, font_size) / 2.0
 }
 
@@ -80,10 +78,10 @@ test "a name of any length is on the sheet and clear of the legend" (seed: u64) 
   atlas = atlas_of("village,x_km,y_km,make\n{name},{each(0, 1, 10, 19, 20)},{rng.below(21)},a")
   layout = Layout { ..Layout.of(atlas), detail: each(1.0, 0.6) }
   page = svg.parse(word_sheet.draw(atlas, layout, draw(atlas, layout), atlas.words[0]))
-  (legend_x, _) = pixels_in(page.children[page.children.size - 1].transform("translate"))[0]
+  (legend_x, _) = page.children[page.children.size - 1].offset()
 
   [label] = page.descendants().filter(each => each.text == name) else panic("there's room for it")
-  (x, _) = pixels_in(label.transform("translate"))[0]
+  (x, _) = label.offset()
   half_width = text_width(name, font_size) / 2.0
   expect x - half_width >= 0.0 and (x + half_width) * layout.detail <= legend_x
 }
@@ -91,7 +89,7 @@ test "a name of any length is on the sheet and clear of the legend" (seed: u64) 
 // The box of each name that's written, in the pixels of a roomy map.
 fn written(atlas: Atlas, layout: Layout) -> Map<Text, Area> {
   Map.of(svg.parse(draw(atlas, layout).text()).children, label => {
-    (x, baseline) = pixels_in(label.transform("translate"))[0]
+    (x, baseline) = label.offset()
     center = Pixel { x, y: baseline - 0.3 * font_size }
     half_width = text_width(label.text, font_size) / 2.0
     (label.text, Area { center, half_width, half_height: 0.4 * font_size })

@@ -3,7 +3,7 @@
 import server/scenarios { read_file, run_command, write_file }
 import ./geojson { box, polygon }
 import ./runs/harness {
-  command, four_villages, listing, printed, refusal, saved, square, with_inputs,
+  command, four_villages, listing, printed, refusal, saved, saved_page, square, with_inputs,
 }
 
 test "a run either lists or draws" with scenarios {
@@ -85,7 +85,7 @@ test "a second run replaces its own files, and leaves any others" with scenarios
     apple = saved("word-apple.svg")
     write_file("survey.csv", "village,x_km,y_km,make\nAue,5,5,moken")
     expect run_command(command).exit_code == 0
-    expect saved("word-make.svg").contains("<title>Aue: moken</title>")
+    expect saved_page("word-make.svg").tooltips().has("Aue: moken")
     expect saved("word-apple.svg") == apple
   })
 }

@@ -1,6 +1,6 @@
 import random
 import ./bundles
-import ./fixtures { atlas_of, each_between, number, pixels_in }
+import ./fixtures { atlas_of }
 import ./geojson
 import ./globe { longitude, measured_scale, outline_of, wide_shore }
 import ./labels
@@ -9,7 +9,7 @@ import ./outline
 import ./projection { Position, Projection, Units }
 import ./summary_sheet
 import ./survey
-import ./svg { Ruler }
+import ./svg { Ruler, number, pixels_in }
 import ./tracing { Tracing }
 import ./word_sheet
 
@@ -21,14 +21,14 @@ fn blank_sheet(width: F64, height: F64, title: Str = "make") -> Text {
 test "the land measures true by the scale bar, with north at the top" {
   width = each(0.03, 1.0, 20.0, 346.0, 9000.0)
   height = width * each(0.1, 1.0, 2.5)
-  text = blank_sheet(width, height)
+  page = svg.parse(blank_sheet(width, height))
 
-  bar_pixels = number(each_between(text, `id="scale-bar" width="`, `"`)[0])
-  bar_km = number(each_between(text, `text-anchor="middle">`, " km<")[0])
+  bar_pixels = page.find("id", "scale-bar").number("width")
+  bar_km = number(page.find("text-anchor", "middle").text.strip_suffix(" km") else "")
   expect 100.0 <= bar_pixels <= 260.0
 
   [southwest, _, northeast, _] =
-    pixels_in(each_between(text, `id="land" d="`, `"`)[0]) else panic("the land has four corners")
+    pixels_in(page.find("id", "land").get("d")) else panic("the land has four corners")
   expect ((northeast.0 - southwest.0) / bar_pixels * bar_km).is_near(width, width / 1000.0)
   expect ((southwest.1 - northeast.1) / bar_pixels * bar_km).is_near(height, height / 1000.0)
 }

@@ -1,8 +1,18 @@
-import ./fixtures { atlas_of, each_between, number, pixels_in, uneven_atlas }
+import ./fixtures { atlas_of, uneven_atlas }
 import ./model { Answer, Spot, Study, differ }
-import ./svg { Element, Ruler, tolerance_km }
+import ./svg { Element, Ruler, number, pixels_in, tolerance_km }
 import ./tracing
 import ./word_sheet
+
+fn edges_on(page: Element) -> List<Element> {
+  page.children.filter(child => child.get("class") == "edge")
+}
+
+fn counts_on(page: Element) -> List<Element> { page.find("pointer-events", "none").children }
+
+fn letters_on(page: Element) -> List<Element> {
+  page.children.filter(child => child.get("transform").contains("scale"))
+}
 
 test "a higher count always has a thicker stroke" {
   highest = each(2, 6, 7, 1000)
@@ -13,8 +23,8 @@ test "a higher count always has a thicker stroke" {
 
 test "a survey without borders still has a summary" {
   atlas = atlas_of("village,x_km,y_km,make\nAue,5,5,maken")
-  text = draw(atlas, Layout.of(atlas), "", bundles.find(atlas, none))
-  expect text.contains("No word divides any neighbors") and not text.contains(`class="edge"`)
+  page = svg.parse(draw(atlas, Layout.of(atlas), "", bundles.find(atlas, none)))
+  expect page.texts().has("No word divides any neighbors") and edges_on(page).is_empty()
 }
 
 test "the letters of bundles that meet at a fork stand apart" {
@@ -52,15 +62,15 @@ fn grid_atlas(words: [Answers]) -> Atlas {
   atlas_of(table, 30.0, 20.0)
 }
 
-// The middle of each step of the paths in `markup`, in kilometers, measured against the land.
-fn middles_in(markup: Str, text: Str) -> List<(Int, Int)> {
-  corners = pixels_in(each_between(text, `id="land" d="`, `"`)[0])
+// The middle of each step of the paths in `group`, in kilometers, measured against the land.
+fn middles_in(group: Element, page: Element) -> List<(Int, Int)> {
+  corners = pixels_in(page.find("id", "land").get("d"))
   (left, bottom) = corners[0]
   pixels_per_km = (corners[1].0 - left) / 30.0
 
   var middles = List<(Int, Int)>()
-  for path in each_between(markup, ` d="`, `"`) {
-    pixels = pixels_in(path)
+  for path in group.children.filter(child => child.name == "path") {
+    pixels = pixels_in(path.get("d"))
     for at in 1..pixels.size {
       x = ((pixels[at - 1].0 + pixels[at].0) / 2.0 - left) / pixels_per_km
       y = (bottom - (pixels[at - 1].1 + pixels[at].1) / 2.0) / pixels_per_km
@@ -79,28 +89,29 @@ test "every sheet draws just the borders that a simple model finds" (
   atlas = grid_atlas(words)
   layout = Layout.of(atlas)
   for at, word in words {
-    text = word_sheet.draw(atlas, layout, "", atlas.words[at])
+    page = svg.parse(word_sheet.draw(atlas, layout, "", atlas.words[at]))
     expected = grid_edges.filter(((one, other, _, _)) => differ(word[one], word[other]))
-    expect middles_in(each_between(text, `<g id="borders">`, "</g>")[0], text)
+    expect middles_in(page.find("id", "borders"), page)
       == expected.map(((_, _, x, y)) => (x, y)).sorted()
   }
 
-  summary = draw(atlas, layout, "", bundles.find(atlas, none))
-  strokes = each_between(summary, `<g class="edge">`, "</g>")
+  summary = svg.parse(draw(atlas, layout, "", bundles.find(atlas, none)))
+  strokes = edges_on(summary)
   var drawn = List<(Int, F64)>()
   for (one, other, x, y) in grid_edges {
     count = words.count(word => differ(word[one], word[other]))
     if count == 0 { continue }
-    found = strokes.first_where(each => each.starts_with("<title>V{one} | V{other}: {count} ("))
-      else panic("an edge is missing, or has the wrong count")
+    found = strokes.first_where(
+      each => (each.title() else "").starts_with("V{one} | V{other}: {count} (")
+    ) else panic("an edge is missing, or has the wrong count")
     expect middles_in(found, summary) == [(x, y)]
-    drawn.push((count, number(each_between(found, `stroke-width="`, `"`)[0])))
+    drawn.push((count, found.children[1].number("stroke-width")))
   }
 
   expect strokes.size == drawn.size
   expect drawn.all(one => drawn.all(other => (one.0 < other.0) == (one.1 < other.1)))
-  badges = each_between(summary, `<text y="3.5">`, "<")
-  expect badges == drawn.map(each => each.0).filter(count => count > 1).sorted().map(n => "{n}")
+  written = counts_on(summary).flat_map(count => count.texts())
+  expect written == drawn.map(each => each.0).filter(count => count > 1).sorted().map(n => "{n}")
 }
 
 // The tests below read the summary of a study with water in it, and compare it with the model.
@@ -112,7 +123,7 @@ fn page_of(study: Study, threshold: Int? = none) -> Element {
 fn check_edges(study: Study) {
   page = page_of(study)
   ruler = Ruler.of(page, study.country)
-  groups = page.children.filter(child => child.get("class") == "edge")
+  groups = edges_on(page)
   divided = study.country.meetings().filter(meeting => study.count(meeting) > 0)
   expect groups.size == divided.size
 
@@ -193,7 +204,7 @@ test "the bundles are highlighted, and each letter stands by its own bundle" (se
   page = page_of(study, 1)
   ruler = Ruler.of(page, study.country)
   highlights = page.children.filter(child => child.get("class") == "bundle")
-  tags = page.children.filter(child => child.get("transform").contains("scale"))
+  tags = letters_on(page)
   expect highlights.size == found.size and tags.size == min(found.size, 12)
   for rank, bundle in found {
     steps = model.steps_through(bundle.line.points)
@@ -234,7 +245,7 @@ test "each village has a dot at its own spot" (seed: u64) {
 
 test "strokes still differ on the most crowded map, with a thousand words" {
   widths = List.filled_by(1000, at => {
-    number(each_between(stroke("", at + 1, 1000, 0.02).text(), `stroke-width="`, `"`)[0])
+    svg.parse(stroke("", at + 1, 1000, 0.02).text()).number("stroke-width")
   })
 
   expect widths[0] > 0.0
@@ -271,12 +282,6 @@ fn crowded_page(seed: u64) -> Element {
   atlas = uneven_atlas(seed, [4, 20, 160][seed % 3])
   layout = Layout { ..Layout.of(atlas), detail: each(1.0, 0.4, 0.02) }
   svg.parse(draw(atlas, layout, "", bundles.find(atlas, none)))
-}
-
-fn counts_on(page: Element) -> List<Element> { page.find("pointer-events", "none").children }
-
-fn letters_on(page: Element) -> List<Element> {
-  page.children.filter(child => child.get("transform").contains("scale"))
 }
 
 fn scale_of(group: Element) -> F64 { number(group.transform("scale")) }
@@ -335,8 +340,8 @@ test "a count is on its own edge, unless that's short or has another mark at its
   detail = page.children.first_where(child => child.name == "circle")?.get("r") else ""
   room = 12.0 * number(detail) / 2.4
   var counts = counts_on(page)
-  for edge in page.children.filter(child => child.get("class") == "edge") {
-    text = each_between(edge.children[0].text, ": ", " (")[0]
+  for edge in edges_on(page) {
+    text = edge.children[0].text.words().get(3) else ""  // As in "V0 | V1: 2 (w0; w1)"
     path = edge.children[1]
     if counts.first() is some(count)
         and count.children[1].text == text

@@ -1,6 +1,15 @@
 // Reads a sheet back as a student would: by its scale bar and its legend.
-import ./fixtures { number, pixels_in }
 import ./model { Country, Spot, Stroke }
+
+pub fn number(text: Str) -> F64 { text.to_float() else panic("it isn't a number") }
+
+// Reads the points of an SVG path that has one line.
+pub fn pixels_in(path: Str) -> List<(F64, F64)> {
+  path.trim_chars(ascii_set("MZ")).split(' ').map(pair => {
+    (x, some(y)) = pair.cut(',') else panic("it isn't a pair")
+    (number(x), number(y))
+  })
+}
 
 // `text` is what comes before the first child.
 pub data Element { name: Text, attributes: Map<Text, Text>, text: Text, children: List<Element> }
@@ -58,10 +67,21 @@ pub fn Element.title(self) -> Text? {
   (try @children.first_where(each => each.name == "title")).text
 }
 
+// All that's written inside this element, in the order that it's painted.
+pub fn Element.texts(self) -> List<Text> {
+  @descendants().filter(each => each.name == "text").map(each => each.text)
+}
+
+// The titles of all the elements inside this one.
+pub fn Element.tooltips(self) -> List<Text> { @descendants().filter_map(each => each.title()) }
+
 // The argument of one step of its transform, such as "translate".
 pub fn Element.transform(self, step: Str) -> Text {
   (@get("transform").cut_text("{step}(").1 else panic("there's no such step")).cut(')').0
 }
+
+// Where its transform moves it to, in pixels.
+pub fn Element.offset(self) -> (F64, F64) { pixels_in(@transform("translate"))[0] }
 
 // Each of the legend's samples, by the text beside it.
 pub fn Element.legend(self) -> List<(Text, Element)> {
@@ -100,9 +120,7 @@ pub fn Ruler.spot(self, pixel: (F64, F64)) -> Spot {
 }
 
 // Where a transform has moved an element to.
-pub fn Ruler.position(self, element: Element) -> Spot {
-  @spot(pixels_in(element.transform("translate"))[0])
-}
+pub fn Ruler.position(self, element: Element) -> Spot { @spot(element.offset()) }
 
 // Each straight step of a path.
 pub fn Ruler.strokes(self, path: Element) -> List<Stroke> {

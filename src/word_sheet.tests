@@ -1,34 +1,45 @@
-import ./fixtures { atlas_of, each_between, number }
+import ./fixtures { atlas_of }
 import ./model { Answer, Study }
-import ./svg { Element, Ruler, tolerance_km }
+import ./svg { Element, Ruler, number, tolerance_km }
+
+// The sheet of the first word, with no gap filled.
+fn plain_page(atlas: Atlas) -> Element {
+  svg.parse(draw(atlas, Layout.of(atlas), "", atlas.words[0]))
+}
 
 // Draws a word for villages that stand in a row from west to east.
-fn sheet_for(cells: [Str]) -> Text {
+fn sheet_for(cells: [Str]) -> Element {
   var table = "village,x_km,y_km,make\n"
   for at, cell in cells { table.add("V{at},{at + 1},10,{cell}\n") }
-  atlas = atlas_of(table)
-  draw(atlas, Layout.of(atlas), "", atlas.words[0])
+  plain_page(atlas_of(table))
 }
 
-fn symbols_at(text: Str, title: Str) -> List<Text> {
-  each_between(each_between(text, "<title>{title}</title>", "</g>")[0], "class='", "'")
+fn symbols_at(page: Element, title: Str) -> List<Text> {
+  mark = page.children.first_where(child => child.title() == title) else panic("it has no mark")
+  symbols_in(mark).map(symbol => symbol.get("class"))
 }
 
-fn border_kinds(text: Str) -> List<Text> {
-  each_between(each_between(text, `<g id="borders">`, "</g>")[0], `class="`, `"`)
+fn border_kinds(page: Element) -> List<Text> {
+  page.find("id", "borders").children.map(path => path.get("class"))
+}
+
+fn mark_scales(page: Element) -> List<F64> {
+  page.children
+    .filter(child => child.title() is not none)
+    .map(mark => number(mark.transform("scale")))
 }
 
 test "a village with two forms shows both, in its symbols and its stripes" {
-  text = sheet_for(["maken", "machen; maken", "machen", "machen", ""])
-  expect symbols_at(text, "V0: maken") == ["form-1"]
-  expect symbols_at(text, "V1: maken; machen") == ["form-0", "form-1"]
-  expect symbols_at(text, "V2: machen") == ["form-0"]
-  expect symbols_at(text, "V4: no record") == ["missing"]
+  page = sheet_for(["maken", "machen; maken", "machen", "machen", ""])
+  expect symbols_at(page, "V0: maken") == ["form-1"]
+  expect symbols_at(page, "V1: maken; machen") == ["form-0", "form-1"]
+  expect symbols_at(page, "V2: machen") == ["form-0"]
+  expect symbols_at(page, "V4: no record") == ["missing"]
 
-  expect text.contains("fill='url(#stripes-0-1)'")
-  pattern = each_between(text, `<pattern id="stripes-0-1"`, "</pattern>")[0]
-  expect each_between(pattern, "fill='", "'") == [symbols.tint(0), symbols.tint(1)]
-  expect each_between(text, `font-size="14">`, "<")[..4]
+  expect page.find("clip-path", "url(#on-land)").children[1].get("fill") == "url(#stripes-0-1)"
+  expect page.find("id", "stripes-0-1").children.map(band => band.get("fill"))
+    == [symbols.tint(0), symbols.tint(1)]
+  expect page.legend().map(entry => entry.0)[..4]
     == ["machen (3)", "maken (2)", "both machen and maken (1)", "no record (1)"]
 }
 
@@ -61,16 +72,13 @@ test "every form's number fits in a symbol's place, and nearly fills it" {
 test "close villages don't cover each other's symbols" {
   atlas = atlas_of("village,x_km,y_km,make\nA,10,10,a;b\nB,10.3,10,a;c\nC,1,1,a\nD,19,19,a")
   layout = Layout.of(atlas)
-  scales = each_between(draw(atlas, layout, "", atlas.words[0]), " scale(", ")").map(s => number(s))
+  scales = mark_scales(plain_page(atlas))
   expect (scales[0] + scales[1]) * symbols.pitch <= 3000.0 * layout.scale + 0.2
   expect scales[2..] == [1.0, 1.0]
 }
 
 // The tests below read the sheet of a study's first word, and compare it with the model.
-fn page_of(study: Study) -> Element {
-  atlas = study.atlas()
-  svg.parse(draw(atlas, Layout.of(atlas), "", atlas.words[0]))
-}
+fn page_of(study: Study) -> Element { plain_page(study.atlas()) }
 
 fn sample_for(page: Element, text: Str) -> Element {
   (page.legend().first_where(entry => entry.0 == text) else panic("the legend lacks it")).1
@@ -263,8 +271,7 @@ test "borders are painted over the tints, and symbols over both" {
 
 test "symbols don't vanish where two villages nearly coincide" {
   atlas = atlas_of("village,x_km,y_km,make\nA,10,10,a;b\nB,10.001,10,a\nC,1,1,a\nD,19,19,a")
-  scales = each_between(draw(atlas, Layout.of(atlas), "", atlas.words[0]), " scale(", ")")
-  expect scales[..2] == ["0.35", "0.35"]
+  expect mark_scales(plain_page(atlas))[..2] == [0.35, 0.35]
 }
 
 // The legend's sample for a form or a class, given the letters that each village has.
@@ -364,10 +371,6 @@ test "a filled village has its guess's tints and keeps its cross, and no other c
   }
 }
 
-fn texts_on(page: Element) -> List<Text> {
-  page.descendants().filter(each => each.name == "text").map(each => each.text)
-}
-
 test "filling changes no border, and no text but the legend's for no record" (seed: u64) {
   study = Study.patchy(seed, is_classed: each(false, true))
   (plain, page) = (page_of(study), filled_page(study.atlas()))
@@ -378,7 +381,7 @@ test "filling changes no border, and no text but the legend's for no record" (se
   if filled == 0 {
     expect page == plain
   } else {
-    expect texts_on(page) == texts_on(plain).map(text => {
+    expect page.texts() == plain.texts().map(text => {
       text.replace("no record ({missing})", "no record ({missing}, {filled} filled)")
     })
   }

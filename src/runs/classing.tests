@@ -2,7 +2,7 @@
 import server/scenarios { read_file, read_file_bytes, run_command, write_file }
 import ../geojson { box, polygon }
 import ./harness {
-  by_class, command, four_villages, listed_rows, listing, printed, refusal, saved, wedge,
+  by_class, command, four_villages, listed_rows, listing, printed, refusal, saved_page, wedge,
   with_inputs,
 }
 
@@ -31,10 +31,10 @@ test "the report and the summary say which words are compared by class" with sce
       "  A  12.0 km, 2 words, strongest at Birkau | Dornau",
       "     make; water",
     ])
-    expect saved("summary.svg").contains(">3 words in 4 villages, 2 words compared by class<")
+    expect saved_page("summary.svg").texts().has("3 words in 4 villages, 2 words compared by class")
 
     expect run_command(command).exit_code == 0
-    expect saved("summary.svg").contains(">3 words in 4 villages<")
+    expect saved_page("summary.svg").texts().has("3 words in 4 villages")
   })
 }
 

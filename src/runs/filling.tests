@@ -3,7 +3,7 @@ import csv
 import server/scenarios { run_command, write_file }
 import ../geojson { box, polygon }
 import ./harness {
-  by_class, command, listed_rows, listing, printed, saved, square, wedge, with_inputs,
+  by_class, command, listed_rows, listing, printed, saved, saved_page, square, wedge, with_inputs,
 }
 
 const one_gap = """
@@ -25,8 +25,8 @@ test "a gap is filled only with --fill-gaps, and a list ignores that" with scena
       "  A  13.0 km, 1 word, strongest at Dornau | Erlau",
       "     make",
     ])
-    expect saved("word-make.svg").contains("<title>Birkau: no record, filled with maken</title>")
-    expect saved("word-make.svg").contains(">no record (1, 1 filled)<")
+    expect saved_page("word-make.svg").tooltips().has("Birkau: no record, filled with maken")
+    expect saved_page("word-make.svg").texts().has("no record (1, 1 filled)")
 
     expect run_command(command) == printed(["Mapped 1 word in 4 villages.", no_bundles])
     expect not saved("word-make.svg").contains("filled")
@@ -48,10 +48,12 @@ test "each sheet has its own word's fills, and the report adds them up" with sce
   with_inputs(wedge, answers, () => {
     expect run_command("{command} --fill-gaps")
       == printed(["Mapped 3 words in 5 villages.", "Filled 2 of 5 gaps.", no_bundles])
-    expect saved("word-make.svg").contains(">no record (1)<")
-    expect saved("word-water.svg").contains(">Erlau: no record, filled with water<")
-    expect saved("word-apple.svg").contains(">Birkau: no record, filled with apfel; appel<")
-    expect saved("word-apple.svg").contains(">no record (2, 1 filled)<")
+    expect saved_page("word-make.svg").texts().has("no record (1)")
+    expect saved_page("word-water.svg").tooltips().has("Erlau: no record, filled with water")
+    expect saved_page("word-apple.svg")
+      .tooltips()
+      .has("Birkau: no record, filled with apfel; appel")
+    expect saved_page("word-apple.svg").texts().has("no record (2, 1 filled)")
   })
 }
 
@@ -126,10 +128,10 @@ test "two gaps that are filled with different forms have no border" with scenari
 
     expect run_command("{command} --fill-gaps").exit_code == 0
     expect saved("edges.csv") == edges and saved("summary.svg") == summary
-    page = saved("word-make.svg")
-    expect page.contains(">Calw: no record, filled with maken<")
-    expect page.contains(">Dorf: no record, filled with machen<")
-    expect page.contains(`<g id="borders">` + "\n</g>")
+    page = saved_page("word-make.svg")
+    expect page.tooltips().has("Calw: no record, filled with maken")
+    expect page.tooltips().has("Dorf: no record, filled with machen")
+    expect page.find("id", "borders").children.is_empty()
   })
 }
 

@@ -4,6 +4,7 @@ import csv
 import server/scenarios { CommandResult, read_file, run_command, write_file }
 import ../geojson { box, polygon }
 import ../main
+import ../svg { Element }
 
 pub const command = "land.json survey.csv --out maps"
 pub const by_class = "land.json survey.csv --out maps --classes classes.csv"
@@ -37,6 +38,8 @@ pub fn with_inputs(land: Str, answers: Str, class_table: Str? = none, scene: fn(
 }
 
 pub fn saved(name: Str) -> Text { read_file("maps/{name}") else panic("it wasn't saved") }
+
+pub fn saved_page(name: Str) -> Element { svg.parse(saved(name)) }
 
 pub fn listed_rows() -> List<Text> {
   csv.rows(read_file("listed.csv") else panic("it wasn't saved"), ',').map(row => row.join("|"))

@@ -1,10 +1,9 @@
 // What a run prints, and what it writes in the table of edges and on the sheets.
 import csv
 import server/scenarios { read_file_bytes, run_command }
-import ../fixtures { pixels_in }
 import ../geojson { box, polygon }
-import ../svg
-import ./harness { command, four_villages, printed, saved, square, with_inputs }
+import ../svg { pixels_in }
+import ./harness { command, four_villages, printed, saved, saved_page, square, with_inputs }
 
 test "the table counts the words that divide each pair of neighbors" with scenarios {
   with_inputs(square, four_villages, () => {
@@ -30,16 +29,16 @@ test "the table of edges is safe in a spreadsheet too" with scenarios {
 test "each word gets a sheet, and there's a summary" with scenarios {
   with_inputs(square, four_villages, () => {
     expect run_command(command).exit_code == 0
-    expect saved("word-make.svg").contains("<title>Berg: machen</title>")
-    expect saved("word-i.svg").contains("<title>Dorf: ik; ich</title>")
-    expect saved("word-apple.svg").contains("<title>Calw: no record</title>")
+    expect saved_page("word-make.svg").tooltips().has("Berg: machen")
+    expect saved_page("word-i.svg").tooltips().has("Dorf: ik; ich")
+    expect saved_page("word-apple.svg").tooltips().has("Calw: no record")
     for (name, title) in [("make", "make"), ("i", "I"), ("apple", "apple")] {
-      expect saved("word-{name}.svg")
-        .contains(`font-size="30" font-weight="bold">` + "{title}</text>")
+      heading = saved_page("word-{name}.svg").find("font-size", "30")
+      expect heading.text == title and heading.get("font-weight") == "bold"
     }
 
-    expect saved("summary.svg").contains("<title>Berg | Dorf: 2 (I; apple)</title>")
-    for name in ["summary.svg", "word-i.svg"] { expect saved(name).contains(">Calw</text>") }
+    expect saved_page("summary.svg").tooltips().has("Berg | Dorf: 2 (I; apple)")
+    for name in ["summary.svg", "word-i.svg"] { expect saved_page(name).texts().has("Calw") }
   })
 }
 
@@ -55,8 +54,9 @@ test "the bundles are printed, and lettered on the summary" with scenarios {
       "  C  10.0 km, 2 words, strongest at Calw | Dorf",
       "     make; I",
     ]
-    expect saved("summary.svg").count(`class="bundle"`) == 3
-    expect saved("summary.svg").count(">C</text>") == 2  // On the map and in the legend
+    page = saved_page("summary.svg")
+    expect page.descendants().count(each => each.get("class") == "bundle") == 3
+    expect page.texts().count(text => text == "C") == 2  // On the map and in the legend
 
     expect run_command("{command} --bundle 3").stdout
       .ends_with("No edge divides 3 or more words.\n")
@@ -121,10 +121,10 @@ test "two close villages' names stand on their own sides of the border" with sce
       "     make",
     ])
 
-    page = svg.parse(saved("word-make.svg"))
+    page = saved_page("word-make.svg")
     (border, _) = pixels_in(page.find("id", "borders").children[0].get("d"))[0]
     sides = page.find("paint-order", "stroke").children.map(name => {
-      (x, _) = pixels_in(name.transform("translate"))[0]
+      (x, _) = name.offset()
       "{name.text} {if x < border { "west" } else { "east" }}"
     })
 
@@ -147,15 +147,15 @@ test "a bundle's letter leaves the count on a short edge in view" with scenarios
       "     {words.join("; ")}",
     ])
 
-    page = svg.parse(saved("summary.svg"))
+    page = saved_page("summary.svg")
     [count] = page.find("font-size", "10").children else panic("there's one count")
     [letter] = page.children.filter(child => child.layers(each => each.text == "A") == [1])
       else panic("there's one letter")
     expect count.children[1].text == "12"
 
     // The letter's box is 19 pixels square, and the digits take 12 by 10.
-    (count_x, count_y) = pixels_in(count.transform("translate"))[0]
-    (x, y) = pixels_in(letter.transform("translate"))[0]
+    (count_x, count_y) = count.offset()
+    (x, y) = letter.offset()
     expect (x - count_x).abs() >= 15.5 or (y - count_y).abs() >= 14.5
     expect (x - count_x).hypot(y - count_y) < 25.0
   })
