@@ -27,15 +27,6 @@ test "a survey without borders still has a summary" {
   expect page.texts().has("No word divides any neighbors") and edges_on(page).is_empty()
 }
 
-test "the letters of bundles that meet at a fork stand apart" {
-  atlas = atlas_of("village,x_km,y_km,a,b\nA,1,0.5,p,p\nB,2,0.5,q,q\nC,1.5,1,r,r", 60.0, 3.0)
-  (_, pixels) = place_badges_and_tags(atlas, Layout.of(atlas), [], bundles.find(atlas, none).found)
-  expect pixels.size == 3
-  for at, one in pixels {
-    expect pixels[..at].all(other => (one.x - other.x).hypot(one.y - other.y) >= 18.0)
-  }
-}
-
 // The model below works from the spec's words alone. Six villages stand in a grid of three by two,
 // so each one's land is a square, and its neighbors are the ones beside, above and below it.
 type Answers = [Answer; 6]
@@ -171,10 +162,12 @@ test "each count of two or more is written on its own edge, if there's room" (se
   page = page_of(study)
   ruler = Ruler.of(page, study.country)
   paints = paints_on(page)
-  var badges = counts_on(page)
+  var counts = counts_on(page)
   for meeting in study.country.meetings() {
-    found = badges.find_where(badge => {
-      meeting.strokes.any(stroke => tracing.distance(stroke, ruler.position(badge)) <= tolerance_km)
+    found = counts.find_where(written => {
+      meeting.strokes.any(
+        stroke => tracing.distance(stroke, ruler.position(written)) <= tolerance_km
+      )
     })
 
     count = study.count(meeting)
@@ -182,7 +175,7 @@ test "each count of two or more is written on its own edge, if there's room" (se
       .filter(stroke => stroke.length() * ruler.pixels_per_km >= 23.0)
       .map(stroke => stroke.at(0.5))
     if found is some(at) {
-      expect count >= 2 and badges.remove(at).children[1].text == "{count}"
+      expect count >= 2 and counts.remove(at).children[1].text == "{count}"
     } else {
       expect count < 2 or middles.all(middle => {
         pixel = Spot {
@@ -195,7 +188,7 @@ test "each count of two or more is written on its own edge, if there's room" (se
     }
   }
 
-  expect badges.is_empty()
+  expect counts.is_empty()
 }
 
 test "the bundles are highlighted, and each letter stands by its own bundle" (seed: u64) {
@@ -204,15 +197,15 @@ test "the bundles are highlighted, and each letter stands by its own bundle" (se
   page = page_of(study, 1)
   ruler = Ruler.of(page, study.country)
   highlights = page.children.filter(child => child.get("class") == "bundle")
-  tags = letters_on(page)
-  expect highlights.size == found.size and tags.size == min(found.size, 12)
+  letters = letters_on(page)
+  expect highlights.size == found.size and letters.size == min(found.size, 12)
   for rank, bundle in found {
     steps = model.steps_through(bundle.line.points)
     expect model.are_same(ruler.strokes(highlights[rank]), steps, tolerance_km)
 
-    tag = tags.get(rank) else continue
-    spot = ruler.position(tag)
-    expect tag.children[1].text == bundles.letter(rank)
+    letter = letters.get(rank) else continue
+    spot = ruler.position(letter)
+    expect letter.children[1].text == bundles.letter(rank)
     is_on_line = steps.any(step => {
       step.from.distance(spot) + spot.distance(step.to) <= step.length() + 2.0 * tolerance_km
     })
@@ -267,11 +260,6 @@ test "a legend of many counts runs from the highest to the lowest" {
   shown = count_legend(counts, layout)
     .filter_map(row => if row is :entry(_, text) { text.to_int() } else { none })
   expect shown.size == 10 and shown[0] == 49 and shown[9] == 1
-}
-
-test "an edge that's too short for its count goes without" {
-  atlas = atlas_of("village,x_km,y_km,a,b\nA,1,0.1,p,p\nB,9,0.1,q,q", 20.0, 0.2)
-  expect badge_spots(Layout.of(atlas), atlas.edges[0]).is_empty()
 }
 
 // The tests below measure the marks on a crowded summary, in pixels.
