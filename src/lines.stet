@@ -5,7 +5,7 @@ import ./plane { Point, Segment }
 // ends with its first point.
 pub data Line { points: List<Point>, members: List<Size> }
 
-pub fn Line.is_closed(self) -> Bool { @points.first() == @points.last() }
+pub fn Line.ends(self) -> List<Point> { [@points[0], @points[@points.size - 1]] }
 
 // The segments that end at each point.
 type Meetings = Map<Point, List<Size>>

@@ -1,10 +1,12 @@
 import ./fixtures { km, segment }
 
+fn Line.is_closed(self) -> Bool { @points.first() == @points.last() }
+
 test "segments are joined whatever their order and direction" {
   lines =
     join([segment(km(2, 0), km(1, 0)), segment(km(0, 0), km(1, 0)), segment(km(3, 1), km(2, 0))])
   expect lines == [Line { points: [km(0, 0), km(1, 0), km(2, 0), km(3, 1)], members: [1, 0, 2] }]
-  expect not lines[0].is_closed()
+  expect not lines[0].is_closed() and lines[0].ends() == [km(0, 0), km(3, 1)]
 }
 
 test "a ring becomes one closed line" {

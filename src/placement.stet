@@ -3,7 +3,8 @@
 import ./atlas { Atlas, CountedEdge }
 import ./bundles { Bundle }
 import ./clutter { Clutter, Footprint }
-import ./plane { Point, Segment }
+import ./lines { Line }
+import ./plane { Segment }
 import ./sheet { Layout, Pixel, text_width }
 
 // Only the weightiest bundles get a letter on the map.
@@ -16,6 +17,16 @@ const letter_room = 26.0
 pub const dot_radius = 2.4
 pub const count_font_size = 10.0
 const count_margin = 11.0  // How far a count stays from the ends of its edge
+
+// A letter's box is a square with round corners, in these sizes times `letter_scale`.
+pub const letter_side = 18.0
+pub const letter_corner = 3.0
+
+// How far the outline of a disc or a box reaches beyond it: half of SVG's default stroke.
+const half_stroke = 0.5
+
+// How far a letter may stand from its line, in pixels. The last just clears a count on the line.
+const letter_distances = [9.0, 12.0, 15.0, 18.0, 21.0]
 
 pub data PlacedCount { count: Int, center: Pixel }
 
@@ -34,7 +45,7 @@ fn count_spots(layout: Layout, counted: CountedEdge) -> List<Footprint> {
 
   // The digits may reach beyond their disc.
   digits = text_width("{count}", count_font_size).hypot(count_font_size) / 2.0
-  radius = layout.sized(max(disc_radius(count), digits) + 0.5)
+  radius = layout.sized(max(disc_radius(count), digits) + half_stroke)
   var spots = List<Footprint>()
   for part in counted.edge.segments.sorted_by(part => -part.length()) {
     for fraction in [0.5, 0.4, 0.6, 0.3, 0.7, 0.2, 0.8] {
@@ -61,10 +72,27 @@ fn place_counts(layout: Layout, divided: [CountedEdge], edit marks: Clutter) -> 
   placed.reversed()
 }
 
-// Where a bundle's letter could stand, best first: at the corners nearest to the middle of its
-// line, or else off the center of a segment, which leaves room for the edge's count.
-fn spots_on_line(bundle: Bundle) -> List<Point> {
-  points = bundle.line.points
+// The letters have to be legible without zooming in.
+pub fn letter_scale(layout: Layout) -> F64 { max(layout.detail, 0.7) }
+
+fn letter_footprint(layout: Layout, center: Pixel) -> Footprint {
+  scale = letter_scale(layout)
+  Footprint {
+    center: center.as_written(),
+    half_side: (letter_side / 2.0 - letter_corner) * scale,
+    radius: (letter_corner + half_stroke) * scale,
+  }
+}
+
+fn letter_fits(layout: Layout, center: Pixel, others: Clutter) -> Bool {
+  others.has_room_for(letter_footprint(layout, center))
+}
+
+// Where a letter could stand on a line, best first: at the corners nearest to its middle, or else
+// off the center of a segment, which leaves room for the edge's count. But those that are near to
+// any of the `avoided` come last.
+fn spots_on(layout: Layout, line: Line, avoided: [Pixel]) -> List<Pixel> {
+  points = line.points
   inner = List.filled_by(points.size - 2, at => at + 1)
   var spots = inner.sorted_by(at => (2 * at - points.size).abs()).map(at => points[at])
   for at in 1..points.size {
@@ -72,28 +100,15 @@ fn spots_on_line(bundle: Bundle) -> List<Point> {
     spots.extend([segment.point_at(0.2), segment.point_at(0.8)])
   }
 
-  spots
+  spots.map(spot => layout.pixel(spot)).sorted_by(pixel => {
+    avoided.sum(other => max(letter_room - pixel.distance(other), 0.0))
+  })
 }
 
-// The letters have to be legible without zooming in.
-pub fn letter_scale(layout: Layout) -> F64 { max(layout.detail, 0.7) }
-
-// The box that `boxed_letter` draws, with its stroke.
-fn letter_footprint(layout: Layout, center: Pixel) -> Footprint {
-  scale = letter_scale(layout)
-  Footprint { center: center.as_written(), half_side: 6.0 * scale, radius: 3.5 * scale }
-}
-
-fn distance_to_line(layout: Layout, pixel: Pixel, bundle: Bundle) -> F64 {
-  corners = bundle.line.points.map(corner => layout.pixel(corner))
-  List.filled_by(corners.size - 1, at => pixel.distance_to_step(corners[at], corners[at + 1])).min()
-    else panic("a line has a segment")
-}
-
-// Spots that are this far from a bundle's line, on both sides of its middle segments and beyond its
+// Spots that are this far from a line, on both sides of its middle segments and beyond its
 // ends. There are only a few, since each may have to be measured against every bundle.
-fn spots_beside(layout: Layout, bundle: Bundle, distance: F64) -> List<Pixel> {
-  points = bundle.line.points
+fn spots_beside(layout: Layout, line: Line, distance: F64) -> List<Pixel> {
+  points = line.points
   middle = points.size / 2
   var spots = List<Pixel>()
   for at in max(middle - 3, 1)..min(middle + 4, points.size) {
@@ -120,53 +135,42 @@ fn spots_beside(layout: Layout, bundle: Bundle, distance: F64) -> List<Pixel> {
   spots
 }
 
-// The first of the spots on a bundle's line that has room for its letter, or else the nearest
-// beside it that isn't nearer to another bundle. The farthest just clears a count on the line.
-fn clear_spot(
-  layout: Layout,
-  found: [Bundle],
-  rank: Size,
-  on_line: [Pixel],
-  marks: Clutter,
-) -> Pixel? {
-  for spot in on_line {
-    if marks.has_room_for(letter_footprint(layout, spot)) { return spot }
-  }
-
-  for distance in [9.0, 12.0, 15.0, 18.0, 21.0] {
-    for spot in spots_beside(layout, found[rank], distance) {
-      if marks.has_room_for(letter_footprint(layout, spot))
-          and found.find_min_by(bundle => distance_to_line(layout, spot, bundle)) == rank {
-        return spot
-      }
-    }
-  }
-
-  none
+fn distance_to_line(layout: Layout, pixel: Pixel, line: Line) -> F64 {
+  corners = line.points.map(corner => layout.pixel(corner))
+  List.filled_by(corners.size - 1, at => pixel.distance_to_step(corners[at], corners[at + 1])).min()
+    else panic("a line has a segment")
 }
 
-// Each letter prefers the spots that are far from the earlier letters. It also keeps away from the
-// ends of the later bundles, since a short one has little else for its own. If it can't be clear of
-// all the marks, it's at least clear of the other letters, even if that takes it nearer to another
-// bundle.
-fn place_letters(layout: Layout, found: [Bundle], take marks: Clutter) -> List<Pixel> {
-  strongest = found.first_items(most_lettered)
-  var placed = List<Pixel>(), letters = Clutter(letter_room)
-  for rank, bundle in strongest {
-    ends = strongest[rank + 1..].flat_map(later => [
-      later.line.points[0],
-      later.line.points[later.line.members.size],
-    ])
-    var avoided = ends.map(end => layout.pixel(end))
-    avoided.extend(placed)
-    spots = spots_on_line(bundle).map(spot => layout.pixel(spot)).sorted_by(pixel => {
-      avoided.sum(other => max(letter_room - pixel.distance(other), 0.0))
-    })
+fn nearest_bundle(layout: Layout, found: [Bundle], pixel: Pixel) -> Size? {
+  found.find_min_by(bundle => distance_to_line(layout, pixel, bundle.line))
+}
 
-    best = clear_spot(layout, found, rank, spots, marks)
-      else clear_spot(layout, found, rank, spots, letters)
-      else clear_spot(layout, found[rank..rank + 1], 0, spots, letters)
-      else spots[0]
+// A letter stands on its line if it's clear of the other marks there, or else beside it, where no
+// other bundle is nearer. Failing that, it at least keeps off the earlier letters, even if that
+// takes it nearer to another bundle.
+fn place_letters(layout: Layout, found: [Bundle], take marks: Clutter) -> List<Pixel> {
+  lettered = found.first_items(most_lettered)
+  var placed = List<Pixel>(), letters = Clutter(letter_room)
+  for rank, bundle in lettered {
+    // It leaves the ends of the later bundles free, since a short one has little else for its own.
+    later_ends = lettered[rank + 1..].flat_map(later => later.line.ends())
+    var avoided = later_ends.map(end => layout.pixel(end))
+    avoided.extend(placed)
+
+    on_line = spots_on(layout, bundle.line, avoided)
+    beside = letter_distances[..].flat_map(distance => spots_beside(layout, bundle.line, distance))
+
+    best = on_line.first_where(spot => letter_fits(layout, spot, marks))
+      else beside.first_where(spot => {
+        letter_fits(layout, spot, marks) and nearest_bundle(layout, found, spot) == rank
+      })
+      else on_line.first_where(spot => letter_fits(layout, spot, letters))
+      else beside.first_where(spot => {
+        letter_fits(layout, spot, letters) and nearest_bundle(layout, found, spot) == rank
+      })
+      else beside.first_where(spot => letter_fits(layout, spot, letters))
+      else on_line[0]
+
     marks.add(letter_footprint(layout, best))
     letters.add(letter_footprint(layout, best))
     placed.push(best)

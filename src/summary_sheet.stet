@@ -4,7 +4,8 @@ import markup
 import ./atlas { Atlas, CountedEdge }
 import ./bundles { Bundles }
 import ./placement {
-  PlacedCount, count_font_size, disc_radius, dot_radius, letter_scale, most_lettered,
+  PlacedCount, count_font_size, disc_radius, dot_radius, letter_corner, letter_scale, letter_side,
+  most_lettered,
 }
 import ./sheet { Layout, LegendRow, Pixel, Sheet, ink, rounded }
 
@@ -84,8 +85,9 @@ fn highlight(path: Str, width: F64) -> Html {
 }
 
 fn boxed_letter(rank: Size) -> Html {
+  start = -letter_side / 2.0
   """
-    <rect x="-9" y="-9" width="18" height="18" rx="3" fill="#f6dc8c" stroke="{ink}"/><text y="4.5" font-size="13" font-weight="bold" text-anchor="middle">{bundles.letter(rank)}</text>
+    <rect x="{start}" y="{start}" width="{letter_side}" height="{letter_side}" rx="{letter_corner}" fill="#f6dc8c" stroke="{ink}"/><text y="4.5" font-size="13" font-weight="bold" text-anchor="middle">{bundles.letter(rank)}</text>
     """
 }
 
