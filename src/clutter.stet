@@ -1,11 +1,14 @@
-// Keeps track of the marks on a map, so that the next one can stay clear of them.
+// Keeps track of the summary's marks by their exact shapes, so that the next one can stand close to
+// them and still be clear. The villages' names aren't among them: `labels` places those once for
+// all of the sheets, on a grid of its own.
 import ./sheet { Pixel }
 
 // The room that a mark takes: a square with round corners, or a circle if `half_side` is 0.
 // `half_side` leaves out the corners.
 pub data Footprint { center: Pixel, half_side: F64 = 0.0, radius: F64 }
 
-// Each mark is listed in all the squares of a grid that it may reach.
+// Each mark is listed in all the squares of a grid that it may reach. The squares only speed up the
+// search, so their size changes no answer.
 pub type Clutter { square_size: F64, by_square: Map<(Int, Int), List<Footprint>> }
 
 pub fn Clutter.new(square_size: F64) -> Clutter { Clutter { square_size, by_square: Map() } }

@@ -13,7 +13,9 @@ const mark_radius = 5.5
 // A name's box, or a mark's.
 data Area { center: Pixel, half_width: F64, half_height: F64 }
 
-// The map is cut into small squares, to keep track of what's been drawn where.
+// The map is cut into small squares, and a name takes all that its box touches. The same squares
+// count the borders under each spot, so that a name can choose the one that hides the least.
+// `Clutter` wouldn't do here, since it has no long boxes, and only says whether a spot is free.
 type Square = (Int, Int)
 
 fn square_at(pixel: Pixel) -> Square {
