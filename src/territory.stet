@@ -40,6 +40,17 @@ fn merged_corners(villages: [Point], all_cells: [Cell]) -> Map<Point, Point> {
   merged
 }
 
+// The parts of a side of the owner's cell that are on land, in the side's own order and direction.
+// `Land.parts_of` rounds differently in the two directions, and the neighbor's cell has the same
+// side running the other way. So it's always measured as the more western village has it, or else
+// the order of the survey's rows could change an edge.
+fn parts_on_land(land: Land, side: Segment, owner: Point, neighbor: Point) -> List<Segment> {
+  if west_to_east(owner) < west_to_east(neighbor) { return land.parts_of(side) }
+
+  backward = land.parts_of(side.reversed())
+  backward.reversed().map(part => part.reversed())
+}
+
 // Each village has the part that's nearest to it, of one rectangle that holds all of the land.
 pub spec fn is_shared_out(land: Land, villages: [Point], all_cells: [Cell]) -> Bool {
   all_cells.size == villages.size and any frame: Bounds {
@@ -72,12 +83,7 @@ pub fn share_out(land: Land, villages: [Point]) -> Territory {
 
       Segment { from, to } = side.segment
       whole = Segment { from: merged.get(from) else from, to: merged.get(to) else to }
-      segments = if west_to_east(villages[first]) < west_to_east(villages[second]) {
-        land.parts_of(whole)
-      } else {
-        land.parts_of(whole.reversed()).reversed().map(part => part.reversed())
-      }
-
+      segments = parts_on_land(land, whole, villages[first], villages[second])
       if segments.is_empty() { continue }
       edges.push(Edge { neighbors: Neighbors { first, second }, segments })
     }
