@@ -1,5 +1,4 @@
 // Puts the survey on the land. Every sheet is drawn from the result.
-import csv
 import ./borders { Neighbors, Word }
 import ./cells { Cell }
 import ./land { Land }
@@ -126,17 +125,15 @@ pub fn Atlas.description(self) -> Text {
 
 // A CSV table with a row for each pair of neighbors, even if no word divides them.
 pub fn Atlas.edge_table(self) -> Text {
-  var table = csv.Writer.for_people(',')
-  table.write_row(["village", "neighbor", "km", "count", "words"])
-  for CountedEdge { edge, words } in @edges {
-    table.write_row([
-      @places[edge.neighbors.first].name,
-      @places[edge.neighbors.second].name,
-      kilometers(edge.length()).to_fixed(3),
-      "{words.size}",
-      @word_names(words),
-    ])
-  }
-
-  "\u{feff}{table.take_text()}"  // Without this mark, Excel garbles accented letters.
+  tables.write(["village", "neighbor", "km", "count", "words"], (edit table) => {
+    for CountedEdge { edge, words } in @edges {
+      table.write_row([
+        @places[edge.neighbors.first].name,
+        @places[edge.neighbors.second].name,
+        kilometers(edge.length()).to_fixed(3),
+        "{words.size}",
+        @word_names(words),
+      ])
+    }
+  })
 }

@@ -1,3 +1,4 @@
+import csv
 import random
 import ./geojson { multi_polygon, polygon }
 import ./model { Study }

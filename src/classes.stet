@@ -2,9 +2,9 @@
 import csv
 import ./borders { Class, Word }
 import ./ranking { Ranking }
-import ./tables { TableError, is_ditto, is_missing, next_row }
+import ./tables { FirstColumns, Row, TableError, is_missing, refuse_ditto }
 
-const columns: List<Text> = ["word", "form", "class"]
+const columns: FirstColumns = ["word", "form", "class"]
 
 // `line` is the first that gave the class.
 data Entry { class: Class, line: Int }
@@ -14,22 +14,12 @@ pub type ClassTable {
   pub readonly unknown_words: Set<Text> = Set(),  // Those that the survey lacks
 }
 
-fn is_header(row: [Text]) -> Bool {
-  row.first_items(columns.size).map(name => name.lower_ascii()) == columns
-}
-
 // Drops the ' that keeps a spreadsheet from taking -en for a formula. But a table that was written
 // by hand may mean a spelling that has one, among those that are `recorded`.
 fn unguarded(written: Str, recorded: [Text]) -> Text {
   plain = tables.tidy(csv.unescape_formula(written))
   if plain != written and recorded.has(written) and not recorded.has(plain) { return written }
   plain
-}
-
-fn refuse_ditto(part: Str, column: Str, line: Int) {
-  if is_ditto(part) {
-    fail TableError { line, message: "a cell has a ditto mark, so write the {column} out" }
-  }
 }
 
 fn forms_in(cell: Str, recorded: [Text], line: Int) -> List<Text> {
@@ -75,20 +65,10 @@ fn ClassTable.add(edit self, word: Str, form: Str, entry: Entry) {
 
 // `words` are the survey's.
 pub fn read(text: Str, words: [Word]) -> ClassTable {
-  separator = tables.separator_of(text, is_header)
-  var reader = csv.reader(text, separator)
-  header = next_row(edit reader, separator)
-    else fail TableError { line: 1, message: "the file is empty" }
-  if not is_header(header) {
-    fail TableError { line: reader.line, message: "the first columns must be {columns.join(",")}" }
-  }
-
   names = words.map(word => word.name)
-  var found = ClassTable {}
-  while next_row(edit reader, separator) is some(row) {
-    line = reader.line
-    tables.check_width(reader, separator, header.size)
-    name = unguarded(row[0], names)
+  var table = tables.open(text, [columns]), found = ClassTable {}
+  while table.next_row() is some(Row { cells, line }) {
+    name = unguarded(cells[0], names)
     if name.is_empty() { fail TableError { line, message: "the row has no word" } }
 
     word = words.first_where(each => each.name == name)
@@ -97,8 +77,8 @@ pub fn read(text: Str, words: [Word]) -> ClassTable {
       found.unknown_words.add(name)
     }
 
-    forms = forms_in(row[1], if word is some(known) { known.forms[..] } else { [] }, line)
-    class = class_in(row[2], line) else continue
+    forms = forms_in(cells[1], if word is some(known) { known.forms[..] } else { [] }, line)
+    class = class_in(cells[2], line) else continue
     for form in forms { found.add(name, form, Entry { class, line }) }
   }
 
@@ -151,14 +131,12 @@ fn cell_for(class: Class?) -> Text {
 // A table for students to fill in, which `read` takes back.
 pub fn list(words: [Word]) -> Text {
   // As :words, a form such as 007 or 3-4 is also kept from turning into a number or a date.
-  var table = csv.Writer.for_people(',', [:words, :words, :words])
-  table.write_row(columns + ["villages"])
-  for word in words {
-    for tally in Ranking.of(word).tallies {
-      class = cell_for(word.classes.get(tally.form))
-      table.write_row([word.name, word.forms[tally.form], class, "{tally.villages}"])
+  tables.write(columns + ["villages"], [:words, :words, :words], (edit table) => {
+    for word in words {
+      for tally in Ranking.of(word).tallies {
+        class = cell_for(word.classes.get(tally.form))
+        table.write_row([word.name, word.forms[tally.form], class, "{tally.villages}"])
+      }
     }
-  }
-
-  "\u{feff}{table.take_text()}"  // Without this mark, Excel garbles accented letters.
+  })
 }

@@ -1,8 +1,7 @@
 // Reads the survey: a CSV table with a row for each village, and a column for each word.
-import csv
 import ./borders { Record, Word }
 import ./projection { Position, Units }
-import ./tables { TableError, is_ditto, is_missing, next_row }
+import ./tables { FirstColumns, Row, TableError, is_ditto, is_missing, refuse_ditto }
 
 // `line` is the village's line in the file.
 pub data Village { name: Text, position: Position, line: Int }
@@ -13,21 +12,18 @@ const first_word_column = 3
 
 spec fn is_form(part: Str) -> Bool { not is_missing(part) and not is_ditto(part) }
 
-fn units_in(header: [Text]) -> Units? {
-  [village, east, north, ..] = header else return none
-  if village.lower_ascii() != "village" { return none }
-  Units.all.first_where(units => {
-    east.lower_ascii() == units.east_column and north.lower_ascii() == units.north_column
-  })
+fn first_columns(units: Units) -> FirstColumns {
+  ["village", units.east_column, units.north_column]
 }
 
-fn words_in(header: [Text], line: Int) -> List<Word> {
+fn words_in(header: Row) -> List<Word> {
   claim if succeeds {
     every word in result { word.forms.is_empty() and word.records.is_empty() }
   }
 
+  Row { cells, line } = header
   var words = List<Word>()
-  for at, name in header[first_word_column..] {
+  for at, name in cells[first_word_column..] {
     if name.is_empty() {
       fail TableError { line, message: "column {first_word_column + at + 1} has no name" }
     }
@@ -52,16 +48,17 @@ fn coordinate(cell: Str, column: Str, line: Int) -> F64 {
     else fail TableError { line, message: "{column} must be a number, not \"{cell}\"" }
 }
 
-fn village_in(row: [Text], units: Units, line: Int) -> Village {
-  if row[0].is_empty() { fail TableError { line, message: "the village has no name" } }
+fn village_in(row: Row, units: Units) -> Village {
+  Row { cells, line } = row
+  if cells[0].is_empty() { fail TableError { line, message: "the village has no name" } }
 
   position = Position {
-    east: coordinate(row[1], units.east_column, line),
-    north: coordinate(row[2], units.north_column, line),
+    east: coordinate(cells[1], units.east_column, line),
+    north: coordinate(cells[2], units.north_column, line),
   }
 
   if not units.allows(position) { fail TableError { line, message: units.range_rule() } }
-  Village { name: row[0], position, line }
+  Village { name: cells[0], position, line }
 }
 
 spec fn has_no_repeats(forms: [Text]) -> Bool {
@@ -100,10 +97,7 @@ fn record_in(cell: Str, edit forms: List<Text>, line: Int) -> Record {
   var record = Record()
   for part in cell.split(';') {
     form = part.trim()
-    if is_ditto(form) {
-      fail TableError { line, message: "a cell has a ditto mark, so write the form out" }
-    }
-
+    refuse_ditto(form, "form", line)
     if is_missing(form) { continue }
     forms.push_unique(form)
     record.push_unique(forms.find_where(known => known == form) else panic("it was just added"))
@@ -119,35 +113,26 @@ pub fn read(text: Str) -> Survey {
     }
   }
 
-  separator = tables.separator_of(text, names => units_in(names) is not none)
-  var reader = csv.reader(text, separator)
-  header = next_row(edit reader, separator)
-    else fail TableError { line: 1, message: "the file is empty" }
-  units = units_in(header) else fail TableError {
-    line: reader.line,
-    message: "the first columns must be village,longitude,latitude or village,x_km,y_km",
-  }
-
-  var words = words_in(header, reader.line), villages = List<Village>()
-  while next_row(edit reader, separator) is some(row) {
+  var table = tables.open(text, Units.all[..].map(units => first_columns(units)))
+  units = Units.all[table.choice]
+  var words = words_in(table.header), villages = List<Village>()
+  while table.next_row() is some(row) {
     invariant every word in words {
       word.records.size == villages.size and has_no_repeats(word.forms)
     }
 
-    line = reader.line
-    tables.check_width(reader, separator, header.size)
-    villages.push(village_in(row, units, line))
+    villages.push(village_in(row, units))
     for at, edit word in words {
       invariant every index, each in words {
         each.records.size == villages.size - Int(index >= at) and has_no_repeats(each.forms)
       }
 
-      word.records.push(record_in(row[first_word_column + at], edit word.forms, line))
+      word.records.push(record_in(row.cells[first_word_column + at], edit word.forms, row.line))
     }
   }
 
   if villages.is_empty() {
-    fail TableError { line: reader.line, message: "there are no villages" }
+    fail TableError { line: table.line(), message: "there are no villages" }
   }
 
   Survey { units, villages, words }

@@ -1,4 +1,4 @@
-// The rules for separators and spelling that every table of the students' follows.
+// Reads and writes CSV tables, by the rules for separators and spelling that all of them follow.
 import csv
 import unicode
 
@@ -20,6 +20,15 @@ pub fn is_missing(part: Str) -> Bool {
 // A ditto mark stands for another village's form, and the rows may have been sorted since.
 pub fn is_ditto(part: Str) -> Bool {
   not part.is_blank() and part.chars.all(char => char is '"' | '“' | '”' | '„' | '\u{3003}' | ' ')
+}
+
+// `what` says what the mark stands in for, such as "form".
+pub fn refuse_ditto(part: Str, what: Str, line: Int) {
+  claim fails == is_ditto(part)
+
+  if is_ditto(part) {
+    fail TableError { line, message: "a cell has a ditto mark, so write the {what} out" }
+  }
 }
 
 fn is_letter_or_mark(char: Char?) -> Bool {
@@ -81,50 +90,107 @@ fn hides_a_row(row: [Text], separator: csv.Separator) -> Bool {
     and row.sum(cell => cell.bytes.count(byte => byte == separator)) >= row.size - 1
 }
 
+// The cells are tidied, and `line` is where the row starts in the file.
+pub data Row { cells: List<Text>, line: Int }
+
+// The rows of a text, if it has this separator.
+type Rows { reader: csv.Reader, separator: csv.Separator }
+
+fn Rows.new(text: Str, separator: csv.Separator) -> Rows {
+  Rows { reader: csv.reader(text, separator), separator }
+}
+
 // Returns the next row that has anything in it.
-pub fn next_row(edit reader: csv.Reader, separator: csv.Separator) -> List<Text>? {
+fn Rows.next(edit self) -> Row? {
   loop {
-    has_row = reader.next() catch e {
+    has_row = @reader.next() catch e {
       is_quote = e.kind is :bare_quote | :text_after_quote | :unclosed_quote
       hint = if is_quote { ditto_hint } else { "" }
       fail TableError { line: e.line, message: "{e.kind.message()}{hint}" }
     }
 
     if not has_row { return none }
-    row = reader.row.map(cell => tidy(cell))
-    if row.all(cell => cell.is_empty()) { continue }
-    if hides_a_row(reader.row, separator) {
+    cells = @reader.row.map(cell => tidy(cell))
+    if cells.all(cell => cell.is_empty()) { continue }
+    if hides_a_row(@reader.row, @separator) {
       fail TableError {
-        line: reader.line,
+        line: @reader.line,
         message: "a quote here takes in the rows below it, so write out any ditto marks",
       }
     }
 
-    return row
+    return Row { cells, line: @reader.line }
   }
 }
 
 // Refuses the row that was just read, unless it has a cell for each column.
-pub fn check_width(reader: csv.Reader, separator: csv.Separator, columns: Size) {
-  row = reader.row
-  if row.size == columns { return }
+fn Rows.check_width(self, columns: Size) {
+  cells = @reader.row
+  if cells.size == columns { return }
 
   // Two ditto marks in a row make one cell of all that's between them.
-  hint = if row.any(cell => cell.get(0) == separator) { ditto_hint } else { "" }
+  hint = if cells.any(cell => cell.get(0) == @separator) { ditto_hint } else { "" }
   fail TableError {
-    line: reader.line,
-    message: "expected {columns} cells, but found {row.size}{hint}",
+    line: @reader.line,
+    message: "expected {columns} cells, but found {cells.size}{hint}",
   }
+}
+
+// The names of the columns that a table may start with, in lower case.
+pub type FirstColumns = List<Text>
+
+fn choice_in(header: Row, choices: [FirstColumns]) -> Size? {
+  choices.find_where(names => {
+    header.cells.first_items(names.size).map(name => name.lower_ascii()) == names
+  })
 }
 
 // Counting separators would mislead, since words and forms may have commas and semicolons of their
 // own. If none gives the first columns, the likeliest one is used to say what's wrong.
-pub fn separator_of(text: Str, is_header: fn([Text]) -> Bool) -> csv.Separator {
+fn separator_of(text: Str, choices: [FirstColumns]) -> csv.Separator {
   for separator in separators {
-    var reader = csv.reader(text, separator)
-    header = next_row(edit reader, separator) catch _ { none }
-    if header is some(names) and is_header(names) { return separator }
+    var rows = Rows(text, separator)
+    first = rows.next() catch _ { none }
+    if first is some(header) and choice_in(header, choices) is not none { return separator }
   }
 
   csv.guess_separator(text)
+}
+
+// A table whose header has been read. `choice` says which first columns it has.
+pub type Table { pub readonly header: Row, pub readonly choice: Size, rows: Rows }
+
+// Refuses a table whose header doesn't start with one of the choices.
+pub fn open(text: Str, choices: [FirstColumns]) -> Table {
+  var rows = Rows(text, separator_of(text, choices))
+  header = rows.next() else fail TableError { line: 1, message: "the file is empty" }
+  choice = choice_in(header, choices) else fail TableError {
+    line: header.line,
+    message: "the first columns must be {choices.map(names => names.join(",")).join(" or ")}",
+  }
+
+  Table { header, choice, rows }
+}
+
+// A row that's returned has a cell for each column.
+pub fn Table.next_row(edit self) -> Row? {
+  row = try @rows.next()
+  @rows.check_width(@header.cells.size)
+  row
+}
+
+// The line that reading has reached.
+pub fn Table.line(self) -> Int { @rows.reader.line }
+
+// The text of a table that's safe to open in a spreadsheet. `formats` are those of its first
+// columns.
+pub fn write(
+  header: [Text],
+  formats: [csv.ColumnFormat] = [],
+  add_rows: fn(edit csv.Writer),
+) -> Text {
+  var table = csv.Writer.for_people(',', formats)
+  table.write_row(header)
+  add_rows(edit table)
+  "\u{feff}{table.take_text()}"  // Without this mark, Excel garbles accented letters.
 }

@@ -4,9 +4,9 @@ import ./fixtures { quoted }
 // The rows as they're read from a table with this separator.
 fn rows_in(text: Str, separator: Str) -> List<List<Text>> {
   mark = csv.Separator.of(separator[0]) else panic("it's a separator")
-  var reader = csv.reader(text, mark), rows = List<List<Text>>()
-  while next_row(edit reader, mark) is some(row) { rows.push(row) }
-  rows
+  var rows = Rows(text, mark), found = List<List<Text>>()
+  while rows.next() is some(row) { found.push(row.cells) }
+  found
 }
 
 test "a line break between words is a space, however many separators its row has" (seed: u64) {
