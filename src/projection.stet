@@ -29,6 +29,8 @@ pub fn Units.range_rule(self) -> Text {
 
 // Degrees are drawn in a stereographic projection about the land's center. It keeps circles as
 // circles, so the cells that touch on the flat map are the ones that touch on the globe.
+// The center is the one place where the scale is exact, and it falls on the flat map's origin.
+// `scale_at` and the sheets' note on their scale both rely on that.
 pub type Projection = flat | stereographic(center: Position)
 
 fn direction(position: Position) -> Vec3<F64> {
@@ -92,6 +94,11 @@ pub fn Projection.turns_inside_out(self, shore: [Position]) -> Bool {
 
 fn coordinate(km: F64) -> Coordinate? { Coordinate.of(try (km * units_per_km).round().to_int()) }
 
+// A place's nearness runs from 2 at the center to 0 at the opposite point of the globe, and lengths
+// there are stretched by 2 / nearness. So the map ends where they're 20 times too long, which is
+// about 154° from the center.
+const least_nearness = 0.1
+
 // Returns none for a place on the far side of the globe, which no flat map of this land can hold.
 pub fn Projection.place(self, position: Position) -> Point? {
   :stereographic(center) =
@@ -101,7 +108,7 @@ pub fn Projection.place(self, position: Position) -> Point? {
   east = direction(Position { east: center.east + 90.0, north: 0.0 })
   north = direction(Position { east: center.east, north: center.north + 90.0 })
   nearness = 1.0 + spot.dot(direction(center))
-  if nearness < 0.1 { return none }
+  if nearness < least_nearness { return none }
 
   stretch = 2.0 * earth_radius_km / nearness
   point(try coordinate(stretch * spot.dot(east)), try coordinate(stretch * spot.dot(north)))

@@ -55,6 +55,11 @@ test "a corner that's added along a straight side changes no length" (seed: u64)
   }
 }
 
+test "the center falls on the origin" {
+  center = each(at(7.0, 51.0), at(-70.0, -30.0), at(180.0, 89.0))
+  expect placed(:stereographic(center), center) == point(0, 0)
+}
+
 test "north is up and east is to the right" {
   center = each(at(7.0, 51.0), at(-70.0, -30.0))
   spot = placed(:stereographic(center), at(center.east + 1.0, center.north + 1.0))

@@ -114,6 +114,8 @@ fn round_length(limit: F64) -> F64 {
 fn Layout.scale_note(self, projection: Projection) -> Html {
   :stereographic(exact) = projection else return ""
   center = Pixel { x: margin + @width / 2.0, y: header_height + @height / 2.0 }
+
+  // The exact place is drawn at the origin.
   is_off = projection.scale_at(center.distance(@origin) / @scale / units_per_km) > 1.01
   place: Text = if is_off { exact.in_whole_degrees() } else { "the center of the map" }
   "<text y='42'>Scale is true at {place}</text>\n"
