@@ -8,7 +8,11 @@ import ./slivers
 pub data Outline { land: Land, projection: Projection }
 pub data OutlineError { message: Text }
 
-// A polygon as it's written: its shore, and then any lakes.
+const no_area = OutlineError { message: "there's no polygon with any area" }
+const all_lakes = OutlineError { message: "the lakes leave no land" }
+const too_wide = OutlineError { message: "the land covers too much of the globe for one map" }
+
+// A polygon in the students' own units: its shore, and then any lakes.
 type Rings = List<List<Position>>
 
 fn position_in(node: json.Node, units: Units) -> Position {
@@ -43,6 +47,15 @@ fn add_polygons(edit polygons: List<Rings>, node: json.Node, units: Units) {
   }
 }
 
+fn parse(source: [u8], units: Units) -> List<Rings> {
+  var polygons = List<Rings>()
+  add_polygons(edit polygons, json.parse(source).root(), units) catch json.Error(e) {
+    fail OutlineError { message: "{e}" }
+  }
+
+  polygons
+}
+
 fn trace_ring(ring: [Position], units: Units) -> List<Position> {
   var positions = List<Position>()
   for at, from in ring {
@@ -52,45 +65,44 @@ fn trace_ring(ring: [Position], units: Units) -> List<Position> {
   positions
 }
 
-fn too_wide() -> OutlineError {
-  OutlineError { message: "the land covers too much of the globe for one map" }
+// Only the shores decide the map's center, since a lake may reach far beyond the land.
+fn projection_for(traced: [Rings], units: Units) -> Projection {
+  shores: List<List<Position>> = traced.filter_map(rings => rings.first())
+  if shores.all(shore => shore.is_empty()) { fail no_area }
+
+  projection = Projection.around(units, shores)
+  if shores.any(shore => projection.turns_inside_out(shore)) { fail too_wide }
+  projection
 }
 
 fn project(ring: [Position], projection: Projection) -> Ring {
-  ring.map(position => projection.place(position) else fail too_wide())
+  ring.map(position => projection.place(position) else fail too_wide)
+}
+
+// Lays a polygon on the flat map, without the slivers that rounding leaves beside its lakes.
+// Returns none if it has no rings.
+fn flat_polygon(rings: Rings, projection: Projection) -> Polygon? {
+  shore = project(try rings.first(), projection)
+  var polygon = Polygon { shore, lakes: rings[1..].map(lake => project(lake, projection)) }
+  slivers.flood(edit polygon, projection.slack())
+  polygon
+}
+
+fn land_of(polygons: [Polygon], projection: Projection) -> Land {
+  // A line in degrees is a curve on the map, where it may enclose slivers.
+  if projection is :stereographic(_)
+      and polygons.all(each => slivers.is_line(each.shore, projection.slack())) {
+    fail no_area
+  }
+
+  land = Land.of(polygons) else fail no_area
+  if land.rings.is_empty() { fail all_lakes }
+  land
 }
 
 pub fn read(source: [u8], units: Units) -> Outline {
-  var written = List<Rings>()
-  add_polygons(edit written, json.parse(source).root(), units) catch json.Error(e) {
-    fail OutlineError { message: "{e}" }
-  }
-
-  no_land = OutlineError { message: "there's no polygon with any area" }
-
-  traced = written.map(rings => rings.map(ring => trace_ring(ring, units)))
-
-  // Only the shores decide the map's center, since a lake may reach far beyond the land.
-  shores: List<List<Position>> = traced.filter_map(rings => rings.first())
-  if shores.all(shore => shore.is_empty()) { fail no_land }
-
-  projection = Projection.around(units, shores)
-  if shores.any(shore => projection.turns_inside_out(shore)) { fail too_wide() }
-
-  var polygons = List<Polygon>()
-  for rings in traced {
-    shore = project(rings.first() else continue, projection)
-    var polygon = Polygon { shore, lakes: rings[1..].map(lake => project(lake, projection)) }
-    slivers.flood(edit polygon, projection.slack())
-    polygons.push(polygon)
-  }
-
-  // A line in degrees is a curve on the map, where it may enclose slivers.
-  if units == :degrees and polygons.all(each => slivers.is_line(each.shore, projection.slack())) {
-    fail no_land
-  }
-
-  land = Land.of(polygons) else fail no_land
-  if land.rings.is_empty() { fail OutlineError { message: "the lakes leave no land" } }
-  Outline { land, projection }
+  traced = parse(source, units).map(rings => rings.map(ring => trace_ring(ring, units)))
+  projection = projection_for(traced, units)
+  polygons = traced.filter_map(rings => flat_polygon(rings, projection))
+  Outline { land: land_of(polygons, projection), projection }
 }
