@@ -133,9 +133,9 @@ pub fn list(words: [Word]) -> Text {
   // As :words, a form such as 007 or 3-4 is also kept from turning into a number or a date.
   tables.write(columns + ["villages"], [:words, :words, :words], (edit table) => {
     for word in words {
-      for tally in Ranking.of(word).tallies {
-        class = cell_for(word.classes.get(tally.form))
-        table.write_row([word.name, word.forms[tally.form], class, "{tally.villages}"])
+      for tally in Ranking.of_forms(word).tallies {
+        class = cell_for(word.classes.get(tally.position))
+        table.write_row([word.name, tally.name, class, "{tally.villages}"])
       }
     }
   })

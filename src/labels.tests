@@ -1,6 +1,7 @@
 import random
 import tasks
 import ./fixtures { atlas_of, uneven_atlas }
+import ./gaps { Fills }
 import ./svg { Element, number }
 import ./word_sheet
 
@@ -77,7 +78,7 @@ test "a name of any length is on the sheet and clear of the legend" (seed: u64) 
   name = "n".repeat(rng.between(1, 60))
   atlas = atlas_of("village,x_km,y_km,make\n{name},{each(0, 1, 10, 19, 20)},{rng.below(21)},a")
   layout = Layout { ..Layout.of(atlas), detail: each(1.0, 0.6) }
-  page = svg.parse(word_sheet.draw(atlas, layout, draw(atlas, layout), atlas.words[0]))
+  page = svg.parse(word_sheet.draw(atlas, layout, draw(atlas, layout), atlas.words[0], Fills()))
   (legend_x, _) = page.children[page.children.size - 1].offset()
 
   [label] = page.descendants().filter(each => each.text == name) else panic("there's room for it")

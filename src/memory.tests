@@ -2,6 +2,7 @@
 import tasks
 import ./atlas { Atlas }
 import ./bundles
+import ./gaps { Fills }
 import ./geojson { box, multi_polygon, polygon }
 import ./labels
 import ./outline
@@ -33,7 +34,7 @@ fn check_memory(land: Str, rows: [Text]) {
     layout = Layout.of(atlas)
     names = labels.draw(atlas, layout)
     expect summary_sheet.draw(atlas, layout, names, bundles.find(atlas, 1)).contains("V0 | V1: 1")
-    expect word_sheet.draw(atlas, layout, names, atlas.words[0]).contains("V1: f1")
+    expect word_sheet.draw(atlas, layout, names, atlas.words[0], Fills()).contains("V1: f1")
     expect atlas.edge_table().contains("make")
   })
 }

@@ -1,6 +1,7 @@
 import random
 import ./bundles
 import ./fixtures { atlas_of }
+import ./gaps { Fills }
 import ./geojson
 import ./globe { longitude, measured_scale, outline_of, wide_shore }
 import ./labels
@@ -100,7 +101,7 @@ test "just a sheet in degrees says where its scale is true, by the bar and clear
   names = labels.draw(atlas, layout)
   page = svg.parse(
     each(
-      word_sheet.draw(atlas, layout, names, atlas.words[0]),
+      word_sheet.draw(atlas, layout, names, atlas.words[0], Fills()),
       summary_sheet.draw(atlas, layout, names, bundles.find(atlas, 1)),
     )
   )
@@ -156,7 +157,7 @@ test "each sheet of an untidy outline paints its land, and draws the border on j
   layout = Layout.of(atlas)
   page = svg.parse(
     each(
-      word_sheet.draw(atlas, layout, "", atlas.words[0]),
+      word_sheet.draw(atlas, layout, "", atlas.words[0], Fills()),
       summary_sheet.draw(atlas, layout, "", bundles.find(atlas, none)),
     )
   )

@@ -1,4 +1,5 @@
 import ./fixtures { atlas_of, uneven_atlas }
+import ./gaps { Fills }
 import ./model { Answer, Spot, Study, differ }
 import ./svg { Element, Ruler, number, pixels_in, tolerance_km }
 import ./tracing
@@ -80,7 +81,7 @@ test "every sheet draws just the borders that a simple model finds" (
   atlas = grid_atlas(words)
   layout = Layout.of(atlas)
   for at, word in words {
-    page = svg.parse(word_sheet.draw(atlas, layout, "", atlas.words[at]))
+    page = svg.parse(word_sheet.draw(atlas, layout, "", atlas.words[at], Fills()))
     expected = grid_edges.filter(((one, other, _, _)) => differ(word[one], word[other]))
     expect middles_in(page.find("id", "borders"), page)
       == expected.map(((_, _, x, y)) => (x, y)).sorted()

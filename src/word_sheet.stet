@@ -2,7 +2,7 @@
 // them.
 import markup
 import ./atlas { Atlas, CountedEdge, Place }
-import ./borders { Border, Record, Word }
+import ./borders { Border, Word }
 import ./gaps { Fills }
 import ./lines
 import ./plane { Segment }
@@ -10,50 +10,30 @@ import ./ranking { Ranking, Tally }
 import ./sheet { Layout, LegendRow, Sheet, ink }
 import ./symbols
 
-// The word as if its classes had been recorded in place of its forms.
-fn recoded(word: Word) -> Word {
-  var positions = Map<Text, Size>(), records = List<Record>()
-  for record in word.records {
-    var classes = Record()
-    for name in word.classes_in(record) {
-      next = positions.size
-      classes.push_unique(positions.get_or_insert(name, next))
-    }
+// What a sheet's symbols and tints stand for. A symbol is always a rank among the word's forms. A
+// tint is too, unless the word is compared by class, when it's a rank among the classes.
+data Key { word: read Word, fills: read Fills, symbols: Ranking, tints: Ranking }
 
-    records.push(classes)
-  }
-
-  Word { name: word.name, forms: positions.keys(), records }
+fn Key.of(word: Word, fills: Fills) -> Key {
+  forms = Ranking.of_forms(word)
+  compared = if word.is_by_class() { Ranking.of_classes(word) } else { copy forms }
+  Key { word, fills, symbols: forms, tints: compared }
 }
 
-// `names` has the form or class that each rank stands for, and `recorded` has each village's ranks.
-data Tints { names: List<Text>, recorded: List<List<Size>> }
-
-fn Tints.of(word: Word, ranking: Ranking) -> Tints {
-  Tints {
-    names: ranking.tallies.map(tally => word.forms[tally.form]),
-    recorded: ranking.by_village,
-  }
+// A village whose gap is filled has the tints of the neighbor that it's filled from.
+fn Key.tints_at(self, village: Size) -> [Size] {
+  @tints.by_village[@fills.get(village) else village]
 }
 
-fn Tints.with_fills(self, fills: Fills) -> List<List<Size>> {
-  var ranks = copy @recorded
-  for village, source in fills { ranks[village] = @recorded[source] }
-  ranks
-}
-
-fn Tints.names_in(self, village: Size) -> Text {
-  @recorded[village].map(rank => @names[rank]).join("; ")
-}
-
-fn tinted_land(atlas: Atlas, layout: Layout, ranks: [List<Size>]) -> Html {
-  mixtures = Set.of(ranks.filter(each => each.size > 1))
-  patterns = mixtures.map(mixture => symbols.stripes(mixture, layout.sized(6.0)))
-  var cells = List<Html>()
+fn tinted_land(atlas: Atlas, layout: Layout, key: Key) -> Html {
+  var cells = List<Html>(), mixtures = Set<List<Size>>()
   for at, place in atlas.places {
-    cells.push("<path d='{layout.cell_path(place.cell)}' fill='{symbols.paint(ranks[at])}'/>\n")
+    own_tints = key.tints_at(at)
+    if own_tints.size > 1 { mixtures.add(own_tints) }
+    cells.push("<path d='{layout.cell_path(place.cell)}' fill='{symbols.paint(own_tints)}'/>\n")
   }
 
+  patterns = mixtures.map(mixture => symbols.stripes(mixture, layout.sized(6.0)))
   """
     <defs>{patterns}</defs>
     <g clip-path="url(#on-land)" stroke="#6b6255" stroke-opacity="0.25" stroke-width="{layout.sized(0.7)}">
@@ -102,24 +82,20 @@ fn mark_scale(atlas: Atlas, layout: Layout, place: Place, forms: Size) -> F64 {
   layout.sized((nearest * layout.scale / width).clamp(0.35, 1.0).round_to(2))
 }
 
-fn village_marks(
-  atlas: Atlas,
-  layout: Layout,
-  word: Word,
-  ranks: [List<Size>],
-  tints: Tints,
-  fills: Fills,
-) -> List<Html> {
+fn village_marks(atlas: Atlas, layout: Layout, key: Key) -> List<Html> {
   var marks = List<Html>(), filled_marks = List<Html>()
   for at, place in atlas.places {
-    forms = word.records[at].map(form => word.forms[form])
+    forms = key.word.records[at].map(form => key.word.forms[form])
     var said: Text = if forms.is_empty() { "no record" } else { forms.join("; ") }
-    if fills.get(at) is some(source) { said.add(", filled with {tints.names_in(source)}") }
+    is_filled = key.fills.has(at)
+    if is_filled {
+      said.add(", filled with {key.tints.names(key.tints_at(at)).join("; ")}")
+    }
 
     scale = mark_scale(atlas, layout, place, forms.size)
-    edit layer = if fills.has(at) { filled_marks } else { marks }
+    edit layer = if is_filled { filled_marks } else { marks }
     layer.push("""
-      <g transform="translate({layout.pixel(place.spot).pair()}) scale({scale})"><title>{place.name}: {said}</title>{symbols.row(ranks[at])}</g>
+      <g transform="translate({layout.pixel(place.spot).pair()}) scale({scale})"><title>{place.name}: {said}</title>{symbols.row(key.symbols.by_village[at])}</g>
 
       """)
   }
@@ -128,25 +104,25 @@ fn village_marks(
   marks + filled_marks
 }
 
-fn swatch(tints: [Size], marks: Html) -> Html {
+fn swatch(tint_ranks: [Size], marks: Html) -> Html {
   """
-    <rect x="-18" y="-9" width="36" height="18" fill="{symbols.paint(tints)}" stroke="#b5ad9e"/>{marks}
+    <rect x="-18" y="-9" width="36" height="18" fill="{symbols.paint(tint_ranks)}" stroke="#b5ad9e"/>{marks}
     """
 }
 
-// An entry for each pair of forms or classes that a village has.
-fn pair_legend(word: Word, ranking: Ranking, sample: fn([Size]) -> Html) -> List<LegendRow> {
-  Ranking { tallies, by_village } = ranking
-  Set.of(by_village.filter(each => each.size == 2)).keys().sorted().map(pair => {
-    names = pair.map(rank => word.forms[tallies[rank].form]).join(" and ")
-    LegendRow.entry(sample(pair), "both {names} ({by_village.count(each => each == pair)})")
+// An entry for each pair of tints that a village has.
+fn pair_legend(key: Key, sample: fn([Size]) -> Html) -> List<LegendRow> {
+  pairs = key.tints.by_village.filter(each => each.size == 2)
+  Set.of(pairs).keys().sorted().map(pair => {
+    names = key.tints.names(pair).join(" and ")
+    LegendRow.entry(sample(pair), "both {names} ({pairs.count(each => each == pair)})")
   })
 }
 
-fn missing_legend(word: Word, fills: Fills) -> List<LegendRow> {
-  missing = word.gap_count()
+fn missing_legend(key: Key) -> List<LegendRow> {
+  missing = key.word.gap_count()
   if missing == 0 { return [] }
-  filled: Text = if fills.is_empty() { "" } else { ", {fills.size} filled" }
+  filled: Text = if key.fills.is_empty() { "" } else { ", {key.fills.size} filled" }
   [:entry(swatch([], symbols.row([])), "no record ({missing}{filled})")]
 }
 
@@ -158,43 +134,38 @@ fn border_legend(singular: Str, plural: Str) -> List<LegendRow> {
   ]
 }
 
-fn label(word: Word, tally: Tally) -> Text { "{word.forms[tally.form]} ({tally.villages})" }
+fn label(tally: Tally) -> Text { "{tally.name} ({tally.villages})" }
 
-fn form_legend(word: Word, forms: Ranking, fills: Fills) -> List<LegendRow> {
+// Here a form's symbol and its tint have the same rank.
+fn form_legend(key: Key) -> List<LegendRow> {
   var rows: List<LegendRow> = [:heading("Forms (villages)")]
-  for rank, tally in forms.tallies {
-    rows.push(:entry(swatch([rank], symbols.row([rank])), label(word, tally)))
+  for rank, form in key.symbols.tallies {
+    rows.push(:entry(swatch([rank], symbols.row([rank])), label(form)))
   }
 
-  rows += pair_legend(word, forms, pair => swatch(pair, symbols.row(pair)))
-  rows + missing_legend(word, fills) + border_legend("form", "forms")
+  rows += pair_legend(key, pair => swatch(pair, symbols.row(pair)))
+  rows + missing_legend(key) + border_legend("form", "forms")
 }
 
-// `by_class` is the recoded word, and `classes` is its ranking. Every form has to be classed or set
-// aside.
-fn class_legend(
-  word: Word,
-  forms: Ranking,
-  by_class: Word,
-  classes: Ranking,
-  fills: Fills,
-) -> List<LegendRow> {
+// Each class's tint stands over its forms' symbols. Every form has to be classed or set aside.
+fn class_legend(key: Key) -> List<LegendRow> {
+  word = key.word
   var members = Map<Text, List<LegendRow>>(), set_aside = List<LegendRow>()
-  for rank, tally in forms.tallies {
-    row = LegendRow.subentry(symbols.row([rank]), label(word, tally))
-    match word.classes[tally.form] {
+  for symbol, form in key.symbols.tallies {
+    row = LegendRow.subentry(symbols.row([symbol]), label(form))
+    match word.classes[form.position] {
       :named(name) => members.get_or_insert(name, []).push(row)
       :set_aside => set_aside.push(row)
     }
   }
 
   var rows: List<LegendRow> = [:heading("Classes (villages)")]
-  for rank, tally in classes.tallies {
-    rows.push(:entry(swatch([rank], ""), label(by_class, tally)))
-    rows += members[by_class.forms[tally.form]]
+  for tint, class in key.tints.tallies {
+    rows.push(:entry(swatch([tint], ""), label(class)))
+    rows += members[class.name]
   }
 
-  rows += pair_legend(by_class, classes, pair => swatch(pair, "")) + missing_legend(word, fills)
+  rows += pair_legend(key, pair => swatch(pair, "")) + missing_legend(key)
   if not set_aside.is_empty() {
     villages = word.records.count(record => record.any(form => word.classes[form] is :set_aside))
     rows.push(:entry(swatch([], ""), "Set aside ({villages})"))
@@ -204,26 +175,15 @@ fn class_legend(
   rows + border_legend("class", "classes")
 }
 
-// Each village's tints, and the legend. Symbols always stand for forms, but tints may not.
-fn tints_and_legend(word: Word, forms: Ranking, fills: Fills) -> (Tints, List<LegendRow>) {
-  if not word.is_by_class() {
-    return (Tints.of(word, forms), form_legend(word, forms, fills))
-  }
-
-  by_class = recoded(word)
-  classes = Ranking.of(by_class)
-  (Tints.of(by_class, classes), class_legend(word, forms, by_class, classes, fills))
-}
-
-pub fn draw(atlas: Atlas, layout: Layout, names: Html, word: Word, fills: Fills = Fills()) -> Text {
-  forms = Ranking.of(word)
-  (tints, legend) = tints_and_legend(word, forms, fills)
+pub fn draw(atlas: Atlas, layout: Layout, names: Html, word: Word, fills: Fills) -> Text {
+  key = Key.of(word, fills)
+  legend = if word.is_by_class() { class_legend(key) } else { form_legend(key) }
   map: Html = """
-    {tinted_land(atlas, layout, tints.with_fills(fills))}
+    {tinted_land(atlas, layout, key)}
     <g id="borders">
     {Border.all.flat_map(kind => border_lines(atlas, layout, word, kind))}</g>
     {names}
-    {village_marks(atlas, layout, word, forms.by_village, tints, fills)}
+    {village_marks(atlas, layout, key)}
     """
 
   recorded = word.records.count(record => not record.is_empty())

@@ -4,7 +4,7 @@ import ./svg { Element, Ruler, number, tolerance_km }
 
 // The sheet of the first word, with no gap filled.
 fn plain_page(atlas: Atlas) -> Element {
-  svg.parse(draw(atlas, Layout.of(atlas), "", atlas.words[0]))
+  svg.parse(draw(atlas, Layout.of(atlas), "", atlas.words[0], Fills()))
 }
 
 // Draws a word for villages that stand in a row from west to east.
