@@ -9,6 +9,7 @@ import ./plane { Segment }
 import ./ranking { Ranking, Tally }
 import ./sheet { Layout, LegendRow, Sheet, ink }
 import ./symbols
+import ./tints
 
 // What a sheet's symbols and tints stand for. A symbol is always a rank among the word's forms. A
 // tint is too, unless the word is compared by class, when it's a rank among the classes.
@@ -30,10 +31,10 @@ fn tinted_land(atlas: Atlas, layout: Layout, key: Key) -> Html {
   for at, place in atlas.places {
     own_tints = key.tints_at(at)
     if own_tints.size > 1 { mixtures.add(own_tints) }
-    cells.push("<path d='{layout.cell_path(place.cell)}' fill='{symbols.paint(own_tints)}'/>\n")
+    cells.push("<path d='{layout.cell_path(place.cell)}' fill='{tints.paint(own_tints)}'/>\n")
   }
 
-  patterns = mixtures.map(mixture => symbols.stripes(mixture, layout.sized(6.0)))
+  patterns = mixtures.map(mixture => tints.stripes(mixture, layout.sized(6.0)))
   """
     <defs>{patterns}</defs>
     <g clip-path="url(#on-land)" stroke="#6b6255" stroke-opacity="0.25" stroke-width="{layout.sized(0.7)}">
@@ -106,7 +107,7 @@ fn village_marks(atlas: Atlas, layout: Layout, key: Key) -> List<Html> {
 
 fn swatch(tint_ranks: [Size], marks: Html) -> Html {
   """
-    <rect x="-18" y="-9" width="36" height="18" fill="{symbols.paint(tint_ranks)}" stroke="#b5ad9e"/>{marks}
+    <rect x="-18" y="-9" width="36" height="18" fill="{tints.paint(tint_ranks)}" stroke="#b5ad9e"/>{marks}
     """
 }
 

@@ -38,7 +38,7 @@ test "a village with two forms shows both, in its symbols and its stripes" {
 
   expect page.find("clip-path", "url(#on-land)").children[1].get("fill") == "url(#stripes-0-1)"
   expect page.find("id", "stripes-0-1").children.map(band => band.get("fill"))
-    == [symbols.tint(0), symbols.tint(1)]
+    == [tints.color(0), tints.color(1)]
   expect page.legend().map(entry => entry.0)[..4]
     == ["machen (3)", "maken (2)", "both machen and maken (1)", "no record (1)"]
 }
@@ -47,26 +47,6 @@ test "borders are solid or dashed, and none is drawn at or across a missing reco
   expect border_kinds(sheet_for(["a", "b", "a;b"])) == ["full", "partial"]
   expect border_kinds(sheet_for(["a", "", "b"])).is_empty()
   expect border_kinds(sheet_for(["", ""])).is_empty()
-}
-
-test "no two forms look alike, however many there are" {
-  looks = List.filled_by(40, rank => symbols.row([rank]).text().replace("form-{rank}", ""))
-  expect Set.of(looks).size == 40
-  expect Set.of(List.filled_by(40, rank => symbols.tint(rank))).size == 40
-}
-
-test "forms 101 and 102 aren't printed over each other in a village that has both" {
-  [one, other] =
-    svg.parse("<g>{symbols.row([100, 101]).text()}</g>").children else panic("it has two")
-  expect other.number("x") - one.number("x") > sheet.text_width("101", one.number("font-size"))
-}
-
-test "every form's number fits in a symbol's place, and nearly fills it" {
-  for rank in 12..11_000 {
-    symbol = svg.parse(symbols.row([rank]).text())
-    expect symbol.text == "{rank + 1}"
-    expect 10.0 <= sheet.text_width(symbol.text, symbol.number("font-size")) <= 12.0
-  }
 }
 
 test "close villages don't cover each other's symbols" {
@@ -257,16 +237,16 @@ test "the legend tells the forms apart, and lists just those that were recorded"
 test "the commonest form gets the first symbol and tint, wherever it's first recorded" {
   answers: List<Answer> = [:a, :overlap, :c]
   page = page_of(Study { country: model.lake_country(), words: [answers] })
-  expect looks_of(page, answers, :c)[0].tint == symbols.tint(0)
+  expect looks_of(page, answers, :c)[0].tint == tints.color(0)
   expect symbols_in(sample_for(page, "c (2)"))[0].get("class") == "form-0"
 }
 
 test "borders are painted over the tints, and symbols over both" {
   page = page_of(Study { country: model.lake_country(), words: [[:a, :b, :both]] })
-  tints = page.layers(child => child.get("clip-path") != "")
+  patches = page.layers(child => child.get("clip-path") != "")
   lines = page.layers(child => child.get("id") == "borders")
   marks = page.layers(child => child.title() is not none)
-  expect (tints + lines + marks).is_sorted()
+  expect (patches + lines + marks).is_sorted()
 }
 
 test "symbols don't vanish where two villages nearly coincide" {
@@ -283,14 +263,15 @@ test "land has the legend's tints for its village's classes, or none" (seed: u64
   study = Study.classed(seed, 1)
   page = page_of(study)
   classes = List.filled_by(study.country.villages.size, village => study.compared(0, village))
-  tints = Map.of(classes.flat_map(each => each), class => {
+  colors = Map.of(classes.flat_map(each => each), class => {
     (class, sample_of(page, classes, class).children[0].get("fill"))
   })
 
-  expect Set.of(tints.values()).size == tints.size and tints.all((_, tint) => tint.starts_with("#"))
+  expect Set.of(colors.values()).size == colors.size
+    and colors.all((_, tint) => tint.starts_with("#"))
   patches = page.find("clip-path", "url(#on-land)").children
   for at, own in classes {
-    expected: List<Text> = if own.is_empty() { ["none"] } else { own.map(class => tints[class]) }
+    expected: List<Text> = if own.is_empty() { ["none"] } else { own.map(class => colors[class]) }
     expect tints_of(page, patches[at]).sorted() == expected.sorted()
   }
 }
@@ -361,8 +342,8 @@ test "a filled village has its guess's tints and keeps its cross, and no other c
       continue
     }
 
-    tints = guess.map(letter => sample_of(page, recorded, letter).children[0].get("fill"))
-    expect tints_of(page, patches[at]).sorted() == tints.sorted()
+    colors = guess.map(letter => sample_of(page, recorded, letter).children[0].get("fill"))
+    expect tints_of(page, patches[at]).sorted() == colors.sorted()
     expect mark.attributes == before.attributes and symbols_in(mark) == symbols_in(before)
 
     names = page.legend().map(entry => copy entry.0.cut(' ').0)
