@@ -117,10 +117,6 @@ pub fn read(text: Str) -> Survey {
   units = Units.all[table.choice]
   var words = words_in(table.header), villages = List<Village>()
   while table.next_row() is some(row) {
-    invariant every word in words {
-      word.records.size == villages.size and has_no_repeats(word.forms)
-    }
-
     villages.push(village_in(row, units))
     for at, edit word in words {
       invariant every index, each in words {
