@@ -24,13 +24,13 @@
 - The survey may be separated by semicolons, tabs or bars, and may have decimal commas. Every row needs a cell for each column, and empty rows are skipped.
 - A survey that isn't UTF-8, or whose lines end in a bare CR, is refused.
 - A cell with a line break that begins with ditto marks and then a separator counts as beginning with the separator, since a mark typed as `"""` could otherwise hide a village (rule 12).
-- The class table follows the survey's rules above, so each row needs a cell for each column, and a row whose only form is a mark for "not recorded" has no form. Its word may be a ditto mark only if that's the name of a word in the survey.
-- In the class table, a `'` that guards a word, a form or a class from a spreadsheet is dropped. It stays if the survey has that word or form only with the `'`.
+- In the class table, a row whose only form is a mark for "not recorded" has no form. A row's word may be a ditto mark only if that's the name of a word in the survey.
+- A `'` that looks like a guard against formulas stays in the class table's word or form, if the survey has that only with the `'`.
 - `--list-forms` checks the outline and the survey as a map would, but doesn't warn of villages outside the outline, and ignores `--bundle`. It writes "set aside" as `-`, and makes no folder. Its count of words includes any that have no recorded form.
 - Degrees are drawn in a stereographic projection about the center of the land, lakes aside, where the scale is exact and north is straight up. That goes by all of each side, and not just its corners. Lengths are 0.6% too long at 1,000 km from there, and 6% at 3,000 km. A place on the far side of the globe is refused, and so is a shore that winds around that side. That can happen to land that's over about 230° wide.
 - The center of a sheet is the middle of the map's frame, which holds the land and any villages outside it.
 - Positions are rounded to 10 cm. Villages whose land meets only at a corner, or for less than a meter, aren't neighbors. On a grid of degrees whose cells are over ten times as long as they're wide, rounding can stretch a corner into an edge of a few meters.
-- Rings that cross or overlap get no warning. An outline whose shores enclose nothing, or whose lakes leave no land, is refused. In degrees, so is one whose shores are all under a meter wide on average.
+- Rings that cross or overlap get no warning. In degrees, an outline is refused if its shores are all under a meter wide on average.
 - A coastline is drawn only where land meets water. A sliver between a lake and its shore, or between two lakes of one polygon, is put down to rounding and is water. That's one under a meter wide in degrees, or under 20 cm in kilometers. The coast beside it may move inland by as much.
 - A crack of less than a meter between the outline's provinces counts as land. So does water that an edge runs along with land a meter away on both sides.
 - An edge is left out where it runs within a meter of a shore that keeps to its line for over 100 m. One that meets the shore at under 2° stops when it comes that close.
@@ -45,5 +45,4 @@
 - The summary writes the count on an edge if it's 2 or more and the edge is long enough. It stands at the middle, or moves along the edge if a mark is in the way, and is left out if there's no room. Higher counts choose first.
 - A bundle's letter stands on its line, or if it would cover a mark there, up to 21 pixels beside it or beyond its end. If there's no room for both, the letter stays and the count goes. It stands nearer to another bundle only to keep off another letter, and letters overlap only where many tiny bundles crowd together.
 - A word's file is named by its letters and digits in lower case, with a number added if two would clash.
-- A run replaces its own files in the folder, and leaves any others, including the sheet of a word that has left the survey. It never replaces an input.
-- A failed write may leave the files that were saved before it.
+- A run that would replace an input stops there, as a failed write does. The files that were saved before then may be left.
