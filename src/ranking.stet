@@ -65,6 +65,15 @@ fn ranks_by_village(records: [Record], tallies: [Tally]) -> List<List<Size>> {
   })
 }
 
+fn Ranking.of(names: [Text], records: [Record]) -> Ranking {
+  claim result.by_village.size == records.size
+  claim every at, record in records { stand_for(result.by_village[at], record, result.tallies) }
+  claim are_named_from(result.tallies, names)
+
+  tallies = tallies_of(names, records)
+  Ranking { by_village: ranks_by_village(records, tallies), tallies }
+}
+
 pub fn Ranking.of_forms(word: Word) -> Ranking {
   claim result.by_village.size == word.records.size
   claim every at, record in word.records {
@@ -73,8 +82,7 @@ pub fn Ranking.of_forms(word: Word) -> Ranking {
 
   claim are_named_from(result.tallies, word.forms)
 
-  tallies = tallies_of(word.forms, word.records)
-  Ranking { by_village: ranks_by_village(word.records, tallies), tallies }
+  Ranking.of(word.forms, word.records)
 }
 
 // A village has a class once, however many of its forms are in it.
@@ -90,8 +98,7 @@ pub fn Ranking.of_classes(word: Word) -> Ranking {
     records.push(classes)
   }
 
-  tallies = tallies_of(positions.keys(), records)
-  Ranking { by_village: ranks_by_village(records, tallies), tallies }
+  Ranking.of(positions.keys(), records)
 }
 
 pub fn Ranking.names(self, ranks: [Size]) -> List<Text> { ranks.map(rank => @tallies[rank].name) }
